@@ -1,0 +1,15 @@
+# Notes
+
+## Open questions about the spec
+- **What are "incompatible steps"?** The spec forbids them in one station, but doesn't list them among the inputs. The caller names pairs: a step lists the steps that it has to be kept apart from.
+- **May smoothing trade two steps?** The spec says that it "shifts steps", so it moves one at a time. Trades would even out some lines further.
+- **Which lower bound?** The spec names none. Ours goes by the times alone, so it can be far too low where dependencies or incompatible pairs decide the number of stations.
+
+## Rules that must always hold
+1. Each of my steps is done at exactly one station, and once.
+2. No step comes before one that it depends on, along the line or within a station.
+3. No station is given more work than the cycle time.
+4. Two steps that I want kept apart never share a station.
+5. Smoothing never adds a station, and never makes the slowest one slower.
+6. No line for my steps has fewer stations than the lower bound.
+7. The loads, the idle times and the station that sets the pace are those of the line that I was given.
