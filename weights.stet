@@ -1,0 +1,61 @@
+// Ranks steps by positional weight: a step's own time, plus the time of every step that depends on
+// it, directly or not.
+
+import ./job { Job }
+
+// Returns all the steps, heaviest first. Steps of equal weight stay in the caller's order.
+pub fn heaviest_first(job: Job) -> List<Size> {
+  weights = positional_weights(job)
+  var steps = List.filled_by(job.step_count(), step => Size(step))
+  steps.sort_with((a, b) => weights[a] > weights[b])
+  steps
+}
+
+// A step that's reached by two paths has to count once, so the weights of followers can't just be
+// added up. Keeping each step's whole set of dependents would take quadratic memory, so this goes
+// through the steps in batches of 64, and keeps one word for each step.
+fn positional_weights(job: Job) -> List<i128> {
+  order = job.dependency_order
+  var weights = List.filled(order.size, i128(0))
+
+  // For each step, a bit for each step of the batch that counts toward its weight.
+  var counted = List.filled(order.size, u64(0))
+  for start in 0..order.size by 64 {
+    end = min(start + 64, order.size)
+    batch = order[start..end]
+    totals = SubsetTotals.new(batch.map(step => job.times[step]))
+    for bit, step in batch { counted[step] = u64(1) << bit }
+
+    // Going backward, a step has all its bits by its turn. It leaves 0 for the next batch.
+    for step in reverse order[..end] {
+      bits = replace(edit counted[step], 0)
+      if bits == 0 { continue }
+      weights[step] += totals.total(bits)
+      for need in job.needs[step] { counted[need] |= bits }
+    }
+  }
+
+  weights
+}
+
+// Adds up any subset of 64 times in eight lookups, with a table for each byte of the subset's bits.
+type SubsetTotals { by_byte: [[i128; 256]; 8] }
+
+fn SubsetTotals.new(times: [Int]) -> SubsetTotals {
+  require times.size <= 64
+
+  var by_byte = [[i128(0); 256]; 8]
+  for at, time in times {
+    edit totals = by_byte[at / 8]
+    bit = 1 << (at % 8)
+    for lower_bits in 0..bit { totals[bit + lower_bits] = totals[lower_bits] + time }
+  }
+
+  SubsetTotals { by_byte }
+}
+
+fn SubsetTotals.total(self, bits: u64) -> i128 {
+  var total = i128(0)
+  for at, byte in bits.le_bytes() { total += @by_byte[at][byte] }
+  total
+}
