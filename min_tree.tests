@@ -1,0 +1,31 @@
+test "an empty tree finds nothing" {
+  tree = MinTree.new(each(0, 1, 5))
+  expect tree.find_at_most(Int.max_value()) is none
+  expect tree.find_least(0, tree.values.size) is none
+}
+
+type Length = Int where 1 <= it <= 13
+type Value = Int where 0 <= it <= 5
+
+test "searches agree with a plain list" (size: Length, writes: List<(u8, Value?)>) {
+  var tree = MinTree.new(size), plain = List<Int?>.filled(size, none)
+  for (pick, value) in writes {
+    at = Int(pick) % size
+    tree.set(at, value)
+    plain[at] = value
+    for limit in -1..=5 {
+      expect tree.find_at_most(limit) == plain.find_where(item => item is some(n) and n <= limit)
+    }
+
+    for to in 0..=size {
+      for from in 0..=to {
+        expect tree.find_least(from, to) == first_least(plain, from, to)
+      }
+    }
+  }
+}
+
+fn first_least(values: [Int?], from: Size, to: Size) -> Size? {
+  least = try values[from..to].filter_map(value => value).min()
+  from + try values[from..to].find(least)
+}
