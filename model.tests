@@ -18,3 +18,31 @@ pub fn weight(steps: [Step], step: Step) -> i128 {
 
   total
 }
+
+// Fills each station in turn with the heaviest step that can go in. The first in the list wins a
+// tie.
+pub fn fill(steps: [Step], cycle_time: Int) -> List<List<Step>> {
+  var left = steps.sorted_by(step => -weight(steps, step))
+  var stations = List<List<Step>>()
+  while not left.is_empty() {
+    var station = List<Step>()
+    while left.find_where(step => is_ready(step, left) and can_join(step, station, cycle_time))
+        is some(at) {
+      station.push(left.remove(at))
+    }
+
+    stations.push(station)
+  }
+
+  stations
+}
+
+fn is_ready(step: Step, left: [Step]) -> Bool { not left.any(other => step.after.has(other.name)) }
+
+fn can_join(step: Step, station: [Step], cycle_time: Int) -> Bool {
+  step.time <= cycle_time - load(station) and not station.any(other => clash(step, other))
+}
+
+fn clash(a: Step, b: Step) -> Bool { a.apart_from.has(b.name) or b.apart_from.has(a.name) }
+
+pub fn load(station: [Step]) -> Int { station.sum(step => step.time) }
