@@ -46,3 +46,16 @@ fn can_join(step: Step, station: [Step], cycle_time: Int) -> Bool {
 fn clash(a: Step, b: Step) -> Bool { a.apart_from.has(b.name) or b.apart_from.has(a.name) }
 
 pub fn load(station: [Step]) -> Int { station.sum(step => step.time) }
+
+// Whether these stations keep the spec's rules for the steps.
+pub fn is_valid(stations: [List<Step>], steps: [Step], cycle_time: Int) -> Bool {
+  in_order = stations.flat_map(station => station)
+  if in_order.size != steps.size or not steps.all(step => in_order.has(step)) { return false }
+  for at, step in in_order {
+    if not is_ready(step, in_order[at..]) { return false }
+  }
+
+  stations.all(station => {
+    load(station) <= cycle_time and not station.any(a => station.any(b => clash(a, b)))
+  })
+}

@@ -1,0 +1,91 @@
+import ./model
+import ./samples { sample }
+
+fn names(result: Line) -> List<Text> {
+  result.stations.map(station => station.steps.map(step => step.name).join(" "))
+}
+
+// Jackson's line of 11 steps (1956), a standard benchmark.
+fn jackson() -> List<Step> {
+  [
+    Step { name: "a", time: 6 },
+    Step { name: "b", time: 2, after: ["a"] },
+    Step { name: "c", time: 5, after: ["a"] },
+    Step { name: "d", time: 7, after: ["a"] },
+    Step { name: "e", time: 1, after: ["a"] },
+    Step { name: "f", time: 2, after: ["b"] },
+    Step { name: "g", time: 3, after: ["c", "d", "e"] },
+    Step { name: "h", time: 6, after: ["f"] },
+    Step { name: "i", time: 5, after: ["g"] },
+    Step { name: "j", time: 5, after: ["h"] },
+    Step { name: "k", time: 4, after: ["i", "j"] },
+  ]
+}
+
+// The weights, worked out by hand, are a 46, b 19, c 17, d 19, e 13, f 17, g 12, h 15, i 9, j 9,
+// k 4.
+test "Jackson's line is filled by positional weight" {
+  result = balance(jackson(), 10)
+  expect names(result) == ["a b f", "d e", "c g", "h", "i j", "k"]
+  expect result.stations.map(station => station.load) == [10, 8, 8, 6, 10, 4]
+  expect result.stations.map(station => station.idle_time) == [0, 2, 2, 4, 0, 6]
+  expect result.idle_time == 14 and result.pace_setter == 0 and result.pace() == 10
+}
+
+test "no steps need no stations" {
+  result = balance([], 10)
+  expect result.stations.is_empty() and result.idle_time == 0
+  expect result.pace_setter is none and result.pace() == 0
+}
+
+test "steps that take no time still get stations" {
+  steps = [Step { name: "a", time: 0 }, Step { name: "b", time: 0, apart_from: ["a"] }]
+  result = balance(steps, 1)
+  expect names(result) == ["a", "b"] and result.idle_time == 2 and result.pace_setter == 0
+}
+
+test "the largest times don't overflow" {
+  most = Int.max_value()
+  result = balance(
+    [
+      Step { name: "a", time: most },
+      Step { name: "b", time: most, after: ["a"] },
+      Step { name: "c", time: 1 },
+      Step { name: "d", time: 1, apart_from: ["c"] },
+    ],
+    most,
+  )
+
+  expect names(result) == ["a", "b", "c", "d"]
+  expect result.idle_time == 2 * (i128(most) - 1) and result.pace() == most
+}
+
+test "a refusal reaches the caller" { expect balance(jackson(), 6) fails :longer_than_cycle("d") }
+
+test "every line keeps the rules, and its figures are its own" (seed: u64) {
+  given = sample(seed, 40)
+  result = balance(given.steps, given.cycle_time)
+  groups = result.stations.map(station => station.steps)
+  expect model.is_valid(groups, given.steps, given.cycle_time)
+  expect groups.all(group => not group.is_empty())
+
+  loads = groups.map(model.load)
+  expect result.stations.map(station => station.load) == loads
+  expect result.stations.all(station => station.load + station.idle_time == given.cycle_time)
+  expect result.idle_time == groups.size * given.cycle_time - model.load(given.steps)
+  expect result.pace() == (loads.max() else 0)
+  expect result.pace_setter == loads.find(result.pace())
+}
+
+test "the model's check refuses a line that breaks any one rule" {
+  a = Step { name: "a", time: 2 }
+  b = Step { name: "b", time: 2, after: ["a"] }
+  c = Step { name: "c", time: 0, apart_from: ["a"] }
+  expect model.is_valid([[a, b], [c]], [a, b, c], 4)
+  expect not model.is_valid([[a, b], [c]], [a, b, c], 3)
+  expect not model.is_valid([[b, a], [c]], [a, b, c], 4)
+  expect not model.is_valid([[b, c], [a]], [a, b, c], 4)
+  expect not model.is_valid([[a, c], [b]], [a, b, c], 4)
+  expect not model.is_valid([[a, b]], [a, b, c], 4)
+  expect not model.is_valid([[a, b], [c], [c]], [a, b, c], 4)
+}
