@@ -13,3 +13,6 @@
 5. Smoothing never adds a station, and never makes the slowest one slower.
 6. No line for my steps has fewer stations than the lower bound.
 7. The loads, the idle times and the station that sets the pace are those of the line that I was given.
+
+## Other rules
+- The lower bound is the largest of: the total time over the cycle time, rounded up; for each step's time, the stations needed to hold the steps that take at least that long; and 1, if there are any steps.

@@ -3,6 +3,7 @@
 
 pub module
 
+import ./bound
 import ./filling
 import ./job { Job }
 import ./line
@@ -17,5 +18,5 @@ pub type Station = line.Station
 pub fn balance(steps: [Step], cycle_time: Int) -> Line fails Problem {
   numbered = Job.new(steps, cycle_time)
   layout = filling.fill(numbered)
-  line.describe(steps, cycle_time, layout)
+  line.describe(steps, cycle_time, layout, bound.lower_bound(numbered.times, cycle_time))
 }

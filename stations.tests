@@ -30,11 +30,12 @@ test "Jackson's line is filled by positional weight" {
   expect result.stations.map(station => station.load) == [10, 8, 8, 6, 10, 4]
   expect result.stations.map(station => station.idle_time) == [0, 2, 2, 4, 0, 6]
   expect result.idle_time == 14 and result.pace_setter == 0 and result.pace() == 10
+  expect result.lower_bound == 5
 }
 
 test "no steps need no stations" {
   result = balance([], 10)
-  expect result.stations.is_empty() and result.idle_time == 0
+  expect result.stations.is_empty() and result.idle_time == 0 and result.lower_bound == 0
   expect result.pace_setter is none and result.pace() == 0
 }
 
@@ -75,6 +76,7 @@ test "every line keeps the rules, and its figures are its own" (seed: u64) {
   expect result.idle_time == groups.size * given.cycle_time - model.load(given.steps)
   expect result.pace() == (loads.max() else 0)
   expect result.pace_setter == loads.find(result.pace())
+  expect result.lower_bound <= groups.size
 }
 
 test "the model's check refuses a line that breaks any one rule" {
