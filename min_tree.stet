@@ -19,13 +19,13 @@ pub fn MinTree.set(edit self, at: Size, value: Int?) {
 
 // Returns where the first value is that's no more than the limit.
 pub fn MinTree.find_at_most(self, limit: Int) -> Size? {
-  @search(limit, 0, @values.size, 0, @values.size)
+  @search(Query { limit, from: 0, to: @values.size, wants_last: false }, 0, @values.size)
 }
 
-// Returns where the least value in from..to is. If several tie, it's the first of them.
+// Returns where the least value in from..to is. If several tie, it's the last of them.
 pub fn MinTree.find_least(self, from: Size, to: Size) -> Size? {
   least = try @least_in(from, to, 0, @values.size)
-  @search(least, from, to, 0, @values.size)
+  @search(Query { limit: least, from, to, wants_last: true }, 0, @values.size)
 }
 
 // Each method below works on one span of the tree, low..high.
@@ -54,15 +54,22 @@ fn MinTree.least_in(self, from: Size, to: Size, low: Size, high: Size) -> Int? {
   lesser(@least_in(from, to, low, middle), @least_in(from, to, middle, high))
 }
 
-fn MinTree.search(self, limit: Int, from: Size, to: Size, low: Size, high: Size) -> Size? {
+// Asks for the first or the last value in from..to that's no more than the limit.
+type Query { limit: Int, from: Size, to: Size, wants_last: Bool }
+
+fn MinTree.search(self, query: Query, low: Size, high: Size) -> Size? {
   require high <= @values.size
 
-  if max(from, low) >= min(to, high) { return none }
+  if max(query.from, low) >= min(query.to, high) { return none }
   least = try @minimum(low, high)
-  if least > limit { return none }
+  if least > query.limit { return none }
   if high - low == 1 { return low }
   middle = (low + high) / 2
-  @search(limit, from, to, low, middle) else @search(limit, from, to, middle, high)
+  if query.wants_last {
+    @search(query, middle, high) else @search(query, low, middle)
+  } else {
+    @search(query, low, middle) else @search(query, middle, high)
+  }
 }
 
 fn lesser(a: Int?, b: Int?) -> Int? {

@@ -19,13 +19,13 @@ test "searches agree with a plain list" (size: Length, writes: List<(u8, Value?)
 
     for to in 0..=size {
       for from in 0..=to {
-        expect tree.find_least(from, to) == first_least(plain, from, to)
+        expect tree.find_least(from, to) == last_least(plain, from, to)
       }
     }
   }
 }
 
-fn first_least(values: [Int?], from: Size, to: Size) -> Size? {
+fn last_least(values: [Int?], from: Size, to: Size) -> Size? {
   least = try values[from..to].filter_map(value => value).min()
-  from + try values[from..to].find(least)
+  from + try values[from..to].find_last_where(value => value == least)
 }

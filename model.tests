@@ -59,3 +59,24 @@ pub fn is_valid(stations: [List<Step>], steps: [Step], cycle_time: Int) -> Bool 
     load(station) <= cycle_time and not station.any(a => station.any(b => clash(a, b)))
   })
 }
+
+// Whether some step could move to another station and bring the two stations' loads closer
+// together.
+pub fn has_helpful_shift(stations: [List<Step>]) -> Bool {
+  for from, source in stations {
+    for step in source {
+      for to, target in stations {
+        gap = load(source) - load(target)
+        is_in_order = is_ready(step, stations[to + 1..].flat_map(station => station))
+          and stations[..to].all(station => station.all(other => not other.after.has(step.name)))
+
+        is_compatible = not target.any(other => clash(step, other))
+        if to != from and is_in_order and is_compatible and (gap - 2 * step.time).abs() < gap {
+          return true
+        }
+      }
+    }
+  }
+
+  false
+}

@@ -25,12 +25,19 @@ fn jackson() -> List<Step> {
 // The weights, worked out by hand, are a 46, b 19, c 17, d 19, e 13, f 17, g 12, h 15, i 9, j 9,
 // k 4.
 test "Jackson's line is filled by positional weight" {
-  result = balance(jackson(), 10)
+  result = balance(jackson(), 10, should_smooth: false)
   expect names(result) == ["a b f", "d e", "c g", "h", "i j", "k"]
   expect result.stations.map(station => station.load) == [10, 8, 8, 6, 10, 4]
   expect result.stations.map(station => station.idle_time) == [0, 2, 2, 4, 0, 6]
   expect result.idle_time == 14 and result.pace_setter == 0 and result.pace() == 10
   expect result.lower_bound == 5
+}
+
+test "smoothing takes Jackson's pace from 10 to 9" {
+  result = balance(jackson(), 10)
+  expect names(result) == ["a e", "d", "b c", "f h", "g i", "j k"]
+  expect result.stations.map(station => station.load) == [7, 7, 7, 8, 8, 9]
+  expect result.pace_setter == 5 and result.pace() == 9 and result.idle_time == 14
 }
 
 test "no steps need no stations" {
@@ -65,7 +72,7 @@ test "a refusal reaches the caller" { expect balance(jackson(), 6) fails :longer
 
 test "every line keeps the rules, and its figures are its own" (seed: u64) {
   given = sample(seed, 40)
-  result = balance(given.steps, given.cycle_time)
+  result = balance(given.steps, given.cycle_time, should_smooth: each(false, true))
   groups = result.stations.map(station => station.steps)
   expect model.is_valid(groups, given.steps, given.cycle_time)
   expect groups.all(group => not group.is_empty())
@@ -77,6 +84,14 @@ test "every line keeps the rules, and its figures are its own" (seed: u64) {
   expect result.pace() == (loads.max() else 0)
   expect result.pace_setter == loads.find(result.pace())
   expect result.lower_bound <= groups.size
+}
+
+test "smoothing keeps the stations, and leaves no shift that would help" (seed: u64) {
+  given = sample(seed, 25)
+  filled = balance(given.steps, given.cycle_time, should_smooth: false)
+  smoothed = balance(given.steps, given.cycle_time)
+  expect smoothed.stations.size == filled.stations.size and smoothed.pace() <= filled.pace()
+  expect not model.has_helpful_shift(smoothed.stations.map(station => station.steps))
 }
 
 test "the model's check refuses a line that breaks any one rule" {

@@ -1,0 +1,71 @@
+// Evens out the loads by shifting steps, one at a time, from busier stations to quieter ones.
+
+import ./job { Job }
+import ./layout { Layout }
+import ./min_tree { MinTree }
+
+// Shifts steps until no shift would help. Each one lowers the sum of the squares of the loads, or
+// leaves that alone and moves a step down the line, so they can't go on forever.
+pub fn smooth(job: Job, edit layout: Layout) {
+  var loads = MinTree.new(layout.loads.size)
+  for station, load in layout.loads { loads.set(station, load) }
+
+  // A step that moves later frees those that it needs to follow it, and one that moves earlier
+  // frees its followers. So the sweeps go both ways, and a whole chain can move in one of them.
+  var sweep = copy layout.order
+  loop {
+    sweep.reverse()
+    var has_shifted = false
+    for step in sweep {
+      if try_shift(job, edit layout, edit loads, step) { has_shifted = true }
+    }
+
+    if not has_shifted { return }
+  }
+}
+
+// Moves a step to the quietest station that may take it, if that helps.
+// `loads` is a searchable copy of the layout's.
+fn try_shift(job: Job, edit layout: Layout, edit loads: MinTree, step: Size) -> Bool {
+  source = layout.station_of[step]
+  time = job.times[step]
+  target = quietest_allowed(job, layout, edit loads, step) else return false
+  if not helps(time, layout.loads[source], layout.loads[target], is_later: target > source) {
+    return false
+  }
+
+  layout.station_of[step] = target
+  layout.loads[source] -= time
+  layout.loads[target] += time
+  loads.set(source, layout.loads[source])
+  loads.set(target, layout.loads[target])
+  true
+}
+
+// A shift helps if it brings the two loads closer together. One that just swaps them helps too, if
+// it goes down the line, where filling leaves the spare time. That's how loads of 8, 6 and 4 become
+// 6, 8 and 4, and then 6, 6 and 6. No shift may empty a station.
+fn helps(time: Int, source_load: Int, target_load: Int, is_later: Bool) -> Bool {
+  gap = source_load - target_load
+  0 < time < source_load and (time < gap or (time == gap and is_later))
+}
+
+// Of the stations where a step would be in order and clash with nothing, returns the one with the
+// least load, which may be the step's own. A tie goes to the last, since a step that went to the
+// first would creep down a long line, a sweep at a time.
+fn quietest_allowed(job: Job, layout: Layout, edit loads: MinTree, step: Size) -> Size? {
+  var earliest = 0, latest = layout.loads.size - 1
+  for need in job.needs[step] { earliest = max(earliest, layout.station_of[need]) }
+  for follower in job.followers[step] { latest = min(latest, layout.station_of[follower]) }
+  if earliest == latest { return earliest }
+
+  // The stations that it clashes with are hidden from the search, and then put back.
+  for other in job.clashes[step] { loads.set(layout.station_of[other], none) }
+  quietest = loads.find_least(earliest, latest + 1)
+  for other in job.clashes[step] {
+    station = layout.station_of[other]
+    loads.set(station, layout.loads[station])
+  }
+
+  quietest
+}

@@ -1,0 +1,59 @@
+import ./filling
+import ./job { Step }
+
+fn smoothed(steps: [Step], cycle_time: Int) -> Layout {
+  job = Job.new(steps, cycle_time)
+  var layout = filling.fill(job)
+  smooth(job, edit layout)
+  layout
+}
+
+// Steps named 0, 1, 2 and so on, each after the one before it.
+fn chain(times: [Int]) -> List<Step> {
+  var steps = List.filled_by(times.size, at => Step { name: "{at}", time: times[at] })
+  for at in 1..steps.size { steps[at].after.push("{at - 1}") }
+  steps
+}
+
+test "spare time at the end of a chain spreads back along it" {
+  layout = smoothed(chain([2, 2, 2, 2, 2, 2, 2, 2, 2]), 8)
+  expect layout.loads == [6, 6, 6]
+  expect layout.station_of == [0, 0, 0, 1, 1, 1, 2, 2, 2]
+}
+
+test "a step doesn't pass one that depends on it" {
+  expect smoothed(chain([1, 9, 2]), 10).loads == [10, 2]
+}
+
+test "a step goes to the quietest station that it doesn't clash with" {
+  layout = smoothed(
+    [
+      Step { name: "large", time: 8 },
+      Step { name: "small", time: 2, apart_from: ["quietest"] },
+      Step { name: "medium", time: 5 },
+      Step { name: "quietest", time: 3, apart_from: ["medium"] },
+    ],
+    10,
+  )
+
+  expect layout.station_of == [0, 1, 1, 2] and layout.loads == [8, 7, 3]
+}
+
+test "a shift that only swaps two loads goes down the line, and never back" {
+  expect smoothed(chain([3, 3, 3]), 6).station_of == [0, 1, 1]
+}
+
+test "a station's only step doesn't leave it" {
+  steps = [
+    Step { name: "work", time: 4, apart_from: ["first mark"] },
+    Step { name: "first mark", time: 0 },
+    Step { name: "second mark", time: 0, after: ["first mark"], apart_from: ["first mark"] },
+  ]
+
+  expect smoothed(steps, 4).station_of == [0, 1, 2]
+}
+
+test "equal steps in a chain are shared out as evenly as they can be" {
+  loads = smoothed(chain(List.filled(each(1..40), 1)), each(1..12)).loads
+  expect loads.all(a => loads.all(b => a - b <= 1))
+}
