@@ -37,6 +37,7 @@ fn MinTree.minimum(self, low: Size, high: Size) -> Int? {
 }
 
 fn MinTree.refresh(edit self, changed: Size, low: Size, high: Size) {
+  decreases high - low
   require low < high <= @values.size
 
   if high - low == 1 { return }
@@ -46,6 +47,7 @@ fn MinTree.refresh(edit self, changed: Size, low: Size, high: Size) {
 }
 
 fn MinTree.least_in(self, from: Size, to: Size, low: Size, high: Size) -> Int? {
+  decreases high - low
   require high <= @values.size
 
   if max(from, low) >= min(to, high) { return none }
@@ -58,6 +60,7 @@ fn MinTree.least_in(self, from: Size, to: Size, low: Size, high: Size) -> Int? {
 type Query { limit: Int, from: Size, to: Size, wants_last: Bool }
 
 fn MinTree.search(self, query: Query, low: Size, high: Size) -> Size? {
+  decreases high - low
   require high <= @values.size
 
   if max(query.from, low) >= min(query.to, high) { return none }

@@ -1,0 +1,70 @@
+// Balances 100,000 steps in several shapes, and checks each line. Anything that took quadratic
+// memory, or recursed along a chain, wouldn't get through.
+import random
+import stations { Line, Step }
+
+const step_count = 100_000
+
+type Shape = independent | chain | tangle | one_last_step | clashing
+
+fn steps_of(shape: Shape) -> List<Step> {
+  var rng = random.new(1), steps = List<Step>()
+  for number in 0..step_count {
+    var step = Step { name: "{number}", time: 1 + rng.below(100) }
+    if number > 0 {
+      match shape {
+        :independent => {}
+        :chain => step.after = ["{number - 1}"]
+        :tangle => step.after = ["{rng.below(number)}", "{rng.below(number)}"]
+        :one_last_step => if number == step_count - 1 {
+          step.after = steps.map(other => other.name)
+        }
+        :clashing => step.apart_from = ["{rng.below(number)}", "{rng.below(number)}"]
+      }
+    }
+
+    steps.push(step)
+  }
+
+  steps
+}
+
+fn is_valid(line: Line, cycle_time: Int) -> Bool {
+  var station_of = Map<Text, Int>()
+  for index, station in line.stations {
+    if station.steps.sum(step => step.time) > cycle_time { return false }
+    for step in station.steps {
+      if station_of.has(step.name) or not step.after.all(name => station_of.has(name)) {
+        return false
+      }
+
+      station_of[step.name] = index
+    }
+
+    for step in station.steps {
+      if step.apart_from.any(name => station_of.get(name) == index) { return false }
+    }
+  }
+
+  station_of.size == step_count and line.lower_bound <= line.stations.size
+}
+
+fn main() -> u8 {
+  for shape in Shape.all {
+    steps = steps_of(shape)
+    for cycle_time in [100, 30_000] {
+      started = Clock.monotonic()
+      line = stations.balance(steps, cycle_time)
+      elapsed = Clock.monotonic() - started
+      Console.print(
+        "{shape.name}, cycle {cycle_time}: {line.stations.size} stations, {elapsed.ms()} ms"
+      )
+      if not is_valid(line, cycle_time) {
+        Log.line("that line breaks a rule")
+        return 1
+      }
+    }
+  }
+
+  0
+}
