@@ -54,30 +54,23 @@ pub type Job {
   // All the steps, each after those that it needs.
   pub readonly dependency_order: List<Size>,
 }
+  claim @cycle_time > 0 and every time in @times { 0 <= time <= @cycle_time }
+  claim are_links(@needs, @times.size) and are_links(@followers, @times.size)
+  claim is_reversed_in(@needs, @followers) and is_reversed_in(@followers, @needs)
+  claim are_clashes(@clashes, @times.size)
 
 pub fn Job.new(steps: [Step], cycle_time: Int) -> Job fails Problem {
+  claim if succeeds { result.cycle_time == cycle_time and result.stands_for(steps) }
+
   if cycle_time <= 0 { fail :cycle_time_not_positive }
-  for step in steps {
-    if step.time < 0 { fail :negative_time(step.name) }
-    if step.time > cycle_time { fail :longer_than_cycle(step.name) }
-
-    // This is probably a slip for another name, and ignoring it would let the real pair meet.
-    if step.apart_from.has(step.name) { fail :apart_from_itself(step.name) }
-  }
-
+  times = checked_times(steps, cycle_time)
   numbers = number_by_name(steps)
-  var needs = List<List<Size>>(), avoided = List<List<Size>>()
-  for step in steps {
-    needs.push(look_up(numbers, step.after, step.name))
-    avoided.push(look_up(numbers, step.apart_from, step.name))
-  }
-
-  avoided_by = reverse_links(avoided)
+  needs = find_needs(steps, numbers)
   Job {
     cycle_time,
-    times: steps.map(step => step.time),
+    times,
     followers: reverse_links(needs),
-    clashes: List.filled_by(steps.size, step => avoided[step] + avoided_by[step]),
+    clashes: find_clashes(steps, numbers),
     dependency_order: sort_by_dependency(steps, needs),
     needs,
   }
@@ -85,7 +78,23 @@ pub fn Job.new(steps: [Step], cycle_time: Int) -> Job fails Problem {
 
 pub fn Job.step_count(self) -> Size { @times.size }
 
+fn checked_times(steps: [Step], cycle_time: Int) -> List<Int> fails Problem {
+  claim if succeeds {
+    result.size == steps.size
+      and every i, time in result { time == steps[i].time and 0 <= time <= cycle_time }
+  }
+
+  for step in steps {
+    if step.time < 0 { fail :negative_time(step.name) }
+    if step.time > cycle_time { fail :longer_than_cycle(step.name) }
+  }
+
+  steps.map(step => step.time)
+}
+
 fn number_by_name(steps: [Step]) -> Map<Text, Size> fails Problem {
+  claim if succeeds { is_numbering(result, steps) and has_distinct_names(steps) }
+
   var numbers = Map<Text, Size>()
   for number, step in steps {
     if numbers.has(step.name) { fail :duplicate_name(step.name) }
@@ -95,7 +104,50 @@ fn number_by_name(steps: [Step]) -> Map<Text, Size> fails Problem {
   numbers
 }
 
+fn find_needs(steps: [Step], numbers: Map<Text, Size>) -> List<List<Size>> fails Problem {
+  proved require is_numbering(numbers, steps)
+  claim if succeeds {
+    are_links(result, steps.size) and has_all_needs(result, steps)
+  }
+
+  var needs = List<List<Size>>()
+  for number, step in steps {
+    invariant needs.size == number
+    invariant every done in 0..number { are_numbers_of(needs[done], steps[done].after, steps) }
+
+    needs.push(look_up(numbers, step.after, step.name))
+  }
+
+  needs
+}
+
+fn find_clashes(steps: [Step], numbers: Map<Text, Size>) -> List<List<Size>> fails Problem {
+  proved require is_numbering(numbers, steps)
+  claim if succeeds {
+    are_clashes(result, steps.size) and has_all_clashes(result, steps)
+  }
+
+  var avoided = List<List<Size>>()
+  for number, step in steps {
+    invariant avoided.size == number
+    invariant every done in 0..number {
+      are_numbers_of(avoided[done], steps[done].apart_from, steps) and not avoided[done].has(done)
+    }
+
+    // This is probably a slip for another name, and ignoring it would let the real pair meet.
+    if step.apart_from.has(step.name) { fail :apart_from_itself(step.name) }
+    avoided.push(look_up(numbers, step.apart_from, step.name))
+  }
+
+  prove has_all_clashes(avoided, steps)
+  in_both_directions(avoided)
+}
+
 fn look_up(numbers: Map<Text, Size>, names: [Text], named_by: Str) -> List<Size> fails Problem {
+  claim if succeeds {
+    result.size == names.size and every at, name in names { numbers.get(name) == result[at] }
+  }
+
   var found = List<Size>()
   for name in names {
     number = numbers.get(name) else fail :unknown_name(named_by, name)
@@ -105,11 +157,36 @@ fn look_up(numbers: Map<Text, Size>, names: [Text], named_by: Str) -> List<Size>
   found
 }
 
+fn in_both_directions(links: [List<Size>]) -> List<List<Size>> {
+  proved require are_links(links, links.size)
+  claim result.size == links.size
+  claim are_links(result, links.size) and is_reversed_in(result, result)
+  claim every a in 0..links.size {
+    every b in 0..links.size { result[a].has(b) == (links[a].has(b) or links[b].has(a)) }
+  }
+
+  reversed = reverse_links(links)
+  List.filled_by(links.size, step => links[step] + reversed[step])
+}
+
 // Given the steps that each step links to, returns the steps that link to it.
 fn reverse_links(links: [List<Size>]) -> List<List<Size>> {
+  proved require are_links(links, links.size)
+  claim are_links(result, links.size)
+  claim is_reversed_in(links, result) and is_reversed_in(result, links)
+
   var sources = List.filled(links.size, List<Size>())
   for source, targets in links {
-    for target in targets { sources[target].push(source) }
+    invariant sources.size == links.size
+    invariant is_reversed_in(links[..source], sources) and is_reversed_in(sources, links)
+
+    for at, target in targets {
+      invariant sources.size == links.size
+      invariant is_reversed_in(links[..source], sources) and is_reversed_in(sources, links)
+      invariant every done in targets[..at] { sources[done].has(source) }
+
+      sources[target].push(source)
+    }
   }
 
   sources
@@ -122,4 +199,65 @@ fn sort_by_dependency(steps: [Step], needs: [List<Size>]) -> List<Size> fails Pr
   }
 
   order.map(step => Size(step))
+}
+
+// Whether the job has these steps' times and dependencies, and all of their incompatible pairs.
+pub spec fn Job.stands_for(self, steps: [Step]) -> Bool {
+  @times.size == steps.size
+    and (every i, step in steps { @times[i] == step.time })
+    and has_distinct_names(steps)
+    and has_all_needs(@needs, steps)
+    and has_all_clashes(@clashes, steps)
+}
+
+spec fn has_distinct_names(steps: [Step]) -> Bool {
+  every i, a in steps {
+    every j, b in steps {
+      if a.name == b.name { i == j }
+    }
+  }
+}
+
+spec fn has_all_needs(needs: [List<Size>], steps: [Step]) -> Bool {
+  needs.size == steps.size
+    and every i, step in steps { are_numbers_of(needs[i], step.after, steps) }
+}
+
+spec fn has_all_clashes(clashes: [List<Size>], steps: [Step]) -> Bool {
+  clashes.size == steps.size and every i, a in steps {
+    every j, b in steps {
+      if a.apart_from.has(b.name) { clashes[i].has(j) }
+    }
+  }
+}
+
+spec fn is_numbering(numbers: Map<Text, Size>, steps: [Step]) -> Bool {
+  (every number, step in steps { numbers.get(step.name) == number })
+    and every name, number in numbers { number < steps.size and steps[number].name == name }
+}
+
+// Whether these are links that go both ways, and never from a step to itself.
+spec fn are_clashes(links: [List<Size>], step_count: Int) -> Bool {
+  are_links(links, step_count)
+    and is_reversed_in(links, links)
+    and every step, others in links { not others.has(step) }
+}
+
+spec fn are_numbers_of(numbers: [Size], names: [Text], steps: [Step]) -> Bool {
+  numbers.size == names.size
+    and every at, number in numbers { number < steps.size and steps[number].name == names[at] }
+}
+
+// Whether there's a list for each step, and it only has numbers of steps.
+spec fn are_links(links: [List<Size>], step_count: Int) -> Bool {
+  links.size == step_count and every targets in links {
+    every target in targets { target < step_count }
+  }
+}
+
+// Whether each link from a to b has one from b to a in `back`.
+spec fn is_reversed_in(links: [List<Size>], back: [List<Size>]) -> Bool {
+  every source, targets in links {
+    every target in targets { target < back.size and back[target].has(source) }
+  }
 }
