@@ -2,21 +2,32 @@
 // step that's ready, fits, and is compatible with those already there.
 
 import ./job { Job }
-import ./layout { Layout }
+import ./layout { Layout, work_at }
 import ./ready { ReadySteps }
 import ./weights
 
 pub fn fill(job: Job) -> Layout {
+  claim result.is_complete(job)
+
   var filler = Filler.new(job)
-  for step in 0..job.step_count() { filler.offer(job, step) }
+  for step in 0..job.step_count() {
+    invariant filler.is_sound(job)
+
+    filler.offer(job, step)
+  }
+
   while filler.layout.order.size < job.step_count() {
+    invariant filler.is_sound(job)
+    decreases job.step_count() - filler.layout.order.size
+
     placed_before = filler.layout.order.size
     filler.fill_station(job)
-    if filler.layout.order.size == placed_before {
+    if filler.layout.order.size <= placed_before {
       panic("with no circle some step is ready, and any step fits an empty station")
     }
   }
 
+  proof pigeonhole_in_range(filler.layout.order, step => step, 0, job.step_count())
   filler.layout
 }
 
@@ -32,6 +43,8 @@ type Filler {
 }
 
 fn Filler.new(job: Job) -> Filler {
+  claim result.is_sound(job)
+
   count = job.step_count()
   Filler {
     layout: Layout { order: [], station_of: List.filled(count, Size(0)), loads: [] },
@@ -44,34 +57,107 @@ fn Filler.new(job: Job) -> Filler {
 
 // Opens a station at the end of the line, and adds steps until no more can go in.
 fn Filler.fill_station(edit self, job: Job) {
+  proved require @is_sound(job)
+  claim @is_sound(job)
+
   station = @layout.loads.size
   @layout.loads.push(0)
+  prove work_at(station, @layout.order, @layout.station_of, job.times) == 0
   var set_aside = List<Size>()
   while @ready.pop_fitting(job.cycle_time - @layout.loads[station]) is some(step) {
+    invariant @is_sound(job) and @layout.loads.size == station + 1
+
     if @barred_from[step] == station {
       set_aside.push(step)
     } else {
       @place(job, step, station)
-      for follower in job.followers[step] { @offer(job, follower) }
+      for follower in job.followers[step] {
+        invariant @is_sound(job) and @layout.loads.size == station + 1
+
+        @offer(job, follower)
+      }
     }
   }
 
-  for step in set_aside { @offer(job, step) }
+  for step in set_aside {
+    invariant @is_sound(job)
+
+    @offer(job, step)
+  }
 }
 
 fn Filler.place(edit self, job: Job, step: Size, station: Size) {
+  proved require @is_sound(job) and @layout.loads.size == station + 1
+  proved require @can_place(job, step) and @ready.time_of(step) is none
+  proved require @barred_from[step] != station
+    and @layout.loads[station] + job.times[step] <= job.cycle_time
+  claim @is_sound(job) and @layout.loads.size == station + 1
+
   @layout.order.push(step)
   @layout.station_of[step] = station
   @layout.loads[station] += job.times[step]
   @is_placed[step] = true
-  for other in job.clashes[step] { @barred_from[other] = station }
+  bar(edit @barred_from, job.clashes[step], station)
+}
+
+fn bar(edit barred_from: List<Size?>, steps: [Size], station: Size) {
+  claim barred_from.size == old barred_from.size
+  claim every step, latest in barred_from {
+    latest == if steps.has(step) { some(station) } else { (old barred_from)[step] }
+  }
+
+  for step in steps { barred_from[step] = station }
 }
 
 // Makes a step ready, if it's still to be placed and all that it needs has been.
 fn Filler.offer(edit self, job: Job, step: Size) {
+  proved require @is_sound(job)
+  claim @is_sound(job) and @layout == old @layout
+
   needs = job.needs[step]
   var met = @needs_met[step]
   while met < needs.size and @is_placed[needs[met]] { met += 1 }
   @needs_met[step] = met
   if met == needs.size and not @is_placed[step] { @ready.add(step, job.times[step]) }
+}
+
+// Whether the layout is sound, and the other fields agree with it.
+spec fn Filler.is_sound(self, job: Job) -> Bool {
+  @layout.is_sound(job)
+    and @knows_placed(job)
+    and @knows_needs_met(job)
+    and @knows_bars(job)
+    and @offers_only_ready(job)
+}
+
+spec fn Filler.knows_placed(self, job: Job) -> Bool {
+  @is_placed.size == job.times.size
+    and every step, is_placed in @is_placed { is_placed == @layout.order.has(step) }
+}
+
+spec fn Filler.knows_needs_met(self, job: Job) -> Bool {
+  @needs_met.size == job.times.size and every step, met in @needs_met {
+    met <= job.needs[step].size and every at in 0..met { @layout.order.has(job.needs[step][at]) }
+  }
+}
+
+// Whether each step is barred from the last station if it clashes with one that's there.
+spec fn Filler.knows_bars(self, job: Job) -> Bool {
+  @layout.fits(job) and @barred_from.size == job.times.size and every step in @layout.order {
+    if @layout.station_of[step] == @layout.loads.size - 1 {
+      every other in job.clashes[step] { @barred_from[other] == @layout.station_of[step] }
+    }
+  }
+}
+
+spec fn Filler.offers_only_ready(self, job: Job) -> Bool {
+  every step: Size {
+    if @ready.time_of(step) is some(time) { @can_place(job, step) and time == job.times[step] }
+  }
+}
+
+spec fn Filler.can_place(self, job: Job, step: Size) -> Bool {
+  step < job.times.size
+    and not @layout.order.has(step)
+    and every need in job.needs[step] { @layout.order.has(need) }
 }

@@ -1,9 +1,63 @@
 // Which station does each step, by number.
 
+import ./job { Job }
+
 pub data Layout {
   // The steps in the order that they were placed, which is the order to do them in at a station.
   order: List<Size>,
   station_of: List<Size>,
   // The total time of each station's steps.
   loads: List<Int>,
+}
+
+// Whether the steps that have been placed so far keep the rules.
+pub spec fn Layout.is_sound(self, job: Job) -> Bool {
+  @fits(job)
+    and @has_no_repeats()
+    and @keeps_order(job)
+    and @keeps_apart(job)
+    and @has_true_loads(job)
+    and every load in @loads { load <= job.cycle_time }
+}
+
+// Whether it's sound, and has every step.
+pub spec fn Layout.is_complete(self, job: Job) -> Bool {
+  @is_sound(job) and every step in 0..job.times.size { @order.has(step) }
+}
+
+// Whether all its numbers refer to steps and stations that exist.
+pub spec fn Layout.fits(self, job: Job) -> Bool {
+  @station_of.size == job.times.size
+    and every step in @order { step < job.times.size and @station_of[step] < @loads.size }
+}
+
+pub spec fn Layout.has_no_repeats(self) -> Bool {
+  every j in 0..@order.size {
+    every i in 0..j { @order[i] != @order[j] }
+  }
+}
+
+pub spec fn Layout.keeps_order(self, job: Job) -> Bool {
+  @fits(job) and every at, step in @order {
+    every need in job.needs[step] {
+      @order[..at].has(need) and @station_of[need] <= @station_of[step]
+    }
+  }
+}
+
+pub spec fn Layout.keeps_apart(self, job: Job) -> Bool {
+  @fits(job) and every step in @order {
+    every other in job.clashes[step] {
+      if @order.has(other) { @station_of[other] != @station_of[step] }
+    }
+  }
+}
+
+pub spec fn Layout.has_true_loads(self, job: Job) -> Bool {
+  every station, load in @loads { load == work_at(station, @order, @station_of, job.times) }
+}
+
+// The total time of those of `steps` that are at a station.
+pub spec fn work_at(station: Int, steps: [Size], station_of: [Size], times: [Int]) -> Int {
+  steps.sum(step => if station_of.get(step) == station { times.get(step) else 0 } else { 0 })
 }

@@ -4,19 +4,57 @@ import ./min_tree { MinTree }
 
 // `times` is in order of rank, and has none for a step that isn't ready.
 pub type ReadySteps { by_rank: List<Size>, rank_of: List<Size>, times: MinTree }
+  claim @rank_of.size == @by_rank.size and @times.values.size == @by_rank.size
+  claim every step, rank in @rank_of { rank < @by_rank.size and @by_rank[rank] == step }
+  claim every rank, time in @times.values {
+    if time is not none {
+      @by_rank[rank] < @rank_of.size and @rank_of[@by_rank[rank]] == rank
+    }
+  }
 
 // `by_rank` has every step, best first. None of them is ready yet.
 pub fn ReadySteps.new(take by_rank: List<Size>) -> ReadySteps {
+  proved require every step in 0..by_rank.size { by_rank.has(step) }
+  claim every step: Size { result.time_of(step) is none }
+
   var rank_of = List.filled(by_rank.size, Size(0))
-  for rank, step in by_rank { rank_of[step] = rank }
+  for rank, step in by_rank {
+    invariant rank_of.size == by_rank.size
+    invariant every done in by_rank[..rank] {
+      done < rank_of.size and rank_of[done] < rank and by_rank[rank_of[done]] == done
+    }
+
+    rank_of[step] = rank
+  }
+
   ReadySteps { times: MinTree.new(by_rank.size), by_rank, rank_of }
 }
 
-pub fn ReadySteps.add(edit self, step: Size, time: Int) { @times.set(@rank_of[step], time) }
+pub fn ReadySteps.add(edit self, step: Size, time: Int) {
+  claim every other: Size {
+    @time_of(other) == if other == step { some(time) } else { (old self).time_of(other) }
+  }
+
+  @times.set(@rank_of[step], time)
+}
 
 // Removes and returns the best step that takes no longer than `room`.
 pub fn ReadySteps.pop_fitting(edit self, room: Int) -> Size? {
+  claim if result is some(step) { (old self).time_of(step) is some(time) and time <= room }
+  claim every step: Size {
+    @time_of(step) == if result == step { none } else { (old self).time_of(step) }
+  }
+
   rank = try @times.find_at_most(room)
   @times.set(rank, none)
   @by_rank[rank]
+}
+
+// The time that a step was added with, or none if it isn't ready.
+pub spec fn ReadySteps.time_of(self, step: Size) -> Int? {
+  if @rank_of.get(step) is some(rank) and rank < @times.values.size {
+    @times.values[rank]
+  } else {
+    none
+  }
 }

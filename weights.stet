@@ -5,8 +5,12 @@ import ./job { Job }
 
 // Returns all the steps, heaviest first. Steps of equal weight stay in the caller's order.
 pub fn heaviest_first(job: Job) -> List<Size> {
+  claim result.size == job.step_count()
+  claim every step in 0..result.size { result.has(step) }
+
   weights = positional_weights(job)
   var steps = List.filled_by(job.step_count(), step => Size(step))
+  prove every step in 0..steps.size { steps[step] == step and steps.has(step) }
   steps.sort_with((a, b) => weights[a] > weights[b])
   steps
 }
