@@ -10,6 +10,35 @@ pub data Layout {
   loads: List<Int>,
 }
 
+// Moves a step to another station.
+pub fn Layout.shift(edit self, job: Job, step: Size, target: Size) {
+  proved require @is_complete(job) and @allows(job, step, target) and target != @station_of[step]
+  proved require @loads[target] + job.times[step] <= job.cycle_time
+  claim @is_complete(job)
+
+  source = @station_of[step]
+  @station_of[step] = target
+  @loads[source] -= job.times[step]
+  @loads[target] += job.times[step]
+  prove @has_true_loads(job) by {
+    prove every station in 0..@loads.size {
+      @loads[station] == work_at(station, @order, @station_of, job.times)
+    } by {
+      work_moves(station, @order, old @station_of, job.times, step, target)
+    }
+  }
+}
+
+// Whether a step would be in order at a station, and clash with nothing there.
+pub spec fn Layout.allows(self, job: Job, step: Size, station: Size) -> Bool {
+  @station_of.size == job.times.size
+    and step < job.times.size
+    and station < @loads.size
+    and (every need in job.needs[step] { @station_of[need] <= station })
+    and (every follower in job.followers[step] { station <= @station_of[follower] })
+    and every other in job.clashes[step] { @station_of[other] != station }
+}
+
 // Whether the steps that have been placed so far keep the rules.
 pub spec fn Layout.is_sound(self, job: Job) -> Bool {
   @fits(job)
@@ -60,4 +89,21 @@ pub spec fn Layout.has_true_loads(self, job: Job) -> Bool {
 // The total time of those of `steps` that are at a station.
 pub spec fn work_at(station: Int, steps: [Size], station_of: [Size], times: [Int]) -> Int {
   steps.sum(step => if station_of.get(step) == station { times.get(step) else 0 } else { 0 })
+}
+
+// Moving a step takes its time from one station's work, and adds it to another's.
+proof fn work_moves(
+  station: Int,
+  steps: [Size],
+  station_of: [Size],
+  times: [Int],
+  step: Size,
+  target: Size,
+) {
+  require step < station_of.size, step < times.size
+  claim work_at(station, steps, station_of.with_item_at(step, target), times)
+    == work_at(station, steps, station_of, times) + steps.count_of(step) * (
+      (if target == station { times[step] } else { 0 })
+        - (if station_of[step] == station { times[step] } else { 0 })
+    )
 }

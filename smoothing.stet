@@ -7,6 +7,10 @@ import ./min_tree { MinTree }
 // Shifts steps until no shift would help. Each one lowers the sum of the squares of the loads, or
 // leaves that alone and moves a step down the line, so they can't go on forever.
 pub fn smooth(job: Job, edit layout: Layout) {
+  proved require layout.is_complete(job)
+  claim layout.is_complete(job)
+  claim layout.loads.size == old layout.loads.size and is_no_slower(layout.loads, old layout.loads)
+
   var loads = MinTree.new(layout.loads.size)
   for station, load in layout.loads { loads.set(station, load) }
 
@@ -14,9 +18,17 @@ pub fn smooth(job: Job, edit layout: Layout) {
   // frees its followers. So the sweeps go both ways, and a whole chain can move in one of them.
   var sweep = copy layout.order
   loop {
+    invariant layout.is_complete(job) and loads.values.size == layout.loads.size
+    invariant layout.loads.size == old layout.loads.size
+      and is_no_slower(layout.loads, old layout.loads)
+
     sweep.reverse()
     var has_shifted = false
     for step in sweep {
+      invariant layout.is_complete(job) and loads.values.size == layout.loads.size
+      invariant layout.loads.size == old layout.loads.size
+        and is_no_slower(layout.loads, old layout.loads)
+
       if try_shift(job, edit layout, edit loads, step) { has_shifted = true }
     }
 
@@ -27,6 +39,10 @@ pub fn smooth(job: Job, edit layout: Layout) {
 // Moves a step to the quietest station that may take it, if that helps.
 // `loads` is a searchable copy of the layout's.
 fn try_shift(job: Job, edit layout: Layout, edit loads: MinTree, step: Size) -> Bool {
+  proved require layout.is_complete(job) and loads.values.size == layout.loads.size
+  claim layout.is_complete(job) and loads.values.size == layout.loads.size
+  claim layout.loads.size == old layout.loads.size and is_no_slower(layout.loads, old layout.loads)
+
   source = layout.station_of[step]
   time = job.times[step]
   target = quietest_allowed(job, layout, edit loads, step) else return false
@@ -34,9 +50,7 @@ fn try_shift(job: Job, edit layout: Layout, edit loads: MinTree, step: Size) -> 
     return false
   }
 
-  layout.station_of[step] = target
-  layout.loads[source] -= time
-  layout.loads[target] += time
+  layout.shift(job, step, target)
   loads.set(source, layout.loads[source])
   loads.set(target, layout.loads[target])
   true
@@ -54,13 +68,23 @@ fn helps(time: Int, source_load: Int, target_load: Int, is_later: Bool) -> Bool 
 // least load, which may be the step's own. A tie goes to the last, since a step that went to the
 // first would creep down a long line, a sweep at a time.
 fn quietest_allowed(job: Job, layout: Layout, edit loads: MinTree, step: Size) -> Size? {
-  var earliest = 0, latest = layout.loads.size - 1
-  for need in job.needs[step] { earliest = max(earliest, layout.station_of[need]) }
-  for follower in job.followers[step] { latest = min(latest, layout.station_of[follower]) }
+  proved require layout.is_complete(job) and step < job.times.size
+  claim loads.values.size == old loads.values.size
+  claim if result is some(station) { layout.allows(job, step, station) }
+
+  (earliest, latest) = window(job, layout, step)
   if earliest == latest { return earliest }
 
   // The stations that it clashes with are hidden from the search, and then put back.
-  for other in job.clashes[step] { loads.set(layout.station_of[other], none) }
+  for at, other in job.clashes[step] {
+    invariant loads.values.size == old loads.values.size
+    invariant every done in job.clashes[step][..at] {
+      loads.values.get(layout.station_of[done]) is some(load) and load is none
+    }
+
+    loads.set(layout.station_of[other], none)
+  }
+
   quietest = loads.find_least(earliest, latest + 1)
   for other in job.clashes[step] {
     station = layout.station_of[other]
@@ -68,4 +92,24 @@ fn quietest_allowed(job: Job, layout: Layout, edit loads: MinTree, step: Size) -
   }
 
   quietest
+}
+
+// Returns the first and the last station where a step would be in order.
+fn window(job: Job, layout: Layout, step: Size) -> (Int, Int) {
+  proved require layout.is_complete(job) and step < job.times.size
+  claim 0 <= result.0 <= layout.station_of[step] <= result.1 < layout.loads.size
+  claim every need in job.needs[step] { layout.station_of[need] <= result.0 }
+  claim every follower in job.followers[step] { result.1 <= layout.station_of[follower] }
+
+  var earliest = 0, latest = layout.loads.size - 1
+  for need in job.needs[step] { earliest = max(earliest, layout.station_of[need]) }
+  for follower in job.followers[step] { latest = min(latest, layout.station_of[follower]) }
+  (earliest, latest)
+}
+
+// Whether no load is more than the largest was before.
+spec fn is_no_slower(loads: [Int], before: [Int]) -> Bool {
+  every load in loads {
+    any earlier in before { load <= earlier }
+  }
 }
