@@ -1,7 +1,7 @@
 // The finished line, as the caller sees it.
 
-import ./job { Step }
-import ./layout { Layout }
+import ./job { Job, Step }
+import ./layout { Layout, work_at }
 
 pub data Station {
   // In an order that they can be done in.
@@ -29,10 +29,16 @@ pub fn Line.pace(self) -> Int {
   if @pace_setter is some(slowest) { @stations[slowest].load } else { 0 }
 }
 
-pub fn describe(steps: [Step], cycle_time: Int, layout: Layout, lower_bound: Int) -> Line {
-  var stations = layout.loads.map(load => Station { steps: [], load, idle_time: cycle_time - load })
-  for step in layout.order { stations[layout.station_of[step]].steps.push(steps[step]) }
+pub fn describe(steps: [Step], job: Job, layout: Layout, lower_bound: Int) -> Line {
+  proved require job.stands_for(steps) and layout.is_complete(job)
+  claim has_each_once(result.stations, steps)
+    and keeps_order(result.stations)
+    and keeps_apart(result.stations)
+  claim keeps_within(result.stations, job.cycle_time) and result.has_true_figures(job.cycle_time)
+  claim result.lower_bound == lower_bound and result.stations.size == layout.loads.size
+  claim every index, station in result.stations { station.load == layout.loads[index] }
 
+  stations = list_stations(steps, job, layout)
   var idle_time = i128(0)
   for station in stations { idle_time += station.idle_time }
   Line {
@@ -41,4 +47,110 @@ pub fn describe(steps: [Step], cycle_time: Int, layout: Layout, lower_bound: Int
     idle_time,
     lower_bound,
   }
+}
+
+fn list_stations(steps: [Step], job: Job, layout: Layout) -> List<Station> {
+  proved require job.stands_for(steps) and layout.is_complete(job)
+  claim has_each_once(result, steps)
+  claim keeps_order(result)
+  claim keeps_apart(result)
+  claim has_loads(result, layout.loads, job.cycle_time)
+  claim every station in result { station.load == total_time(station.steps) }
+
+  var stations =
+    layout.loads.map(load => Station { steps: [], load, idle_time: job.cycle_time - load })
+  for at, step in layout.order {
+    spec done = layout.order[..at]
+
+    invariant has_loads(stations, layout.loads, job.cycle_time)
+    invariant every index, station in stations {
+      total_time(station.steps) == work_at(index, done, layout.station_of, job.times)
+    }
+
+    invariant every number, given in steps {
+      times_listed(stations, given) == Int(done.has(number))
+    }
+
+    invariant every number in done { stations[layout.station_of[number]].steps.has(steps[number]) }
+    invariant every index, station in stations {
+      every listed in station.steps {
+        any number in done {
+          steps[number] == listed and layout.station_of[number] == index
+        }
+      }
+    }
+
+    invariant keeps_order(stations)
+
+    stations[layout.station_of[step]].steps.push(steps[step])
+  }
+
+  stations
+}
+
+spec fn has_loads(stations: [Station], loads: [Int], cycle_time: Int) -> Bool {
+  stations.size == loads.size and every index, station in stations {
+    station.load == loads[index] and station.idle_time == cycle_time - loads[index]
+  }
+}
+
+// The rules, in terms of what the caller gives and gets.
+
+// Each of the steps is listed exactly once, and nothing else is.
+pub spec fn has_each_once(stations: [Station], steps: [Step]) -> Bool {
+  (every step in steps { times_listed(stations, step) == 1 }) and every station in stations {
+    every step in station.steps { steps.has(step) }
+  }
+}
+
+spec fn times_listed(stations: [Station], step: Step) -> Int {
+  stations.sum(station => station.steps.count_of(step))
+}
+
+// All that a step depends on is done earlier at its station, or at an earlier station.
+pub spec fn keeps_order(stations: [Station]) -> Bool {
+  every index, station in stations {
+    every at, step in station.steps {
+      every name in step.after {
+        has_named(station.steps[..at], name)
+          or any earlier in 0..index { has_named(stations[earlier].steps, name) }
+      }
+    }
+  }
+}
+
+// No step shares its station with one that it's to be kept apart from.
+pub spec fn keeps_apart(stations: [Station]) -> Bool {
+  every station in stations {
+    every step in station.steps {
+      every name in step.apart_from { not has_named(station.steps, name) }
+    }
+  }
+}
+
+pub spec fn keeps_within(stations: [Station], cycle_time: Int) -> Bool {
+  every station in stations { total_time(station.steps) <= cycle_time }
+}
+
+// The loads and idle times are those of the steps, and the pace setter is the first slowest
+// station.
+pub spec fn Line.has_true_figures(self, cycle_time: Int) -> Bool {
+  (every station in @stations {
+    station.load == total_time(station.steps) and station.idle_time == cycle_time - station.load
+  })
+    and @idle_time == @stations.sum(station => station.idle_time)
+    and if @pace_setter is some(slowest) {
+      slowest < @stations.size and every index, station in @stations {
+        station.load <= @stations[slowest].load
+          and (index >= slowest or station.load < @stations[slowest].load)
+      }
+    } else {
+      @stations.is_empty()
+    }
+}
+
+pub spec fn total_time(steps: [Step]) -> Int { steps.sum(step => step.time) }
+
+spec fn has_named(steps: [Step], name: Text) -> Bool {
+  any step in steps { step.name == name }
 }

@@ -17,8 +17,31 @@ pub type Station = line.Station
 // Fills stations with the steps that have the most work depending on them, and then shifts steps to
 // smooth the loads. The steps can be listed in any order, and that order only breaks ties.
 pub fn balance(steps: [Step], cycle_time: Int, should_smooth: Bool = true) -> Line fails Problem {
+  // Every step is at exactly one station, once.
+  claim if succeeds { line.has_each_once(result.stations, steps) }
+
+  // No step comes before one that it depends on.
+  claim if succeeds { line.keeps_order(result.stations) }
+
+  // No station's steps take longer than the cycle time.
+  claim if succeeds { line.keeps_within(result.stations, cycle_time) }
+
+  // No station holds steps that are to be kept apart.
+  claim if succeeds { line.keeps_apart(result.stations) }
+
+  // The loads, the idle times and the pace setter are right.
+  claim if succeeds { result.has_true_figures(cycle_time) }
+
   numbered = Job.new(steps, cycle_time)
   var layout = filling.fill(numbered)
   if should_smooth { smoothing.smooth(numbered, edit layout) }
-  line.describe(steps, cycle_time, layout, bound.lower_bound(numbered.times, cycle_time))
+  line.describe(steps, numbered, layout, bound.lower_bound(numbered.times, cycle_time))
+}
+
+// Smoothing never adds a station, and never makes the slowest one slower.
+pub proof fn smoothing_does_no_harm(steps: [Step], cycle_time: Int) {
+  claim if balance(steps, cycle_time, false) returns filled
+      and balance(steps, cycle_time, true) returns smoothed {
+    smoothed.stations.size == filled.stations.size and smoothed.pace() <= filled.pace()
+  }
 }
