@@ -32,7 +32,20 @@ pub fn balance(steps: [Step], cycle_time: Int, should_smooth: Bool = true) -> Li
   // The loads, the idle times and the pace setter are right.
   claim if succeeds { result.has_true_figures(cycle_time) }
 
+  // However the steps are grouped within the cycle time, there are at least `lower_bound` groups.
+  claim if succeeds {
+    every groups: List<List<Int>> {
+      if bound.is_packing(groups, steps.map(step => step.time), cycle_time) {
+        groups.size >= result.lower_bound
+      }
+    }
+  }
+
+  // The bound is no weaker than the total time over the cycle time.
+  claim if succeeds { result.lower_bound * cycle_time >= line.total_time(steps) }
+
   numbered = Job.new(steps, cycle_time)
+  prove numbered.times == steps.map(step => step.time)
   var layout = filling.fill(numbered)
   if should_smooth { smoothing.smooth(numbered, edit layout) }
   line.describe(steps, numbered, layout, bound.lower_bound(numbered.times, cycle_time))
