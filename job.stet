@@ -61,6 +61,7 @@ pub type Job {
 
 pub fn Job.new(steps: [Step], cycle_time: Int) -> Job fails Problem {
   claim if succeeds { result.cycle_time == cycle_time and result.stands_for(steps) }
+  claim if is_well_formed(steps, cycle_time) { succeeds or fails :circular(_) }
 
   if cycle_time <= 0 { fail :cycle_time_not_positive }
   times = checked_times(steps, cycle_time)
@@ -79,6 +80,7 @@ pub fn Job.new(steps: [Step], cycle_time: Int) -> Job fails Problem {
 pub fn Job.step_count(self) -> Size { @times.size }
 
 fn checked_times(steps: [Step], cycle_time: Int) -> List<Int> fails Problem {
+  claim if every step in steps { 0 <= step.time <= cycle_time } { succeeds }
   claim if succeeds {
     result.size == steps.size
       and every i, time in result { time == steps[i].time and 0 <= time <= cycle_time }
@@ -93,6 +95,7 @@ fn checked_times(steps: [Step], cycle_time: Int) -> List<Int> fails Problem {
 }
 
 fn number_by_name(steps: [Step]) -> Map<Text, Size> fails Problem {
+  claim if has_distinct_names(steps) { succeeds }
   claim if succeeds { is_numbering(result, steps) and has_distinct_names(steps) }
 
   var numbers = Map<Text, Size>()
@@ -106,6 +109,7 @@ fn number_by_name(steps: [Step]) -> Map<Text, Size> fails Problem {
 
 fn find_needs(steps: [Step], numbers: Map<Text, Size>) -> List<List<Size>> fails Problem {
   proved require is_numbering(numbers, steps)
+  claim if every step in steps { are_known(step.after, steps) } { succeeds }
   claim if succeeds {
     are_links(result, steps.size) and has_all_needs(result, steps)
   }
@@ -123,6 +127,12 @@ fn find_needs(steps: [Step], numbers: Map<Text, Size>) -> List<List<Size>> fails
 
 fn find_clashes(steps: [Step], numbers: Map<Text, Size>) -> List<List<Size>> fails Problem {
   proved require is_numbering(numbers, steps)
+  claim if every step in steps {
+    are_known(step.apart_from, steps) and not step.apart_from.has(step.name)
+  } {
+    succeeds
+  }
+
   claim if succeeds {
     are_clashes(result, steps.size) and has_all_clashes(result, steps)
   }
@@ -144,6 +154,7 @@ fn find_clashes(steps: [Step], numbers: Map<Text, Size>) -> List<List<Size>> fai
 }
 
 fn look_up(numbers: Map<Text, Size>, names: [Text], named_by: Str) -> List<Size> fails Problem {
+  claim if every name in names { numbers.has(name) } { succeeds }
   claim if succeeds {
     result.size == names.size and every at, name in names { numbers.get(name) == result[at] }
   }
@@ -199,6 +210,22 @@ fn sort_by_dependency(steps: [Step], needs: [List<Size>]) -> List<Size> fails Pr
   }
 
   order.map(step => Size(step))
+}
+
+// Whether nothing is wrong with the input, unless its steps depend on each other in a circle.
+pub spec fn is_well_formed(steps: [Step], cycle_time: Int) -> Bool {
+  cycle_time > 0 and has_distinct_names(steps) and every step in steps {
+    0 <= step.time <= cycle_time
+      and are_known(step.after, steps)
+      and are_known(step.apart_from, steps)
+      and not step.apart_from.has(step.name)
+  }
+}
+
+spec fn are_known(names: [Text], steps: [Step]) -> Bool {
+  every name in names {
+    any step in steps { step.name == name }
+  }
 }
 
 // Whether the job has these steps' times and dependencies, and all of their incompatible pairs.

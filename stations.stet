@@ -17,6 +17,9 @@ pub type Station = line.Station
 // Fills stations with the steps that have the most work depending on them, and then shifts steps to
 // smooth the loads. The steps can be listed in any order, and that order only breaks ties.
 pub fn balance(steps: [Step], cycle_time: Int, should_smooth: Bool = true) -> Line fails Problem {
+  // Sensible input isn't refused, unless for a circle. Finding those is only tested.
+  claim if job.is_well_formed(steps, cycle_time) { succeeds or fails :circular(_) }
+
   // Every step is at exactly one station, once.
   claim if succeeds { line.has_each_once(result.stations, steps) }
 
