@@ -10,6 +10,7 @@ pub fn smooth(job: Job, edit layout: Layout) {
   proved require layout.is_complete(job)
   claim layout.is_complete(job)
   claim layout.loads.size == old layout.loads.size and is_no_slower(layout.loads, old layout.loads)
+  claim terminates
 
   var loads = MinTree.new(layout.loads.size)
   for station, load in layout.loads { loads.set(station, load) }
@@ -21,13 +22,16 @@ pub fn smooth(job: Job, edit layout: Layout) {
     invariant layout.is_complete(job) and loads.values.size == layout.loads.size
     invariant layout.loads.size == old layout.loads.size
       and is_no_slower(layout.loads, old layout.loads)
+    decreases (unevenness(layout), distance_from_end(layout))
 
+    spec before = layout
     sweep.reverse()
     var has_shifted = false
     for step in sweep {
       invariant layout.is_complete(job) and loads.values.size == layout.loads.size
       invariant layout.loads.size == old layout.loads.size
         and is_no_slower(layout.loads, old layout.loads)
+      invariant if has_shifted { is_progress(before, layout) } else { layout == before }
 
       if try_shift(job, edit layout, edit loads, step) { has_shifted = true }
     }
@@ -42,6 +46,7 @@ fn try_shift(job: Job, edit layout: Layout, edit loads: MinTree, step: Size) -> 
   proved require layout.is_complete(job) and loads.values.size == layout.loads.size
   claim layout.is_complete(job) and loads.values.size == layout.loads.size
   claim layout.loads.size == old layout.loads.size and is_no_slower(layout.loads, old layout.loads)
+  claim if result { is_progress(old layout, layout) } else { layout == old layout }
 
   source = layout.station_of[step]
   time = job.times[step]
@@ -112,4 +117,23 @@ spec fn is_no_slower(loads: [Int], before: [Int]) -> Bool {
   every load in loads {
     any earlier in before { load <= earlier }
   }
+}
+
+spec fn is_progress(before: Layout, now: Layout) -> Bool {
+  unevenness(now) < unevenness(before)
+    or (unevenness(now) == unevenness(before)
+      and distance_from_end(now) < distance_from_end(before))
+}
+
+spec fn unevenness(layout: Layout) -> Int {
+  claim result >= 0
+
+  layout.loads.sum(load => load * load)
+}
+
+// The number of stations from each step's to the end of the line, added up.
+spec fn distance_from_end(layout: Layout) -> Int {
+  claim result >= 0
+
+  layout.station_of.sum(station => max(layout.loads.size - station, 0))
 }
