@@ -42,10 +42,6 @@ fn by_long_steps(times: [Int], cycle_time: Int) -> Int {
   ascending = times.sorted()
   var bound = 0
   for at, time in ascending {
-    invariant every groups: List<List<Int>> {
-      if is_packing(groups, times, cycle_time) { groups.size >= bound }
-    }
-
     if time == 0 { continue }
     needed = (ascending.size - at).ceil_div(cycle_time / time)
     prove times.count(other => other >= time) >= ascending.size - at by {

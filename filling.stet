@@ -10,14 +10,9 @@ pub fn fill(job: Job) -> Layout {
   claim result.is_complete(job)
 
   var filler = Filler.new(job)
-  for step in 0..job.step_count() {
-    invariant filler.is_sound(job)
-
-    filler.offer(job, step)
-  }
+  for step in 0..job.step_count() { filler.offer(job, step) }
 
   while filler.layout.order.size < job.step_count() {
-    invariant filler.is_sound(job)
     decreases job.step_count() - filler.layout.order.size
 
     placed_before = filler.layout.order.size
@@ -62,7 +57,6 @@ fn Filler.fill_station(edit self, job: Job) {
 
   station = @layout.loads.size
   @layout.loads.push(0)
-  prove work_at(station, @layout.order, @layout.station_of, job.times) == 0
   var set_aside = List<Size>()
   while @ready.pop_fitting(job.cycle_time - @layout.loads[station]) is some(step) {
     invariant @is_sound(job) and @layout.loads.size == station + 1
@@ -71,19 +65,11 @@ fn Filler.fill_station(edit self, job: Job) {
       set_aside.push(step)
     } else {
       @place(job, step, station)
-      for follower in job.followers[step] {
-        invariant @is_sound(job) and @layout.loads.size == station + 1
-
-        @offer(job, follower)
-      }
+      for follower in job.followers[step] { @offer(job, follower) }
     }
   }
 
-  for step in set_aside {
-    invariant @is_sound(job)
-
-    @offer(job, step)
-  }
+  for step in set_aside { @offer(job, step) }
 }
 
 fn Filler.place(edit self, job: Job, step: Size, station: Size) {

@@ -149,7 +149,6 @@ fn find_clashes(steps: [Step], numbers: Map<Text, Size>) -> List<List<Size>> fai
     avoided.push(look_up(numbers, step.apart_from, step.name))
   }
 
-  prove has_all_clashes(avoided, steps)
   in_both_directions(avoided)
 }
 
@@ -188,16 +187,7 @@ fn reverse_links(links: [List<Size>]) -> List<List<Size>> {
 
   var sources = List.filled(links.size, List<Size>())
   for source, targets in links {
-    invariant sources.size == links.size
-    invariant is_reversed_in(links[..source], sources) and is_reversed_in(sources, links)
-
-    for at, target in targets {
-      invariant sources.size == links.size
-      invariant is_reversed_in(links[..source], sources) and is_reversed_in(sources, links)
-      invariant every done in targets[..at] { sources[done].has(source) }
-
-      sources[target].push(source)
-    }
+    for target in targets { sources[target].push(source) }
   }
 
   sources

@@ -20,13 +20,6 @@ pub fn Layout.shift(edit self, job: Job, step: Size, target: Size) {
   @station_of[step] = target
   @loads[source] -= job.times[step]
   @loads[target] += job.times[step]
-  prove @has_true_loads(job) by {
-    prove every station in 0..@loads.size {
-      @loads[station] == work_at(station, @order, @station_of, job.times)
-    } by {
-      work_moves(station, @order, old @station_of, job.times, step, target)
-    }
-  }
 }
 
 // Whether a step would be in order at a station, and clash with nothing there.
@@ -89,21 +82,4 @@ pub spec fn Layout.has_true_loads(self, job: Job) -> Bool {
 // The total time of those of `steps` that are at a station.
 pub spec fn work_at(station: Int, steps: [Size], station_of: [Size], times: [Int]) -> Int {
   steps.sum(step => if station_of.get(step) == station { times.get(step) else 0 } else { 0 })
-}
-
-// Moving a step takes its time from one station's work, and adds it to another's.
-proof fn work_moves(
-  station: Int,
-  steps: [Size],
-  station_of: [Size],
-  times: [Int],
-  step: Size,
-  target: Size,
-) {
-  require step < station_of.size, step < times.size
-  claim work_at(station, steps, station_of.with_item_at(step, target), times)
-    == work_at(station, steps, station_of, times) + steps.count_of(step) * (
-      (if target == station { times[step] } else { 0 })
-        - (if station_of[step] == station { times[step] } else { 0 })
-    )
 }

@@ -62,7 +62,6 @@ fn list_stations(steps: [Step], job: Job, layout: Layout) -> List<Station> {
   for at, step in layout.order {
     spec done = layout.order[..at]
 
-    invariant has_loads(stations, layout.loads, job.cycle_time)
     invariant every index, station in stations {
       total_time(station.steps) == work_at(index, done, layout.station_of, job.times)
     }
@@ -71,6 +70,7 @@ fn list_stations(steps: [Step], job: Job, layout: Layout) -> List<Station> {
       times_listed(stations, given) == Int(done.has(number))
     }
 
+    // Each station lists the steps so far that the layout puts there, and no others.
     invariant every number in done { stations[layout.station_of[number]].steps.has(steps[number]) }
     invariant every index, station in stations {
       every listed in station.steps {

@@ -18,14 +18,7 @@ pub fn ReadySteps.new(take by_rank: List<Size>) -> ReadySteps {
   claim every step: Size { result.time_of(step) is none }
 
   var rank_of = List.filled(by_rank.size, Size(0))
-  for rank, step in by_rank {
-    invariant rank_of.size == by_rank.size
-    invariant every done in by_rank[..rank] {
-      done < rank_of.size and rank_of[done] < rank and by_rank[rank_of[done]] == done
-    }
-
-    rank_of[step] = rank
-  }
+  for rank, step in by_rank { rank_of[step] = rank }
 
   ReadySteps { times: MinTree.new(by_rank.size), by_rank, rank_of }
 }

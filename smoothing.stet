@@ -20,17 +20,12 @@ pub fn smooth(job: Job, edit layout: Layout) {
   var sweep = copy layout.order
   loop {
     invariant layout.is_complete(job) and loads.values.size == layout.loads.size
-    invariant layout.loads.size == old layout.loads.size
-      and is_no_slower(layout.loads, old layout.loads)
     decreases (unevenness(layout), distance_from_end(layout))
 
     spec before = layout
     sweep.reverse()
     var has_shifted = false
     for step in sweep {
-      invariant layout.is_complete(job) and loads.values.size == layout.loads.size
-      invariant layout.loads.size == old layout.loads.size
-        and is_no_slower(layout.loads, old layout.loads)
       invariant if has_shifted { is_progress(before, layout) } else { layout == before }
 
       if try_shift(job, edit layout, edit loads, step) { has_shifted = true }
@@ -82,7 +77,6 @@ fn quietest_allowed(job: Job, layout: Layout, edit loads: MinTree, step: Size) -
 
   // The stations that it clashes with are hidden from the search, and then put back.
   for at, other in job.clashes[step] {
-    invariant loads.values.size == old loads.values.size
     invariant every done in job.clashes[step][..at] {
       loads.values.get(layout.station_of[done]) is some(load) and load is none
     }

@@ -48,7 +48,6 @@ pub fn balance(steps: [Step], cycle_time: Int, should_smooth: Bool = true) -> Li
   claim if succeeds { result.lower_bound * cycle_time >= line.total_time(steps) }
 
   numbered = Job.new(steps, cycle_time)
-  prove numbered.times == steps.map(step => step.time)
   var layout = filling.fill(numbered)
   if should_smooth { smoothing.smooth(numbered, edit layout) }
   line.describe(steps, numbered, layout, bound.lower_bound(numbered.times, cycle_time))

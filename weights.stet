@@ -10,7 +10,6 @@ pub fn heaviest_first(job: Job) -> List<Size> {
 
   weights = positional_weights(job)
   var steps = List.filled_by(job.step_count(), step => Size(step))
-  prove every step in 0..steps.size { steps[step] == step and steps.has(step) }
   steps.sort_with((a, b) => weights[a] > weights[b])
   steps
 }

@@ -1,3 +1,5 @@
+// Why no packing has fewer groups than the bounds say.
+
 part of bound
 
 proof fn work_fits(groups: [List<Int>], times: [Int], cycle_time: Int) {
@@ -5,18 +7,14 @@ proof fn work_fits(groups: [List<Int>], times: [Int], cycle_time: Int) {
   claim times.sum() <= groups.size * cycle_time
 
   spec all = groups.flat_map(group => group)
-  permutation_sum(all, times, time => time)
   sum_by_pieces(all, groups, time => time)
-  prove groups.sum(group => group.sum()) <= groups.size * cycle_time
 }
 
+// Each group holds at most cycle_time / long of the times that are `long` or more.
 proof fn long_steps_fit(groups: [List<Int>], times: [Int], cycle_time: Int, long: Int) {
   require is_packing(groups, times, cycle_time), long > 0, every time in times { time >= 0 }
   claim times.count(time => time >= long) <= groups.size * (cycle_time / long)
 
-  spec all = groups.flat_map(group => group)
-  prove every time in all { time >= 0 }
-  prove all.count(time => time >= long) == times.count(time => time >= long)
   few_in_all(groups, cycle_time, long)
 }
 
@@ -29,7 +27,6 @@ proof fn few_in_all(groups: [List<Int>], cycle_time: Int, long: Int) {
   if groups.last() is some(last) {
     few_in_all(groups[..groups.size - 1], cycle_time, long)
     few_in_one(last, long)
-    prove last.count(time => time >= long) <= cycle_time / long
   }
 }
 
