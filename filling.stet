@@ -2,7 +2,7 @@
 // step that's ready, fits, and is compatible with those already there.
 
 import ./job { Job }
-import ./layout { Layout, work_at }
+import ./layout { Layout }
 import ./ready { ReadySteps }
 import ./weights
 

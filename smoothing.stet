@@ -45,7 +45,7 @@ fn try_shift(job: Job, edit layout: Layout, edit loads: MinTree, step: Size) -> 
 
   source = layout.station_of[step]
   time = job.times[step]
-  target = quietest_allowed(job, layout, edit loads, step) else return false
+  target = quietest_allowed(job, layout, edit loads, step)
   if not helps(time, layout.loads[source], layout.loads[target], is_later: target > source) {
     return false
   }
@@ -67,10 +67,10 @@ fn helps(time: Int, source_load: Int, target_load: Int, is_later: Bool) -> Bool 
 // Of the stations where a step would be in order and clash with nothing, returns the one with the
 // least load, which may be the step's own. A tie goes to the last, since a step that went to the
 // first would creep down a long line, a sweep at a time.
-fn quietest_allowed(job: Job, layout: Layout, edit loads: MinTree, step: Size) -> Size? {
+fn quietest_allowed(job: Job, layout: Layout, edit loads: MinTree, step: Size) -> Size {
   proved require layout.is_complete(job) and step < job.times.size
   claim loads.values.size == old loads.values.size
-  claim if result is some(station) { layout.allows(job, step, station) }
+  claim layout.allows(job, step, result)
 
   (earliest, latest) = window(job, layout, step)
   if earliest == latest { return earliest }
@@ -84,7 +84,7 @@ fn quietest_allowed(job: Job, layout: Layout, edit loads: MinTree, step: Size) -
     loads.set(layout.station_of[other], none)
   }
 
-  quietest = loads.find_least(earliest, latest + 1)
+  quietest = loads.find_least(earliest, latest + 1) else panic("a step's own station is allowed")
   for other in job.clashes[step] {
     station = layout.station_of[other]
     loads.set(station, layout.loads[station])
