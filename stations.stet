@@ -35,6 +35,11 @@ pub fn balance(steps: [Step], cycle_time: Int, should_smooth: Bool = true) -> Li
   // The loads, the idle times and the pace setter are right.
   claim if succeeds { result.has_true_figures(cycle_time) }
 
+  // The pace is the largest load.
+  claim if succeeds {
+    result.pace() == (result.stations.map(station => station.load).max() else 0)
+  }
+
   // However the steps are grouped within the cycle time, there are at least `lower_bound` groups.
   claim if succeeds {
     every groups: List<List<Int>> {
