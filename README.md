@@ -1,2 +1,65 @@
 # stations
-Divides dependent steps among a line of stations, so that no station takes longer than the cycle time.
+A Stet package that divides dependent steps among a line of stations, so that no station takes longer than the cycle time. It fills one station after another with the ready steps that have the most work depending on them (the ranked positional weight method), and then shifts steps to smooth the loads. That's a heuristic, so it also gives a lower bound: if the line has that many stations, none has fewer.
+
+## Using it
+Add it to your project with `stet add PATH/TO/THIS/FOLDER kitchen/stations`.
+
+```stet
+import kitchen/stations { Step }
+
+fn main() {
+  steps = [
+    Step { name: "chop", time: 4 },
+    Step { name: "fry", time: 5, after: ["chop"] },
+    Step { name: "whip cream", time: 1, apart_from: ["fry"] },
+    Step { name: "plate", time: 2, after: ["fry", "whip cream"] },
+  ]
+
+  line = stations.balance(steps, cycle_time: 10)
+  for station in line.stations {
+    names = station.steps.map(step => step.name).join(", ")
+    Console.print("{names}: {station.idle_time} idle")
+  }
+
+  Console.print("pace {line.pace()}, and at least {line.lower_bound} stations are needed")
+}
+```
+```
+chop, fry: 1 idle
+whip cream, plate: 7 idle
+pace 9, and at least 2 stations are needed
+```
+
+Times are whole numbers in any one unit, and may be 0. `after` names the steps that have to come first, and `apart_from` those that can't share the station (one of a pair is enough). List the steps in any order: it only breaks ties, in favor of the earlier step. Pass `should_smooth: false` to get the line as it was first filled.
+
+| A `Line` has | Which is |
+|-|-|
+| `stations` | The stations in order, each with its `steps` in an order to do them in, its `load` and its `idle_time` |
+| `idle_time` | The idle time of all stations in one cycle, as an i128 |
+| `pace_setter` | The index of the slowest station, or of the first if several tie. With no steps there are no stations, and it's none |
+| `pace()` | That station's load, which is the shortest cycle time that this line could keep |
+| `lower_bound` | A number of stations that no line can do without. It goes by the times alone, so there may be no line with as few |
+
+`balance` fails with a `Problem`, which prints as a message, if the cycle time isn't positive, a step's time is negative or longer than the cycle, two steps share a name, a name is unknown, a step is kept apart from itself, or steps depend on each other in a circle. Names have to match exactly.
+
+[demo/main.stet](demo/main.stet) draws a sandwich counter before and after smoothing. Build it with `stet build demo/main.stet -o tmp/demo`, and run `tmp/demo`.
+
+There's no limit on the number of steps, but the time to rank them grows with its square. Balancing 100,000 steps took from 0.3 to 4 seconds, depending on how they were linked, and about 50 MB.
+
+## What's proved
+For every line that `balance` returns (the claims are in [stations.stet](stations.stet)):
+- Each step is at exactly one station, once, and nothing else is.
+- Everything that a step depends on is at an earlier station, or earlier at its own.
+- No station's steps take longer than the cycle time, and none holds two steps that are to be kept apart.
+- The loads, the idle times, the pace and the pace setter are those of the stations' steps.
+- The smoothed line has the same number of stations as the unsmoothed one, and its pace is no slower.
+- No way of grouping the steps within the cycle time has fewer stations than the lower bound, which is at least the total time over the cycle time.
+
+It's also proved that smoothing ends, and that input with none of the faults above can only be refused as circular.
+
+## What's only tested
+- That input is refused as circular only if it has a circle, and that each refusal names the right steps.
+- That `balance` doesn't panic. It checks at run time that each new station gets a step, and indexes and sums are guarded.
+- That the weights are right and the heaviest step that can go in is the one chosen. Both are compared with a plain version.
+- That no station is empty, and that after smoothing no single shift would bring two loads closer together.
+- The running time, by [test/large.stet](test/large.stet), which prints it.
