@@ -1,6 +1,6 @@
 // A slow, plain version of the package, written from the spec's words. It works on names, and calls
 // none of the package's code.
-import ./job { Step }
+import ./job { Problem, Step }
 
 // The time of the step and of all the work that depends on it.
 pub fn weight(steps: [Step], step: Step) -> i128 {
@@ -80,3 +80,45 @@ pub fn has_helpful_shift(stations: [List<Step>]) -> Bool {
 
   false
 }
+
+// Whether the input has none of the faults that README.md lists.
+pub fn is_acceptable(steps: [Step], cycle_time: Int) -> Bool {
+  cycle_time > 0 and not has_circle(steps) and steps.all(step => {
+    0 <= step.time <= cycle_time
+      and count_named(steps, step.name) == 1
+      and (step.after + step.apart_from).all(name => count_named(steps, name) > 0)
+      and not step.apart_from.has(step.name)
+  })
+}
+
+// Takes out ready steps for as long as there are any. Only a circle leaves some behind.
+fn has_circle(steps: [Step]) -> Bool {
+  var left = copy steps
+  while left.find_where(step => is_ready(step, left)) is some(at) { _ = left.remove(at) }
+  not left.is_empty()
+}
+
+// Whether what the problem says of the input is true.
+pub fn is_true(problem: Problem, steps: [Step], cycle_time: Int) -> Bool {
+  match problem {
+    :cycle_time_not_positive => cycle_time <= 0
+    :duplicate_name(name) => count_named(steps, name) > 1
+    :negative_time(name) => steps.any(step => step.name == name and step.time < 0)
+    :longer_than_cycle(name) => steps.any(step => step.name == name and step.time > cycle_time)
+    :unknown_name(name, unknown) => count_named(steps, unknown) == 0
+      and steps.any(step => step.name == name and (step.after + step.apart_from).has(unknown))
+    :apart_from_itself(name) => steps.any(step => step.name == name and step.apart_from.has(name))
+    :circular(names) => is_circle(names, steps)
+  }
+}
+
+fn is_circle(names: [Text], steps: [Step]) -> Bool {
+  for at, name in names {
+    next = names[(at + 1) % names.size]
+    if not steps.any(step => step.name == name and step.after.has(next)) { return false }
+  }
+
+  names.size > 0 and Set.of(names).size == names.size
+}
+
+fn count_named(steps: [Step], name: Text) -> Int { steps.count(step => step.name == name) }

@@ -24,6 +24,45 @@ pub fn sample(seed: u64, max_steps: Size) -> Sample {
   Sample { steps, cycle_time: longest + rng.below(2 * longest) }
 }
 
+pub type Flaw =
+  | no_cycle_time
+  | repeated_name
+  | negative_time
+  | long_step
+  | unknown_need
+  | unknown_clash
+  | clash_with_itself
+  | circle
+
+// Gives a random step of the sample this flaw. The sample has to have a step.
+pub fn Sample.spoil(edit self, flaw: Flaw, edit rng: random.Rng) {
+  at = rng.below(@steps.size)
+  name = copy @steps[at].name
+  match flaw {
+    :no_cycle_time => @cycle_time = -rng.below(3)
+    :repeated_name => @steps.insert(rng.below(@steps.size + 1), Step { name, time: 0 })
+    :negative_time => @steps[at].time = -1 - rng.below(3)
+    :long_step => @steps[at].time = @cycle_time + 1 + rng.below(3)
+    :unknown_need => insert_anywhere(edit @steps[at].after, name.upper_ascii(), edit rng)
+    :unknown_clash => insert_anywhere(edit @steps[at].apart_from, "{name} ", edit rng)
+    :clash_with_itself => insert_anywhere(edit @steps[at].apart_from, name, edit rng)
+    :circle => {
+      // Follows needs back from the step, and has the one where that stops depend on it.
+      var earliest = at
+      for _ in 0..@steps.size {
+        need = rng.choice(@steps[earliest].after) else break
+        earliest = @steps.find_where(step => step.name == need) else break
+      }
+
+      insert_anywhere(edit @steps[earliest].after, name, edit rng)
+    }
+  }
+}
+
+fn insert_anywhere(edit names: List<Text>, take name: Text, edit rng: random.Rng) {
+  names.insert(rng.below(names.size + 1), name)
+}
+
 fn pick_names(edit rng: random.Rng, steps: [Step], max_count: Int) -> List<Text> {
   var names = List<Text>()
   for _ in 0..rng.below(max_count + 1) {

@@ -1,5 +1,6 @@
+import random
 import ./model
-import ./samples { sample }
+import ./samples { Flaw, sample }
 
 fn names(result: Line) -> List<Text> {
   result.stations.map(station => station.steps.map(step => step.name).join(" "))
@@ -69,6 +70,58 @@ test "the largest times don't overflow" {
 }
 
 test "a refusal reaches the caller" { expect balance(jackson(), 6) fails :longer_than_cycle("d") }
+
+// Expects a valid line if the input is acceptable, and otherwise a refusal that's true of it.
+fn expect_right_answer(steps: [Step], cycle_time: Int) {
+  result = balance(steps, cycle_time) catch problem {
+    expect not model.is_acceptable(steps, cycle_time)
+    expect model.is_true(problem, steps, cycle_time)
+    return
+  }
+
+  expect model.is_acceptable(steps, cycle_time)
+  expect model.is_valid(result.stations.map(station => station.steps), steps, cycle_time)
+}
+
+test "a flaw in any step is refused, and the refusal is true" (seed: u64, others: List<Flaw>) {
+  var given = sample(seed, 40), rng = random.new(seed)
+  if given.steps.is_empty() { return }
+  given.spoil(each(Flaw.all), edit rng)
+  expect not model.is_acceptable(given.steps, given.cycle_time)
+  expect_right_answer(given.steps, given.cycle_time)
+
+  // With several flaws, it may report any one.
+  for flaw in others.first_items(3) { given.spoil(flaw, edit rng) }
+  expect_right_answer(given.steps, given.cycle_time)
+}
+
+test "of all the ways to link four steps, just those with a circle are refused" {
+  labels: List<Text> = ["a", "b", "c", "d"]
+  var accepted = 0
+  for links in 0..1 << 12 {
+    var steps = labels.map(name => Step { name, time: 1 }), bits = links
+    for edit step in steps {
+      for other in labels {
+        if other == step.name { continue }
+        if bits % 2 == 1 { step.after.push(other) }
+        bits /= 2
+      }
+    }
+
+    expect_right_answer(steps, 2)
+    accepted += Int(model.is_acceptable(steps, 2))
+  }
+
+  // That's the number of directed acyclic graphs on four labeled nodes.
+  expect accepted == 543
+}
+
+test "any steps and cycle time get a valid line or a true refusal" (
+  steps: List<Step>,
+  cycle_time: Int,
+) {
+  expect_right_answer(steps, cycle_time)
+}
 
 test "every line keeps the rules, and its figures are its own" (seed: u64) {
   given = sample(seed, 40)
