@@ -1,6 +1,6 @@
 // Checks the caller's steps, and replaces their names with numbers for the other modules.
 
-import graph
+import ./ordering { are_links }
 
 // One piece of work that can't be split between stations.
 pub data Step {
@@ -194,12 +194,10 @@ fn reverse_links(links: [List<Size>]) -> List<List<Size>> {
 }
 
 fn sort_by_dependency(steps: [Step], needs: [List<Size>]) -> List<Size> fails Problem {
-  dependencies = graph.Graph.of(needs, (edges, needed) => for step in needed { edges.add(step) })
-  order = dependencies.reverse_toposort() catch circle {
-    fail :circular(circle.nodes.map(step => steps[step].name))
-  }
+  proved require are_links(needs, steps.size)
+  claim if succeeds { ordering.is_dependency_order(result, needs) }
 
-  order.map(step => Size(step))
+  ordering.sort(needs) catch circle { fail :circular(circle.steps.map(step => steps[step].name)) }
 }
 
 // Whether nothing is wrong with the input, unless its steps depend on each other in a circle.
@@ -263,13 +261,6 @@ spec fn are_clashes(links: [List<Size>], step_count: Int) -> Bool {
 spec fn are_numbers_of(numbers: [Size], names: [Text], steps: [Step]) -> Bool {
   numbers.size == names.size
     and every at, number in numbers { number < steps.size and steps[number].name == names[at] }
-}
-
-// Whether there's a list for each step, and it only has numbers of steps.
-spec fn are_links(links: [List<Size>], step_count: Int) -> Bool {
-  links.size == step_count and every targets in links {
-    every target in targets { target < step_count }
-  }
 }
 
 // Whether each link from a to b has one from b to a in `back`.
