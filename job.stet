@@ -1,5 +1,7 @@
 // Checks the caller's steps, and replaces their names with numbers for the other modules.
 
+part proofs/job
+
 import ./ordering { are_links }
 
 // One piece of work that can't be split between stations.
@@ -61,7 +63,8 @@ pub type Job {
 
 pub fn Job.new(steps: [Step], cycle_time: Int) -> Job fails Problem {
   claim if succeeds { result.cycle_time == cycle_time and result.stands_for(steps) }
-  claim if is_well_formed(steps, cycle_time) { succeeds or fails :circular(_) }
+  claim succeeds == (is_well_formed(steps, cycle_time) and not has_circle(steps))
+  claim if fails problem { problem.is_true_of(steps, cycle_time) }
 
   if cycle_time <= 0 { fail :cycle_time_not_positive }
   times = checked_times(steps, cycle_time)
@@ -80,7 +83,8 @@ pub fn Job.new(steps: [Step], cycle_time: Int) -> Job fails Problem {
 pub fn Job.step_count(self) -> Size { @times.size }
 
 fn checked_times(steps: [Step], cycle_time: Int) -> List<Int> fails Problem {
-  claim if every step in steps { 0 <= step.time <= cycle_time } { succeeds }
+  claim succeeds == every step in steps { 0 <= step.time <= cycle_time }
+  claim if fails problem { problem.is_true_of(steps, cycle_time) }
   claim if succeeds {
     result.size == steps.size
       and every i, time in result { time == steps[i].time and 0 <= time <= cycle_time }
@@ -97,6 +101,9 @@ fn checked_times(steps: [Step], cycle_time: Int) -> List<Int> fails Problem {
 fn number_by_name(steps: [Step]) -> Map<Text, Size> fails Problem {
   claim if has_distinct_names(steps) { succeeds }
   claim if succeeds { is_numbering(result, steps) and has_distinct_names(steps) }
+  claim if fails problem {
+    problem is :duplicate_name(name) and is_repeated(name, steps)
+  }
 
   var numbers = Map<Text, Size>()
   for number, step in steps {
@@ -109,7 +116,11 @@ fn number_by_name(steps: [Step]) -> Map<Text, Size> fails Problem {
 
 fn find_needs(steps: [Step], numbers: Map<Text, Size>) -> List<List<Size>> fails Problem {
   proved require is_numbering(numbers, steps)
-  claim if every step in steps { are_known(step.after, steps) } { succeeds }
+  claim succeeds == every step in steps { are_known(step.after, steps) }
+  claim if fails problem {
+    problem is :unknown_name(step, name) and is_unknown(step, name, steps)
+  }
+
   claim if succeeds {
     are_links(result, steps.size) and has_all_needs(result, steps)
   }
@@ -127,10 +138,16 @@ fn find_needs(steps: [Step], numbers: Map<Text, Size>) -> List<List<Size>> fails
 
 fn find_clashes(steps: [Step], numbers: Map<Text, Size>) -> List<List<Size>> fails Problem {
   proved require is_numbering(numbers, steps)
-  claim if every step in steps {
+  claim succeeds == every step in steps {
     are_known(step.apart_from, steps) and not step.apart_from.has(step.name)
-  } {
-    succeeds
+  }
+
+  claim if fails problem {
+    match problem {
+      :unknown_name(step, name) => is_unknown(step, name, steps)
+      :apart_from_itself(name) => avoids_itself(name, steps)
+      else => false
+    }
   }
 
   claim if succeeds {
@@ -153,7 +170,13 @@ fn find_clashes(steps: [Step], numbers: Map<Text, Size>) -> List<List<Size>> fai
 }
 
 fn look_up(numbers: Map<Text, Size>, names: [Text], named_by: Str) -> List<Size> fails Problem {
-  claim if every name in names { numbers.has(name) } { succeeds }
+  claim if fails problem {
+    problem is :unknown_name(step, name)
+      and step == named_by
+      and names.has(name)
+      and not numbers.has(name)
+  }
+
   claim if succeeds {
     result.size == names.size and every at, name in names { numbers.get(name) == result[at] }
   }
@@ -195,9 +218,71 @@ fn reverse_links(links: [List<Size>]) -> List<List<Size>> {
 
 fn sort_by_dependency(steps: [Step], needs: [List<Size>]) -> List<Size> fails Problem {
   proved require are_links(needs, steps.size)
-  claim if succeeds { ordering.is_dependency_order(result, needs) }
+    and has_all_needs(needs, steps)
+    and has_distinct_names(steps)
+  claim if succeeds {
+    ordering.is_dependency_order(result, needs) and not has_circle(steps)
+  }
 
-  ordering.sort(needs) catch circle { fail :circular(circle.steps.map(step => steps[step].name)) }
+  claim if fails problem {
+    problem is :circular(names) and is_circle(names, steps) and has_circle(steps)
+  }
+
+  order = ordering.sort(needs) catch circle {
+    fail :circular(circle.steps.map(step => steps[step].name))
+  }
+
+  prove every names: List<Text> { not is_circle(names, steps) } by {
+    order_rules_out_circle(order, needs, steps, names)
+  }
+
+  order
+}
+
+// Whether what the problem says of the input is so.
+pub spec fn Problem.is_true_of(self, steps: [Step], cycle_time: Int) -> Bool {
+  match self {
+    :cycle_time_not_positive => cycle_time <= 0
+    :duplicate_name(name) => is_repeated(name, steps)
+    :negative_time(name) => any step in steps { step.name == name and step.time < 0 }
+    :longer_than_cycle(name) => any step in steps { step.name == name and step.time > cycle_time }
+    :unknown_name(step, name) => is_unknown(step, name, steps)
+    :apart_from_itself(name) => avoids_itself(name, steps)
+    :circular(names) => is_circle(names, steps)
+  }
+}
+
+spec fn is_repeated(name: Text, steps: [Step]) -> Bool {
+  any j in 0..steps.size {
+    any i in 0..j { steps[i].name == name and steps[j].name == name }
+  }
+}
+
+// Whether the step `named_by` refers to this name, and no step has it.
+spec fn is_unknown(named_by: Text, name: Text, steps: [Step]) -> Bool {
+  (every step in steps { step.name != name }) and any step in steps {
+    step.name == named_by and (step.after.has(name) or step.apart_from.has(name))
+  }
+}
+
+spec fn avoids_itself(name: Text, steps: [Step]) -> Bool {
+  any step in steps { step.name == name and step.apart_from.has(name) }
+}
+
+pub spec fn has_circle(steps: [Step]) -> Bool {
+  any names: List<Text> { is_circle(names, steps) }
+}
+
+// Whether these are different steps, each comes after the next, and the last comes after the first.
+spec fn is_circle(names: [Text], steps: [Step]) -> Bool {
+  names.size > 0
+    and names.all_distinct(name => name)
+    and (every at in 1..names.size { comes_after(names[at - 1], names[at], steps) })
+    and comes_after(names[names.size - 1], names[0], steps)
+}
+
+spec fn comes_after(name: Text, need: Text, steps: [Step]) -> Bool {
+  any step in steps { step.name == name and step.after.has(need) }
 }
 
 // Whether nothing is wrong with the input, unless its steps depend on each other in a circle.

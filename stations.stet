@@ -17,8 +17,11 @@ pub type Station = line.Station
 // Fills stations with the steps that have the most work depending on them, and then shifts steps to
 // smooth the loads. The steps can be listed in any order, and that order only breaks ties.
 pub fn balance(steps: [Step], cycle_time: Int, should_smooth: Bool = true) -> Line fails Problem {
-  // Sensible input isn't refused, unless for a circle. Finding those is only tested.
-  claim if job.is_well_formed(steps, cycle_time) { succeeds or fails :circular(_) }
+  // All sound input is accepted, and all other input is refused.
+  claim succeeds == (job.is_well_formed(steps, cycle_time) and not job.has_circle(steps))
+
+  // The steps that a refusal names have the fault that it says they have.
+  claim if fails problem { problem.is_true_of(steps, cycle_time) }
 
   // Every step is at exactly one station, once.
   claim if succeeds { line.has_each_once(result.stations, steps) }
