@@ -5,7 +5,7 @@ part proofs/bound
 pub fn lower_bound(times: [Int], cycle_time: Int) -> Int {
   require cycle_time > 0
   proved require every time in times { 0 <= time <= cycle_time }
-  claim result * cycle_time >= times.sum()
+  claim is_least_with_room(result, times, cycle_time)
   claim every groups: List<List<Int>> {
     if is_packing(groups, times, cycle_time) { groups.size >= result }
   }
@@ -19,7 +19,7 @@ pub fn lower_bound(times: [Int], cycle_time: Int) -> Int {
 // All the work has to fit in the stations' time.
 fn by_total_work(times: [Int], cycle_time: Int) -> Int {
   proved require cycle_time > 0 and every time in times { time >= 0 }
-  claim result * cycle_time >= times.sum()
+  claim (result - 1) * cycle_time < times.sum() <= result * cycle_time
   claim every groups: List<List<Int>> {
     if is_packing(groups, times, cycle_time) { groups.size >= result }
   } by {
@@ -35,6 +35,9 @@ fn by_total_work(times: [Int], cycle_time: Int) -> Int {
 // time or longer. This tries each step's time.
 fn by_long_steps(times: [Int], cycle_time: Int) -> Int {
   proved require every time in times { 0 <= time <= cycle_time }
+  claim result >= 0 and every time in times { holds_long_steps(result, times, cycle_time, time) }
+  claim result == 0
+    or any time in times { not holds_long_steps(result - 1, times, cycle_time, time) }
   claim every groups: List<List<Int>> {
     if is_packing(groups, times, cycle_time) { groups.size >= result }
   }
@@ -42,6 +45,11 @@ fn by_long_steps(times: [Int], cycle_time: Int) -> Int {
   ascending = times.sorted()
   var bound = 0
   for at, time in ascending {
+    invariant bound >= 0
+      and every done in ascending[..at] { holds_long_steps(bound, times, cycle_time, done) }
+    invariant bound == 0
+      or any long in times { not holds_long_steps(bound - 1, times, cycle_time, long) }
+
     if time == 0 { continue }
     needed = (ascending.size - at).ceil_div(cycle_time / time)
     prove times.count(other => other >= time) >= ascending.size - at by {
@@ -54,6 +62,15 @@ fn by_long_steps(times: [Int], cycle_time: Int) -> Int {
       long_steps_fit(groups, times, cycle_time, time)
     }
 
+    // Of several equal times, the first is the one that counts them all.
+    prove if at == 0 or ascending[at - 1] < time {
+      holds_long_steps(needed, times, cycle_time, time)
+    } by {
+      only_rest_is_no_less(ascending, at)
+    }
+
+    prove not holds_long_steps(needed - 1, times, cycle_time, time)
+
     bound = max(bound, needed)
   }
 
@@ -64,4 +81,20 @@ fn by_long_steps(times: [Int], cycle_time: Int) -> Int {
 pub spec fn is_packing(groups: [List<Int>], times: [Int], cycle_time: Int) -> Bool {
   is_permutation(groups.flat_map(group => group), times)
     and every group in groups { group.sum() <= cycle_time }
+}
+
+// Whether this is the least number of stations that passes each of the bound's three tests.
+pub spec fn is_least_with_room(stations: Int, times: [Int], cycle_time: Int) -> Bool {
+  has_room(stations, times, cycle_time) and not has_room(stations - 1, times, cycle_time)
+}
+
+spec fn has_room(stations: Int, times: [Int], cycle_time: Int) -> Bool {
+  times.sum() <= stations * cycle_time
+    and (every time in times { holds_long_steps(stations, times, cycle_time, time) })
+    and (times.is_empty() or stations >= 1)
+}
+
+// Whether that many stations would hold the steps that take `long` or more, if each took just that.
+spec fn holds_long_steps(stations: Int, times: [Int], cycle_time: Int, long: Int) -> Bool {
+  long <= 0 or times.count(time => time >= long) <= stations * (cycle_time / long)
 }

@@ -122,3 +122,25 @@ fn is_circle(names: [Text], steps: [Step]) -> Bool {
 }
 
 fn count_named(steps: [Step], name: Text) -> Int { steps.count(step => step.name == name) }
+
+// The bound that NOTES.md gives. It deals out the long steps, as if each were as short as the
+// shortest of them, and counts the stations that they take.
+pub fn lower_bound(times: [Int], cycle_time: Int) -> Int {
+  var bound = min(times.size, 1)
+  while bound * cycle_time < times.sum() { bound += 1 }
+  for long in times {
+    var stations = 1, room = cycle_time
+    for _ in 0..times.count(time => time >= long) {
+      if room < long {
+        stations += 1
+        room = cycle_time
+      }
+
+      room -= long
+    }
+
+    bound = max(bound, stations)
+  }
+
+  bound
+}

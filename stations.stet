@@ -55,6 +55,11 @@ pub fn balance(steps: [Step], cycle_time: Int, should_smooth: Bool = true) -> Li
   // The bound is no weaker than the total time over the cycle time.
   claim if succeeds { result.lower_bound * cycle_time >= line.total_time(steps) }
 
+  // It's the one that NOTES.md gives, which also counts the long steps.
+  claim if succeeds {
+    bound.is_least_with_room(result.lower_bound, steps.map(step => step.time), cycle_time)
+  }
+
   numbered = Job.new(steps, cycle_time)
   var layout = filling.fill(numbered)
   if should_smooth { smoothing.smooth(numbered, edit layout) }

@@ -137,6 +137,8 @@ test "every line keeps the rules, and its figures are its own" (seed: u64) {
   expect result.pace() == (loads.max() else 0)
   expect result.pace_setter == loads.find(result.pace())
   expect result.lower_bound <= groups.size
+  expect result.lower_bound
+    == model.lower_bound(given.steps.map(step => step.time), given.cycle_time)
 }
 
 test "smoothing keeps the stations, and leaves no shift that would help" (seed: u64) {

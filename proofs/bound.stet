@@ -39,3 +39,8 @@ proof fn rest_is_no_less(ascending: [Int], at: Int) {
   require 0 <= at < ascending.size, every i in at..ascending.size { ascending[i] >= ascending[at] }
   claim ascending.count(time => time >= ascending[at]) >= ascending.size - at
 }
+
+proof fn only_rest_is_no_less(ascending: [Int], at: Int) {
+  require 0 <= at < ascending.size, every i in 0..at { ascending[i] < ascending[at] }
+  claim ascending.count(time => time >= ascending[at]) <= ascending.size - at
+}
