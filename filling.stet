@@ -1,6 +1,8 @@
 // The ranked positional weight method. It fills one station at a time, always with the heaviest
 // step that's ready, fits, and is compatible with those already there.
 
+part proofs/filling
+
 import ./job { Job }
 import ./layout { Layout }
 import ./ready { ReadySteps }
@@ -10,16 +12,13 @@ pub fn fill(job: Job) -> Layout {
   claim result.is_complete(job)
 
   var filler = Filler.new(job)
-  for step in 0..job.step_count() { filler.offer(job, step) }
-
   while filler.layout.order.size < job.step_count() {
+    invariant filler.is_sound(job) and filler.offers_all_but(job, [])
+    invariant every station in 0..filler.layout.loads.size { filler.layout.is_in_use(station) }
     decreases job.step_count() - filler.layout.order.size
 
-    placed_before = filler.layout.order.size
+    proof some_step_is_ready(filler, job)
     filler.fill_station(job)
-    if filler.layout.order.size <= placed_before {
-      panic("with no circle some step is ready, and any step fits an empty station")
-    }
   }
 
   proof pigeonhole_in_range(filler.layout.order, step => step, 0, job.step_count())
@@ -38,38 +37,56 @@ type Filler {
 }
 
 fn Filler.new(job: Job) -> Filler {
-  claim result.is_sound(job)
+  claim result.is_sound(job) and result.offers_all_but(job, []) and result.layout.loads.is_empty()
 
   count = job.step_count()
-  Filler {
+  var filler = Filler {
     layout: Layout { order: [], station_of: List.filled(count, Size(0)), loads: [] },
     is_placed: List.filled(count, false),
     needs_met: List.filled(count, Size(0)),
     barred_from: List<Size?>.filled(count, none),
     ready: ReadySteps.new(weights.heaviest_first(job)),
   }
+
+  for step in 0..count {
+    invariant every done in 0..step { filler.offers(job, done) }
+
+    filler.offer(job, step)
+  }
+
+  filler
 }
 
 // Opens a station at the end of the line, and adds steps until no more can go in.
 fn Filler.fill_station(edit self, job: Job) {
-  proved require @is_sound(job)
-  claim @is_sound(job)
+  proved require @is_sound(job) and @offers_all_but(job, [])
+  proved require any step in 0..job.times.size { @can_place(job, step) }
+  claim @is_sound(job) and @offers_all_but(job, [])
+  claim @layout.loads.size == old @layout.loads.size + 1 and @layout.extends(old @layout)
+  claim @layout.order.size > old @layout.order.size and @layout.is_in_use(old @layout.loads.size)
 
   station = @layout.loads.size
   @layout.loads.push(0)
   var set_aside = List<Size>()
   while @ready.pop_fitting(job.cycle_time - @layout.loads[station]) is some(step) {
     invariant @is_sound(job) and @layout.loads.size == station + 1
+    invariant @offers_all_but(job, set_aside) and @layout.extends(old @layout)
+    invariant every aside in set_aside { aside < job.times.size and @barred_from[aside] == station }
+    invariant if @layout.order.size == old @layout.order.size {
+      @layout.order == old @layout.order and @layout.loads[station] == 0 and set_aside.is_empty()
+    } else {
+      @layout.is_in_use(station)
+    }
 
     if @barred_from[step] == station {
       set_aside.push(step)
     } else {
       @place(job, step, station)
-      for follower in job.followers[step] { @offer(job, follower) }
+      @offer_each(job, job.followers[step])
     }
   }
 
-  for step in set_aside { @offer(job, step) }
+  @offer_each(job, set_aside)
 }
 
 fn Filler.place(edit self, job: Job, step: Size, station: Size) {
@@ -95,10 +112,23 @@ fn bar(edit barred_from: List<Size?>, steps: [Size], station: Size) {
   for step in steps { barred_from[step] = station }
 }
 
+fn Filler.offer_each(edit self, job: Job, steps: [Size]) {
+  proved require @is_sound(job) and every step in steps { step < job.times.size }
+  claim @is_sound(job) and @layout == old @layout and @barred_from == old @barred_from
+  claim every step in 0..job.times.size {
+    if steps.has(step) or (old self).offers(job, step) { @offers(job, step) }
+  }
+
+  for step in steps { @offer(job, step) }
+}
+
 // Makes a step ready, if it's still to be placed and all that it needs has been.
 fn Filler.offer(edit self, job: Job, step: Size) {
-  proved require @is_sound(job)
-  claim @is_sound(job) and @layout == old @layout
+  proved require @is_sound(job) and step < job.times.size
+  claim @is_sound(job) and @layout == old @layout and @barred_from == old @barred_from
+  claim every other in 0..job.times.size {
+    if other == step or (old self).offers(job, other) { @offers(job, other) }
+  }
 
   needs = job.needs[step]
   var met = @needs_met[step]
@@ -113,6 +143,7 @@ spec fn Filler.is_sound(self, job: Job) -> Bool {
     and @knows_placed(job)
     and @knows_needs_met(job)
     and @knows_bars(job)
+    and @bars_only_clashes(job)
     and @offers_only_ready(job)
 }
 
@@ -134,6 +165,21 @@ spec fn Filler.knows_bars(self, job: Job) -> Bool {
       every other in job.clashes[step] { @barred_from[other] == @layout.station_of[step] }
     }
   }
+}
+
+spec fn Filler.bars_only_clashes(self, job: Job) -> Bool {
+  @barred_from.size == job.times.size and every step, latest in @barred_from {
+    if latest is some(station) { @layout.has_clash_at(job, step, station) }
+  }
+}
+
+spec fn Filler.offers_all_but(self, job: Job, set_aside: [Size]) -> Bool {
+  every step in 0..job.times.size { set_aside.has(step) or @offers(job, step) }
+}
+
+// Whether the step is among the ready ones, if it should be.
+spec fn Filler.offers(self, job: Job, step: Size) -> Bool {
+  not @can_place(job, step) or @ready.time_of(step) is not none
 }
 
 spec fn Filler.offers_only_ready(self, job: Job) -> Bool {

@@ -60,6 +60,7 @@ pub type Job {
   claim are_links(@needs, @times.size) and are_links(@followers, @times.size)
   claim is_reversed_in(@needs, @followers) and is_reversed_in(@followers, @needs)
   claim are_clashes(@clashes, @times.size)
+  claim ordering.is_dependency_order(@dependency_order, @needs)
 
 pub fn Job.new(steps: [Step], cycle_time: Int) -> Job fails Problem {
   claim if succeeds { result.cycle_time == cycle_time and result.stands_for(steps) }

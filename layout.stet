@@ -1,5 +1,7 @@
 // Which station does each step, by number.
 
+part proofs/layout
+
 import ./job { Job }
 
 pub data Layout {
@@ -14,8 +16,10 @@ pub data Layout {
 pub fn Layout.shift(edit self, job: Job, step: Size, target: Size) {
   proved require @is_complete(job) and @allows(job, step, target) and target != @station_of[step]
   proved require @loads[target] + job.times[step] <= job.cycle_time
+  proved require job.times[step] < @loads[@station_of[step]]
   claim @is_complete(job)
 
+  proof has_company(@order, @station_of, job.times, step)
   source = @station_of[step]
   @station_of[step] = target
   @loads[source] -= job.times[step]
@@ -42,9 +46,34 @@ pub spec fn Layout.is_sound(self, job: Job) -> Bool {
     and every load in @loads { load <= job.cycle_time }
 }
 
-// Whether it's sound, and has every step.
+// Whether it's sound, and has every step and no empty station.
 pub spec fn Layout.is_complete(self, job: Job) -> Bool {
-  @is_sound(job) and every step in 0..job.times.size { @order.has(step) }
+  @is_sound(job)
+    and (every step in 0..job.times.size { @order.has(step) })
+    and every station in 0..@loads.size { @is_in_use(station) }
+}
+
+pub spec fn Layout.is_in_use(self, station: Int) -> Bool {
+  any step in @order { @station_of.get(step) == station }
+}
+
+// Whether a step that this one clashes with has been placed at the station.
+pub spec fn Layout.has_clash_at(self, job: Job, step: Size, station: Int) -> Bool {
+  step < job.times.size
+    and any other in job.clashes[step] { @order.has(other) and @station_of.get(other) == station }
+}
+
+// Whether it's the earlier layout, with any further steps at further stations.
+pub spec fn Layout.extends(self, earlier: Layout) -> Bool {
+  earlier.order.is_prefix_of(@order)
+    and earlier.loads.is_prefix_of(@loads)
+    and every step in @order {
+      if earlier.order.has(step) {
+        @station_of.get(step) == earlier.station_of.get(step)
+      } else {
+        @station_of.get(step) is some(station) and station >= earlier.loads.size
+      }
+    }
 }
 
 // Whether all its numbers refer to steps and stations that exist.

@@ -34,6 +34,7 @@ pub fn describe(steps: [Step], job: Job, layout: Layout, lower_bound: Int) -> Li
   claim has_each_once(result.stations, steps)
     and keeps_order(result.stations)
     and keeps_apart(result.stations)
+    and has_no_empty_station(result.stations)
   claim keeps_within(result.stations, job.cycle_time) and result.has_true_figures(job.cycle_time)
   claim result.lower_bound == lower_bound and result.stations.size == layout.loads.size
   claim every index, station in result.stations { station.load == layout.loads[index] }
@@ -54,6 +55,7 @@ fn list_stations(steps: [Step], job: Job, layout: Layout) -> List<Station> {
   claim has_each_once(result, steps)
   claim keeps_order(result)
   claim keeps_apart(result)
+  claim has_no_empty_station(result)
   claim has_loads(result, layout.loads, job.cycle_time)
   claim every station in result { station.load == total_time(station.steps) }
 
@@ -126,6 +128,10 @@ pub spec fn keeps_apart(stations: [Station]) -> Bool {
       every name in step.apart_from { not has_named(station.steps, name) }
     }
   }
+}
+
+pub spec fn has_no_empty_station(stations: [Station]) -> Bool {
+  every station in stations { not station.steps.is_empty() }
 }
 
 pub spec fn keeps_within(stations: [Station], cycle_time: Int) -> Bool {

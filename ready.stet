@@ -34,6 +34,12 @@ pub fn ReadySteps.add(edit self, step: Size, time: Int) {
 // Removes and returns the best step that takes no longer than `room`.
 pub fn ReadySteps.pop_fitting(edit self, room: Int) -> Size? {
   claim if result is some(step) { (old self).time_of(step) is some(time) and time <= room }
+  claim if result is none {
+    every step: Size {
+      if @time_of(step) is some(time) { time > room }
+    }
+  }
+
   claim every step: Size {
     @time_of(step) == if result == step { none } else { (old self).time_of(step) }
   }

@@ -100,6 +100,13 @@ fn window(job: Job, layout: Layout, step: Size) -> (Int, Int) {
   claim every need in job.needs[step] { layout.station_of[need] <= result.0 }
   claim every follower in job.followers[step] { result.1 <= layout.station_of[follower] }
 
+  // Each of its followers needs it, and so is at its station or a later one.
+  prove every follower in job.followers[step] {
+    layout.station_of[step] <= layout.station_of[follower]
+  } by {
+    prove layout.order.has(follower) and job.needs[follower].has(step)
+  }
+
   var earliest = 0, latest = layout.loads.size - 1
   for need in job.needs[step] { earliest = max(earliest, layout.station_of[need]) }
   for follower in job.followers[step] { latest = min(latest, layout.station_of[follower]) }

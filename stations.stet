@@ -35,6 +35,9 @@ pub fn balance(steps: [Step], cycle_time: Int, should_smooth: Bool = true) -> Li
   // No station holds steps that are to be kept apart.
   claim if succeeds { line.keeps_apart(result.stations) }
 
+  // Every station has a step.
+  claim if succeeds { line.has_no_empty_station(result.stations) }
+
   // The loads, the idle times and the pace setter are right.
   claim if succeeds { result.has_true_figures(cycle_time) }
 
