@@ -10,15 +10,21 @@ import ./weights
 
 pub fn fill(job: Job) -> Layout {
   claim result.is_complete(job)
+  claim every station in 0..result.loads.size { result.is_full(job, station) }
 
   var filler = Filler.new(job)
   while filler.layout.order.size < job.step_count() {
     invariant filler.is_sound(job) and filler.offers_all_but(job, [])
     invariant every station in 0..filler.layout.loads.size { filler.layout.is_in_use(station) }
+    invariant every station in 0..filler.layout.loads.size { filler.layout.is_full(job, station) }
     decreases job.step_count() - filler.layout.order.size
 
     proof some_step_is_ready(filler, job)
+    spec before = filler.layout
     filler.fill_station(job)
+    prove every station in 0..before.loads.size { filler.layout.is_full(job, station) } by {
+      stays_full(before, filler.layout, job, station)
+    }
   }
 
   proof pigeonhole_in_range(filler.layout.order, step => step, 0, job.step_count())
@@ -64,6 +70,7 @@ fn Filler.fill_station(edit self, job: Job) {
   claim @is_sound(job) and @offers_all_but(job, [])
   claim @layout.loads.size == old @layout.loads.size + 1 and @layout.extends(old @layout)
   claim @layout.order.size > old @layout.order.size and @layout.is_in_use(old @layout.loads.size)
+  claim @layout.is_full(job, old @layout.loads.size)
 
   station = @layout.loads.size
   @layout.loads.push(0)

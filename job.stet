@@ -138,7 +138,7 @@ fn find_needs(steps: [Step], numbers: Map<Text, Size>) -> List<List<Size>> fails
 }
 
 fn find_clashes(steps: [Step], numbers: Map<Text, Size>) -> List<List<Size>> fails Problem {
-  proved require is_numbering(numbers, steps)
+  proved require is_numbering(numbers, steps) and has_distinct_names(steps)
   claim succeeds == every step in steps {
     are_known(step.apart_from, steps) and not step.apart_from.has(step.name)
   }
@@ -152,7 +152,7 @@ fn find_clashes(steps: [Step], numbers: Map<Text, Size>) -> List<List<Size>> fai
   }
 
   claim if succeeds {
-    are_clashes(result, steps.size) and has_all_clashes(result, steps)
+    are_clashes(result, steps.size) and has_same_clashes(result, steps)
   }
 
   var avoided = List<List<Size>>()
@@ -302,13 +302,13 @@ spec fn are_known(names: [Text], steps: [Step]) -> Bool {
   }
 }
 
-// Whether the job has these steps' times and dependencies, and all of their incompatible pairs.
+// Whether the job has these steps' times, dependencies and incompatible pairs, and no others.
 pub spec fn Job.stands_for(self, steps: [Step]) -> Bool {
   @times.size == steps.size
     and (every i, step in steps { @times[i] == step.time })
     and has_distinct_names(steps)
     and has_all_needs(@needs, steps)
-    and has_all_clashes(@clashes, steps)
+    and has_same_clashes(@clashes, steps)
 }
 
 spec fn has_distinct_names(steps: [Step]) -> Bool {
@@ -324,12 +324,14 @@ spec fn has_all_needs(needs: [List<Size>], steps: [Step]) -> Bool {
     and every i, step in steps { are_numbers_of(needs[i], step.after, steps) }
 }
 
-spec fn has_all_clashes(clashes: [List<Size>], steps: [Step]) -> Bool {
+spec fn has_same_clashes(clashes: [List<Size>], steps: [Step]) -> Bool {
   clashes.size == steps.size and every i, a in steps {
-    every j, b in steps {
-      if a.apart_from.has(b.name) { clashes[i].has(j) }
-    }
+    every j, b in steps { clashes[i].has(j) == a.clashes_with(b) }
   }
+}
+
+pub spec fn Step.clashes_with(self, other: Step) -> Bool {
+  @apart_from.has(other.name) or other.apart_from.has(@name)
 }
 
 spec fn is_numbering(numbers: Map<Text, Size>, steps: [Step]) -> Bool {

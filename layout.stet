@@ -57,6 +57,21 @@ pub spec fn Layout.is_in_use(self, station: Int) -> Bool {
   any step in @order { @station_of.get(step) == station }
 }
 
+// Whether no further step could be done at the station, after those that are there.
+pub spec fn Layout.is_full(self, job: Job, station: Int) -> Bool {
+  0 <= station < @loads.size and every step in 0..job.times.size {
+    @is_done_by(step, station)
+      or (any need in job.needs[step] { not @is_done_by(need, station) })
+      or @has_clash_at(job, step, station)
+      or @loads[station] + job.times[step] > job.cycle_time
+  }
+}
+
+// Whether the step has been placed at this station or an earlier one.
+pub spec fn Layout.is_done_by(self, step: Size, station: Int) -> Bool {
+  @order.has(step) and @station_of.get(step) is some(own) and own <= station
+}
+
 // Whether a step that this one clashes with has been placed at the station.
 pub spec fn Layout.has_clash_at(self, job: Job, step: Size, station: Int) -> Bool {
   step < job.times.size

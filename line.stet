@@ -1,5 +1,7 @@
 // The finished line, as the caller sees it.
 
+part proofs/line
+
 import ./job { Job, Step }
 import ./layout { Layout, work_at }
 
@@ -38,6 +40,11 @@ pub fn describe(steps: [Step], job: Job, layout: Layout, lower_bound: Int) -> Li
   claim keeps_within(result.stations, job.cycle_time) and result.has_true_figures(job.cycle_time)
   claim result.lower_bound == lower_bound and result.stations.size == layout.loads.size
   claim every index, station in result.stations { station.load == layout.loads[index] }
+  claim if every station in 0..layout.loads.size { layout.is_full(job, station) } {
+    has_full_stations(result.stations, job.cycle_time)
+  } by {
+    shows_full_stations(result.stations, steps, job, layout)
+  }
 
   stations = list_stations(steps, job, layout)
   var idle_time = i128(0)
@@ -52,7 +59,7 @@ pub fn describe(steps: [Step], job: Job, layout: Layout, lower_bound: Int) -> Li
 
 fn list_stations(steps: [Step], job: Job, layout: Layout) -> List<Station> {
   proved require job.stands_for(steps) and layout.is_complete(job)
-  claim has_each_once(result, steps)
+  claim has_each_once(result, steps) and shows(result, steps, layout)
   claim keeps_order(result)
   claim keeps_apart(result)
   claim has_no_empty_station(result)
@@ -88,6 +95,20 @@ fn list_stations(steps: [Step], job: Job, layout: Layout) -> List<Station> {
   }
 
   stations
+}
+
+// Whether each station lists the steps that the layout puts there, and no others.
+spec fn shows(stations: [Station], steps: [Step], layout: Layout) -> Bool {
+  layout.station_of.size == steps.size
+    and stations.size == layout.loads.size
+    and (every number, index in layout.station_of {
+      index < stations.size and stations[index].steps.has(steps[number])
+    })
+    and every index, station in stations {
+      every listed in station.steps {
+        any number, step in steps { step == listed and layout.station_of[number] == index }
+      }
+    }
 }
 
 spec fn has_loads(stations: [Station], loads: [Int], cycle_time: Int) -> Bool {
@@ -132,6 +153,25 @@ pub spec fn keeps_apart(stations: [Station]) -> Bool {
 
 pub spec fn has_no_empty_station(stations: [Station]) -> Bool {
   every station in stations { not station.steps.is_empty() }
+}
+
+// No station could take a step from further down the line.
+pub spec fn has_full_stations(stations: [Station], cycle_time: Int) -> Bool {
+  every later, station in stations {
+    every step in station.steps {
+      every index in 0..later { not could_join(step, stations, index, cycle_time) }
+    }
+  }
+}
+
+// Whether the step would be ready by the end of a station, fit in it, and clash with nothing there.
+spec fn could_join(step: Step, stations: [Station], index: Int, cycle_time: Int) -> Bool {
+  0 <= index < stations.size
+    and total_time(stations[index].steps) + step.time <= cycle_time
+    and (every other in stations[index].steps { not step.clashes_with(other) })
+    and every name in step.after {
+      any earlier in 0..index + 1 { has_named(stations[earlier].steps, name) }
+    }
 }
 
 pub spec fn keeps_within(stations: [Station], cycle_time: Int) -> Bool {

@@ -38,6 +38,9 @@ pub fn balance(steps: [Step], cycle_time: Int, should_smooth: Bool = true) -> Li
   // Every station has a step.
   claim if succeeds { line.has_no_empty_station(result.stations) }
 
+  // Filling doesn't open a station while a step could still go in an earlier one.
+  claim if succeeds and not should_smooth { line.has_full_stations(result.stations, cycle_time) }
+
   // The loads, the idle times and the pace setter are right.
   claim if succeeds { result.has_true_figures(cycle_time) }
 

@@ -13,3 +13,12 @@ proof fn some_step_is_ready(filler: Filler, job: Job) {
     pigeonhole(job.dependency_order, step => step, filler.layout.order)
   }
 }
+
+proof fn stays_full(before: Layout, now: Layout, job: Job, station: Int) {
+  require before.is_full(job, station), now.extends(before)
+  claim now.is_full(job, station)
+
+  prove every step: Size {
+    now.is_done_by(step, station) == before.is_done_by(step, station)
+  }
+}
