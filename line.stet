@@ -2,6 +2,7 @@
 
 part proofs/line
 
+import ./bound
 import ./job { Job, Step }
 import ./layout { Layout, work_at }
 

@@ -66,6 +66,11 @@ pub fn balance(steps: [Step], cycle_time: Int, should_smooth: Bool = true) -> Li
     bound.is_least_with_room(result.lower_bound, steps.map(step => step.time), cycle_time)
   }
 
+  // The line itself is such a grouping, so it doesn't beat the bound.
+  claim if succeeds { result.lower_bound <= result.stations.size } by {
+    line.line_is_a_packing(result.stations, steps, cycle_time)
+  }
+
   numbered = Job.new(steps, cycle_time)
   var layout = filling.fill(numbered)
   if should_smooth { smoothing.smooth(numbered, edit layout) }
@@ -77,5 +82,18 @@ pub proof fn smoothing_does_no_harm(steps: [Step], cycle_time: Int) {
   claim if balance(steps, cycle_time, false) returns filled
       and balance(steps, cycle_time, true) returns smoothed {
     smoothed.stations.size == filled.stations.size and smoothed.pace() <= filled.pace()
+  }
+}
+
+// Unless steps are kept apart, a line has fewer than twice the stations that any line needs.
+// Smoothing keeps the number of stations, so this holds for a smoothed line too.
+pub proof fn stations_are_few(steps: [Step], cycle_time: Int) {
+  require steps.size > 0, every step in steps { step.apart_from.is_empty() }
+  claim if balance(steps, cycle_time, false) returns filled {
+    filled.stations.size < 2 * filled.lower_bound
+  }
+
+  if balance(steps, cycle_time, false) returns filled {
+    line.full_stations_are_few(filled.stations, steps, cycle_time)
   }
 }

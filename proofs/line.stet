@@ -33,3 +33,73 @@ proof fn cannot_join(
   require total_time(stations[index].steps) == layout.loads[index]
   claim not could_join(steps[number], stations, index, job.cycle_time)
 }
+
+// The stations' times are a grouping of the steps' times, like those that the lower bound is about.
+pub proof fn line_is_a_packing(stations: [Station], steps: [Step], cycle_time: Int) {
+  require has_each_once(stations, steps), keeps_within(stations, cycle_time)
+  require steps.all_distinct(step => step.name)
+  claim bound.is_packing(times_by_station(stations), steps.map(step => step.time), cycle_time)
+
+  spec listed = stations.flat_map(station => station.steps)
+  prove every step in listed + steps { listed.count_of(step) == steps.count_of(step) } by {
+    prove steps.has(step)
+    counts_across(stations, step)
+    counts_once(steps, step)
+  }
+
+  permutation_map(listed, steps, step => step.time)
+  times_in_order(stations)
+}
+
+proof fn counts_across(stations: [Station], step: Step) {
+  claim stations.flat_map(station => station.steps).count_of(step) == times_listed(stations, step)
+}
+
+proof fn counts_once(steps: [Step], step: Step) {
+  require steps.all_distinct(each => each.name), steps.has(step)
+  claim steps.count_of(step) == 1
+}
+
+proof fn times_in_order(stations: [Station]) {
+  claim times_by_station(stations).flat_map(group => group)
+    == stations.flat_map(station => station.steps).map(step => step.time)
+}
+
+pub spec fn times_by_station(stations: [Station]) -> List<List<Int>> {
+  stations.map(station => station.steps.map(step => step.time))
+}
+
+// Two stations in a row have more than a cycle's work, since the second's first step was ready but
+// didn't go in the first.
+pub proof fn full_stations_are_few(stations: [Station], steps: [Step], cycle_time: Int) {
+  require has_each_once(stations, steps), keeps_within(stations, cycle_time), keeps_order(stations)
+  require has_no_empty_station(stations), has_full_stations(stations, cycle_time)
+  require steps.all_distinct(step => step.name)
+  require every step in steps { step.time >= 0 and step.apart_from.is_empty() }
+  claim stations.size / 2 * (cycle_time + 1) <= steps.map(step => step.time).sum()
+
+  spec loads = times_by_station(stations).map(times => times.sum())
+  prove every index, station in stations {
+    loads[index] == total_time(station.steps) and loads[index] >= station.steps[0].time
+  }
+
+  prove every index in 1..stations.size { loads[index - 1] + loads[index] > cycle_time } by {
+    prove not could_join(stations[index].steps[0], stations, index - 1, cycle_time)
+  }
+
+  pairs_add_up(loads, cycle_time)
+  line_is_a_packing(stations, steps, cycle_time)
+  sum_by_pieces(
+    times_by_station(stations).flat_map(group => group),
+    times_by_station(stations),
+    time => time,
+  )
+}
+
+proof fn pairs_add_up(loads: [Int], cycle_time: Int) {
+  require every load in loads { load >= 0 }
+  require every at in 1..loads.size { loads[at - 1] + loads[at] > cycle_time }
+  claim loads.size / 2 * (cycle_time + 1) <= loads.sum()
+
+  if loads.size >= 2 { pairs_add_up(loads[..loads.size - 2], cycle_time) }
+}
