@@ -9,7 +9,7 @@ import ./ready { ReadySteps }
 import ./weights
 
 pub fn fill(job: Job) -> Layout {
-  claim result.is_complete(job)
+  claim result.is_complete(job) and result.goes_down_the_line()
   claim every station in 0..result.loads.size { result.is_full(job, station) }
 
   var filler = Filler.new(job)
@@ -147,6 +147,7 @@ fn Filler.offer(edit self, job: Job, step: Size) {
 // Whether the layout is sound, and the other fields agree with it.
 spec fn Filler.is_sound(self, job: Job) -> Bool {
   @layout.is_sound(job)
+    and @layout.goes_down_the_line()
     and @knows_placed(job)
     and @knows_needs_met(job)
     and @knows_bars(job)

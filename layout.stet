@@ -57,6 +57,15 @@ pub spec fn Layout.is_in_use(self, station: Int) -> Bool {
   any step in @order { @station_of.get(step) == station }
 }
 
+// Whether the order takes one station's steps after another's, as it does before any shift.
+pub spec fn Layout.goes_down_the_line(self) -> Bool {
+  every j, later in @order {
+    every i in 0..j {
+      (@station_of.get(@order[i]) else 0) <= (@station_of.get(later) else 0)
+    }
+  }
+}
+
 // Whether no further step could be done at the station, after those that are there.
 pub spec fn Layout.is_full(self, job: Job, station: Int) -> Bool {
   0 <= station < @loads.size and every step in 0..job.times.size {

@@ -41,6 +41,8 @@ pub fn describe(steps: [Step], job: Job, layout: Layout, lower_bound: Int) -> Li
   claim keeps_within(result.stations, job.cycle_time) and result.has_true_figures(job.cycle_time)
   claim result.lower_bound == lower_bound and result.stations.size == layout.loads.size
   claim every index, station in result.stations { station.load == layout.loads[index] }
+  claim shows(result.stations, steps, layout)
+    and follows_order(result.stations, steps, layout.order)
   claim if every station in 0..layout.loads.size { layout.is_full(job, station) } {
     has_full_stations(result.stations, job.cycle_time)
   } by {
@@ -62,6 +64,7 @@ fn list_stations(steps: [Step], job: Job, layout: Layout) -> List<Station> {
   proved require job.stands_for(steps) and layout.is_complete(job)
   claim has_each_once(result, steps) and shows(result, steps, layout)
   claim keeps_order(result)
+  claim follows_order(result, steps, layout.order)
   claim keeps_apart(result)
   claim has_no_empty_station(result)
   claim has_loads(result, layout.loads, job.cycle_time)
@@ -91,6 +94,12 @@ fn list_stations(steps: [Step], job: Job, layout: Layout) -> List<Station> {
     }
 
     invariant keeps_order(stations)
+    invariant follows_order(stations, steps, layout.order)
+    invariant every station in stations {
+      every listed in station.steps { place_of(listed, steps, layout.order) < at }
+    }
+
+    prove place_of(steps[step], steps, layout.order) == at
 
     stations[layout.station_of[step]].steps.push(steps[step])
   }
@@ -99,7 +108,7 @@ fn list_stations(steps: [Step], job: Job, layout: Layout) -> List<Station> {
 }
 
 // Whether each station lists the steps that the layout puts there, and no others.
-spec fn shows(stations: [Station], steps: [Step], layout: Layout) -> Bool {
+pub spec fn shows(stations: [Station], steps: [Step], layout: Layout) -> Bool {
   layout.station_of.size == steps.size
     and stations.size == layout.loads.size
     and (every number, index in layout.station_of {
@@ -110,6 +119,21 @@ spec fn shows(stations: [Station], steps: [Step], layout: Layout) -> Bool {
         any number, step in steps { step == listed and layout.station_of[number] == index }
       }
     }
+}
+
+// Whether each station lists its steps in the order that their numbers have in `order`.
+pub spec fn follows_order(stations: [Station], steps: [Step], order: [Size]) -> Bool {
+  every station in stations {
+    every j, later in station.steps {
+      every i in 0..j {
+        place_of(station.steps[i], steps, order) < place_of(later, steps, order)
+      }
+    }
+  }
+}
+
+spec fn place_of(step: Step, steps: [Step], order: [Size]) -> Int {
+  order.find_where(number => number < steps.size and steps[number] == step) else order.size
 }
 
 spec fn has_loads(stations: [Station], loads: [Int], cycle_time: Int) -> Bool {
@@ -139,6 +163,25 @@ pub spec fn keeps_order(stations: [Station]) -> Bool {
         has_named(station.steps[..at], name)
           or any earlier in 0..index { has_named(stations[earlier].steps, name) }
       }
+    }
+  }
+}
+
+// Any two steps that share a station are in the order that they have along the other line.
+pub spec fn keeps_sequence_of(stations: [Station], other: [Station]) -> Bool {
+  every station in stations {
+    every j, later in station.steps {
+      every i in 0..j { is_listed_before(station.steps[i], later, other) }
+    }
+  }
+}
+
+spec fn is_listed_before(first: Step, second: Step, stations: [Station]) -> Bool {
+  any index, station in stations {
+    any at, step in station.steps {
+      step == second
+        and (station.steps[..at].has(first)
+          or any earlier in 0..index { stations[earlier].steps.has(first) })
     }
   }
 }

@@ -8,7 +8,7 @@ import ./min_tree { MinTree }
 // leaves that alone and moves a step down the line, so they can't go on forever.
 pub fn smooth(job: Job, edit layout: Layout) {
   proved require layout.is_complete(job)
-  claim layout.is_complete(job)
+  claim layout.is_complete(job) and layout.order == old layout.order
   claim layout.loads.size == old layout.loads.size and is_no_slower(layout.loads, old layout.loads)
   claim terminates
 

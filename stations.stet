@@ -85,6 +85,21 @@ pub proof fn smoothing_does_no_harm(steps: [Step], cycle_time: Int) {
   }
 }
 
+// A station lists its steps in the order that filling placed them, even after smoothing.
+pub proof fn smoothing_keeps_the_sequence(steps: [Step], cycle_time: Int) {
+  claim if balance(steps, cycle_time, false) returns filled
+      and balance(steps, cycle_time, true) returns smoothed {
+    line.keeps_sequence_of(smoothed.stations, filled.stations)
+  }
+
+  if balance(steps, cycle_time, false) returns filled
+      and balance(steps, cycle_time, true) returns smoothed
+      and Job.new(steps, cycle_time) returns numbered
+      and filling.fill(numbered) returns layout {
+    line.same_order_same_sequence(smoothed.stations, filled.stations, steps, numbered, layout)
+  }
+}
+
 // Unless steps are kept apart, a line has fewer than twice the stations that any line needs.
 // Smoothing keeps the number of stations, so this holds for a smoothed line too.
 pub proof fn stations_are_few(steps: [Step], cycle_time: Int) {

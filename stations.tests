@@ -149,6 +149,18 @@ test "smoothing keeps the stations, and leaves no shift that would help" (seed: 
   expect not model.has_helpful_shift(smoothed.stations.map(station => station.steps))
 }
 
+test "a station lists its steps in the order that the plain method places them" (seed: u64) {
+  given = sample(seed, 40)
+  expected = model.fill(given.steps, given.cycle_time)
+  filled = balance(given.steps, given.cycle_time, should_smooth: false)
+  expect filled.stations.map(station => station.steps) == expected
+
+  placed = expected.flat_map(station => station)
+  for station in balance(given.steps, given.cycle_time).stations {
+    expect station.steps == placed.filter(step => station.steps.has(step))
+  }
+}
+
 test "the model's check refuses a line that breaks any one rule" {
   a = Step { name: "a", time: 2 }
   b = Step { name: "b", time: 2, after: ["a"] }

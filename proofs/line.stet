@@ -103,3 +103,48 @@ proof fn pairs_add_up(loads: [Int], cycle_time: Int) {
 
   if loads.size >= 2 { pairs_add_up(loads[..loads.size - 2], cycle_time) }
 }
+
+pub proof fn same_order_same_sequence(
+  stations: [Station],
+  filled: [Station],
+  steps: [Step],
+  job: Job,
+  layout: Layout,
+) {
+  require job.stands_for(steps), layout.is_complete(job), layout.goes_down_the_line()
+  require shows(filled, steps, layout), follows_order(filled, steps, layout.order)
+  require has_each_once(stations, steps), follows_order(stations, steps, layout.order)
+  claim keeps_sequence_of(stations, filled)
+
+  prove every first in steps {
+    every second in steps {
+      if place_of(first, steps, layout.order) < place_of(second, steps, layout.order) {
+        is_listed_before(first, second, filled)
+      }
+    }
+  } by {
+    placed_before_is_listed_before(filled, steps, job, layout, first, second)
+  }
+}
+
+proof fn placed_before_is_listed_before(
+  filled: [Station],
+  steps: [Step],
+  job: Job,
+  layout: Layout,
+  first: Step,
+  second: Step,
+) {
+  require job.stands_for(steps), layout.is_complete(job), layout.goes_down_the_line()
+  require shows(filled, steps, layout), follows_order(filled, steps, layout.order)
+  require steps.has(first), steps.has(second)
+  require place_of(first, steps, layout.order) < place_of(second, steps, layout.order)
+  claim is_listed_before(first, second, filled)
+
+  prove place_of(second, steps, layout.order) < layout.order.size
+
+  spec first_station = layout.station_of[layout.order[place_of(first, steps, layout.order)]]
+  spec second_station = layout.station_of[layout.order[place_of(second, steps, layout.order)]]
+  prove first_station <= second_station
+  prove filled[first_station].steps.has(first) and filled[second_station].steps.has(second)
+}
