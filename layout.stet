@@ -36,6 +36,15 @@ pub spec fn Layout.allows(self, job: Job, step: Size, station: Size) -> Bool {
     and every other in job.clashes[step] { @station_of[other] != station }
 }
 
+// Whether no station that may take the step would be left quieter than the step's own is now.
+pub spec fn Layout.is_settled(self, job: Job, step: Size) -> Bool {
+  step < job.times.size and every station, load in @loads {
+    if @allows(job, step, station) and job.times[step] > 0 {
+      load + job.times[step] >= (@loads.get(@station_of[step]) else 0)
+    }
+  }
+}
+
 // Whether the steps that have been placed so far keep the rules.
 pub spec fn Layout.is_sound(self, job: Job) -> Bool {
   @fits(job)

@@ -49,6 +49,12 @@ pub fn describe(steps: [Step], job: Job, layout: Layout, lower_bound: Int) -> Li
     shows_full_stations(result.stations, steps, job, layout)
   }
 
+  claim if every step in 0..steps.size { layout.is_settled(job, step) } {
+    has_no_helpful_shift(result.stations)
+  } by {
+    shows_no_helpful_shift(result.stations, steps, job, layout)
+  }
+
   stations = list_stations(steps, job, layout)
   var idle_time = i128(0)
   for station in stations { idle_time += station.idle_time }
@@ -210,8 +216,31 @@ pub spec fn has_full_stations(stations: [Station], cycle_time: Int) -> Bool {
 
 // Whether the step would be ready by the end of a station, fit in it, and clash with nothing there.
 spec fn could_join(step: Step, stations: [Station], index: Int, cycle_time: Int) -> Bool {
-  0 <= index < stations.size
+  is_welcome_at(step, stations, index)
     and total_time(stations[index].steps) + step.time <= cycle_time
+}
+
+// No step could move to another station and bring the two loads closer together.
+pub spec fn has_no_helpful_shift(stations: [Station]) -> Bool {
+  every source in stations {
+    every step in source.steps {
+      every index, target in stations {
+        if could_move(step, stations, index) { not (0 < step.time < source.load - target.load) }
+      }
+    }
+  }
+}
+
+// Whether the step would be in order at a station, and clash with nothing there.
+spec fn could_move(step: Step, stations: [Station], index: Int) -> Bool {
+  is_welcome_at(step, stations, index) and every earlier in 0..index {
+    every other in stations[earlier].steps { not other.after.has(step.name) }
+  }
+}
+
+// Whether all that the step depends on is done by the end of a station, and nothing there clashes.
+spec fn is_welcome_at(step: Step, stations: [Station], index: Int) -> Bool {
+  0 <= index < stations.size
     and (every other in stations[index].steps { not step.clashes_with(other) })
     and every name in step.after {
       any earlier in 0..index + 1 { has_named(stations[earlier].steps, name) }

@@ -67,11 +67,7 @@ pub fn has_helpful_shift(stations: [List<Step>]) -> Bool {
     for step in source {
       for to, target in stations {
         gap = load(source) - load(target)
-        is_in_order = is_ready(step, stations[to + 1..].flat_map(station => station))
-          and stations[..to].all(station => station.all(other => not other.after.has(step.name)))
-
-        is_compatible = not target.any(other => clash(step, other))
-        if to != from and is_in_order and is_compatible and (gap - 2 * step.time).abs() < gap {
+        if to != from and may_take(stations, to, step) and (gap - 2 * step.time).abs() < gap {
           return true
         }
       }
@@ -79,6 +75,29 @@ pub fn has_helpful_shift(stations: [List<Step>]) -> Bool {
   }
 
   false
+}
+
+// Where the rule in NOTES.md puts a step that's at the station `from`, which may be to leave it.
+pub fn shift(stations: [List<Step>], from: Size, step: Step) -> Size {
+  var quietest = from
+  for to, target in stations {
+    if may_take(stations, to, step)
+        and (load(target), -to) < (load(stations[quietest]), -quietest) {
+      quietest = to
+    }
+  }
+
+  gap = load(stations[from]) - load(stations[quietest])
+  is_closer = (gap - 2 * step.time).abs() < gap
+  is_swap_down = step.time == gap and quietest > from
+  leaves_work = load(stations[from]) > step.time
+  if step.time > 0 and leaves_work and (is_closer or is_swap_down) { quietest } else { from }
+}
+
+fn may_take(stations: [List<Step>], to: Size, step: Step) -> Bool {
+  is_ready(step, stations[to + 1..].flat_map(station => station))
+    and stations[..to].all(station => station.all(other => not other.after.has(step.name)))
+    and not stations[to].any(other => clash(step, other))
 }
 
 // Whether the input has none of the faults that README.md lists.

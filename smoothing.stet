@@ -10,6 +10,8 @@ pub fn smooth(job: Job, edit layout: Layout) {
   proved require layout.is_complete(job)
   claim layout.is_complete(job) and layout.order == old layout.order
   claim layout.loads.size == old layout.loads.size and is_no_slower(layout.loads, old layout.loads)
+  claim every step in 0..job.times.size { layout.is_settled(job, step) }
+  claim keeps_instant_steps(job, old layout, layout)
   claim terminates
 
   var loads = MinTree.new(layout.loads.size)
@@ -19,13 +21,15 @@ pub fn smooth(job: Job, edit layout: Layout) {
   // frees its followers. So the sweeps go both ways, and a whole chain can move in one of them.
   var sweep = copy layout.order
   loop {
-    invariant layout.is_complete(job) and loads.values.size == layout.loads.size
+    invariant layout.is_complete(job) and mirrors(loads, layout)
+    invariant is_permutation(sweep, layout.order) and keeps_instant_steps(job, old layout, layout)
     decreases (unevenness(layout), distance_from_end(layout))
 
     spec before = layout
     sweep.reverse()
     var has_shifted = false
-    for step in sweep {
+    for at, step in sweep {
+      invariant has_shifted or every done in sweep[..at] { layout.is_settled(job, done) }
       invariant if has_shifted { is_progress(before, layout) } else { layout == before }
 
       if try_shift(job, edit layout, edit loads, step) { has_shifted = true }
@@ -38,10 +42,12 @@ pub fn smooth(job: Job, edit layout: Layout) {
 // Moves a step to the quietest station that may take it, if that helps.
 // `loads` is a searchable copy of the layout's.
 fn try_shift(job: Job, edit layout: Layout, edit loads: MinTree, step: Size) -> Bool {
-  proved require layout.is_complete(job) and loads.values.size == layout.loads.size
-  claim layout.is_complete(job) and loads.values.size == layout.loads.size
+  proved require layout.is_complete(job) and mirrors(loads, layout) and step < job.times.size
+  claim layout.is_complete(job) and mirrors(loads, layout)
   claim layout.loads.size == old layout.loads.size and is_no_slower(layout.loads, old layout.loads)
   claim if result { is_progress(old layout, layout) } else { layout == old layout }
+  claim result or layout.is_settled(job, step)
+  claim keeps_instant_steps(job, old layout, layout)
 
   source = layout.station_of[step]
   time = job.times[step]
@@ -68,24 +74,32 @@ fn helps(time: Int, source_load: Int, target_load: Int, is_later: Bool) -> Bool 
 // least load, which may be the step's own. A tie goes to the last, since a step that went to the
 // first would creep down a long line, a sweep at a time.
 fn quietest_allowed(job: Job, layout: Layout, edit loads: MinTree, step: Size) -> Size {
-  proved require layout.is_complete(job) and step < job.times.size
-  claim loads.values.size == old loads.values.size
+  proved require layout.is_complete(job) and mirrors(loads, layout) and step < job.times.size
+  claim mirrors(loads, layout)
   claim layout.allows(job, step, result)
+  claim every station, load in layout.loads {
+    if layout.allows(job, step, station) {
+      layout.loads[result] < load or (layout.loads[result] == load and station <= result)
+    }
+  }
 
   (earliest, latest) = window(job, layout, step)
   if earliest == latest { return earliest }
 
   // The stations that it clashes with are hidden from the search, and then put back.
   for at, other in job.clashes[step] {
-    invariant every done in job.clashes[step][..at] {
-      loads.values.get(layout.station_of[done]) is some(load) and load is none
-    }
+    invariant mirrors_without(loads, layout, job.clashes[step][..at])
 
     loads.set(layout.station_of[other], none)
   }
 
   quietest = loads.find_least(earliest, latest + 1) else panic("a step's own station is allowed")
-  for other in job.clashes[step] {
+  for at, other in job.clashes[step] {
+    invariant loads.values.size == layout.loads.size and every station, load in layout.loads {
+      loads.values[station] == load
+        or any left in job.clashes[step][at..] { layout.station_of[left] == station }
+    }
+
     station = layout.station_of[other]
     loads.set(station, layout.loads[station])
   }
@@ -99,6 +113,9 @@ fn window(job: Job, layout: Layout, step: Size) -> (Int, Int) {
   claim 0 <= result.0 <= layout.station_of[step] <= result.1 < layout.loads.size
   claim every need in job.needs[step] { layout.station_of[need] <= result.0 }
   claim every follower in job.followers[step] { result.1 <= layout.station_of[follower] }
+  claim every station in 0..layout.loads.size {
+    if layout.allows(job, step, station) { result.0 <= station <= result.1 }
+  }
 
   // Each of its followers needs it, and so is at its station or a later one.
   prove every follower in job.followers[step] {
@@ -111,6 +128,29 @@ fn window(job: Job, layout: Layout, step: Size) -> (Int, Int) {
   for need in job.needs[step] { earliest = max(earliest, layout.station_of[need]) }
   for follower in job.followers[step] { latest = min(latest, layout.station_of[follower]) }
   (earliest, latest)
+}
+
+spec fn mirrors(loads: MinTree, layout: Layout) -> Bool {
+  loads.values.size == layout.loads.size
+    and every station, load in layout.loads { loads.values[station] == load }
+}
+
+// Whether it has the layout's loads, but none for the stations of these steps.
+spec fn mirrors_without(loads: MinTree, layout: Layout, steps: [Size]) -> Bool {
+  loads.values.size == layout.loads.size and every station, load in layout.loads {
+    if any step in steps { layout.station_of.get(step) == station } {
+      loads.values[station] is none
+    } else {
+      loads.values[station] == load
+    }
+  }
+}
+
+// Whether the steps that take no time are where they were.
+spec fn keeps_instant_steps(job: Job, before: Layout, now: Layout) -> Bool {
+  every step, time in job.times {
+    time > 0 or now.station_of.get(step) == before.station_of.get(step)
+  }
 }
 
 // Whether no load is more than the largest was before.

@@ -1,5 +1,7 @@
 import ./filling
 import ./job { Step }
+import ./model
+import ./samples { sample }
 
 fn smoothed(steps: [Step], cycle_time: Int) -> Layout {
   job = Job.new(steps, cycle_time)
@@ -56,4 +58,20 @@ test "a station's only step doesn't leave it" {
 test "equal steps in a chain are shared out as evenly as they can be" {
   loads = smoothed(chain(List.filled(each(1..40), 1)), each(1..12)).loads
   expect loads.all(a => loads.all(b => a - b <= 1))
+}
+
+test "each shift follows the plain rule" (seed: u64) {
+  given = sample(seed, 25)
+  job = Job.new(given.steps, given.cycle_time)
+  var layout = filling.fill(job), loads = MinTree.new(layout.loads.size)
+  for station, load in layout.loads { loads.set(station, load) }
+
+  for step in layout.order.reversed() + layout.order {
+    var stations = List.filled(layout.loads.size, List<Step>())
+    for number, station in layout.station_of { stations[station].push(given.steps[number]) }
+    from = layout.station_of[step]
+    expected = model.shift(stations, from, given.steps[step])
+    expect try_shift(job, edit layout, edit loads, step) == (expected != from)
+    expect layout.station_of[step] == expected
+  }
 }

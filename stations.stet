@@ -41,6 +41,9 @@ pub fn balance(steps: [Step], cycle_time: Int, should_smooth: Bool = true) -> Li
   // Filling doesn't open a station while a step could still go in an earlier one.
   claim if succeeds and not should_smooth { line.has_full_stations(result.stations, cycle_time) }
 
+  // Smoothing doesn't stop while one shift would bring two loads closer together.
+  claim if succeeds and should_smooth { line.has_no_helpful_shift(result.stations) }
+
   // The loads, the idle times and the pace setter are right.
   claim if succeeds { result.has_true_figures(cycle_time) }
 
@@ -97,6 +100,19 @@ pub proof fn smoothing_keeps_the_sequence(steps: [Step], cycle_time: Int) {
       and Job.new(steps, cycle_time) returns numbered
       and filling.fill(numbered) returns layout {
     line.same_order_same_sequence(smoothed.stations, filled.stations, steps, numbered, layout)
+  }
+}
+
+// Smoothing never moves a step that takes no time.
+pub proof fn instant_steps_stay(steps: [Step], cycle_time: Int) {
+  claim if balance(steps, cycle_time, false) returns filled
+      and balance(steps, cycle_time, true) returns smoothed {
+    every index, station in filled.stations {
+      every step in station.steps {
+        step.time > 0
+          or (index < smoothed.stations.size and smoothed.stations[index].steps.has(step))
+      }
+    }
   }
 }
 

@@ -34,6 +34,34 @@ proof fn cannot_join(
   claim not could_join(steps[number], stations, index, job.cycle_time)
 }
 
+proof fn shows_no_helpful_shift(stations: [Station], steps: [Step], job: Job, layout: Layout) {
+  require job.stands_for(steps), shows(stations, steps, layout)
+  require every index, station in stations { station.load == layout.loads[index] }
+  require every step in 0..steps.size { layout.is_settled(job, step) }
+  claim has_no_helpful_shift(stations)
+
+  prove every number, step in steps {
+    every index in 0..stations.size {
+      if could_move(step, stations, index) { layout.allows(job, number, index) }
+    }
+  } by {
+    move_is_allowed(stations, steps, job, layout, number, index)
+  }
+}
+
+proof fn move_is_allowed(
+  stations: [Station],
+  steps: [Step],
+  job: Job,
+  layout: Layout,
+  number: Size,
+  index: Size,
+) {
+  require job.stands_for(steps), shows(stations, steps, layout), number < steps.size
+  require could_move(steps[number], stations, index)
+  claim layout.allows(job, number, index)
+}
+
 // The stations' times are a grouping of the steps' times, like those that the lower bound is about.
 pub proof fn line_is_a_packing(stations: [Station], steps: [Step], cycle_time: Int) {
   require has_each_once(stations, steps), keeps_within(stations, cycle_time)
