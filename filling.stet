@@ -11,6 +11,7 @@ import ./weights
 pub fn fill(job: Job) -> Layout {
   claim result.is_complete(job) and result.goes_down_the_line()
   claim every station in 0..result.loads.size { result.is_full(job, station) }
+  claim terminates
 
   var filler = Filler.new(job)
   while filler.layout.order.size < job.step_count() {
@@ -71,6 +72,7 @@ fn Filler.fill_station(edit self, job: Job) {
   claim @layout.loads.size == old @layout.loads.size + 1 and @layout.extends(old @layout)
   claim @layout.order.size > old @layout.order.size and @layout.is_in_use(old @layout.loads.size)
   claim @layout.is_full(job, old @layout.loads.size)
+  claim terminates
 
   station = @layout.loads.size
   @layout.loads.push(0)
@@ -85,10 +87,13 @@ fn Filler.fill_station(edit self, job: Job) {
       @layout.is_in_use(station)
     }
 
+    decreases (job.times.size - @layout.order.size, @ready.size())
+
     if @barred_from[step] == station {
       set_aside.push(step)
     } else {
       @place(job, step, station)
+      proof pigeonhole_in_range(@layout.order, each => each, 0, job.times.size)
       @offer_each(job, job.followers[step])
     }
   }
@@ -191,7 +196,7 @@ spec fn Filler.offers(self, job: Job, step: Size) -> Bool {
 }
 
 spec fn Filler.offers_only_ready(self, job: Job) -> Bool {
-  every step: Size {
+  @ready.step_count() == job.times.size and every step: Size {
     if @ready.time_of(step) is some(time) { @can_place(job, step) and time == job.times[step] }
   }
 }

@@ -15,7 +15,9 @@ pub type ReadySteps { by_rank: List<Size>, rank_of: List<Size>, times: MinTree }
 // `by_rank` has every step, best first. None of them is ready yet.
 pub fn ReadySteps.new(take by_rank: List<Size>) -> ReadySteps {
   proved require every step in 0..by_rank.size { by_rank.has(step) }
-  claim every step: Size { result.time_of(step) is none }
+  proved require every step in by_rank { step < by_rank.size }
+  claim result.step_count() == (old by_rank).size
+    and every step: Size { result.time_of(step) is none }
 
   var rank_of = List.filled(by_rank.size, Size(0))
   for rank, step in by_rank { rank_of[step] = rank }
@@ -24,6 +26,8 @@ pub fn ReadySteps.new(take by_rank: List<Size>) -> ReadySteps {
 }
 
 pub fn ReadySteps.add(edit self, step: Size, time: Int) {
+  proved require step < @step_count()
+  claim @step_count() == (old self).step_count()
   claim every other: Size {
     @time_of(other) == if other == step { some(time) } else { (old self).time_of(other) }
   }
@@ -33,6 +37,8 @@ pub fn ReadySteps.add(edit self, step: Size, time: Int) {
 
 // Removes and returns the best step that takes no longer than `room`.
 pub fn ReadySteps.pop_fitting(edit self, room: Int) -> Size? {
+  claim @step_count() == (old self).step_count()
+  claim result is none or @size() < (old self).size()
   claim if result is some(step) { (old self).time_of(step) is some(time) and time <= room }
   claim if result is none {
     every step: Size {
@@ -57,3 +63,13 @@ pub spec fn ReadySteps.time_of(self, step: Size) -> Int? {
     none
   }
 }
+
+// The number of steps that are ready.
+pub spec fn ReadySteps.size(self) -> Int {
+  claim result >= 0
+
+  @times.values.count(time => time is not none)
+}
+
+// The number of steps, ready or not.
+pub spec fn ReadySteps.step_count(self) -> Int { @rank_of.size }

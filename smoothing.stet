@@ -75,6 +75,7 @@ fn helps(time: Int, source_load: Int, target_load: Int, is_later: Bool) -> Bool 
 // first would creep down a long line, a sweep at a time.
 fn quietest_allowed(job: Job, layout: Layout, edit loads: MinTree, step: Size) -> Size {
   proved require layout.is_complete(job) and mirrors(loads, layout) and step < job.times.size
+  claim never panics except ["deep recursion"]
   claim mirrors(loads, layout)
   claim layout.allows(job, step, result)
   claim every station, load in layout.loads {
@@ -86,6 +87,12 @@ fn quietest_allowed(job: Job, layout: Layout, edit loads: MinTree, step: Size) -
   (earliest, latest) = window(job, layout, step)
   if earliest == latest { return earliest }
 
+  prove every other in job.clashes[step] {
+    layout.order.has(other) and layout.station_of[other] < layout.loads.size
+  }
+
+  prove layout.order.has(step) and layout.allows(job, step, layout.station_of[step])
+
   // The stations that it clashes with are hidden from the search, and then put back.
   for at, other in job.clashes[step] {
     invariant mirrors_without(loads, layout, job.clashes[step][..at])
@@ -93,6 +100,7 @@ fn quietest_allowed(job: Job, layout: Layout, edit loads: MinTree, step: Size) -
     loads.set(layout.station_of[other], none)
   }
 
+  prove loads.values[layout.station_of[step]] is not none
   quietest = loads.find_least(earliest, latest + 1) else panic("a step's own station is allowed")
   for at, other in job.clashes[step] {
     invariant loads.values.size == layout.loads.size and every station, load in layout.loads {

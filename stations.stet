@@ -17,6 +17,10 @@ pub type Station = line.Station
 // Fills stations with the steps that have the most work depending on them, and then shifts steps to
 // smooth the loads. The steps can be listed in any order, and that order only breaks ties.
 pub fn balance(steps: [Step], cycle_time: Int, should_smooth: Bool = true) -> Line fails Problem {
+  // Every call ends in a line or a refusal. Only the search tree recurses, by halving a list.
+  claim never panics except ["deep recursion"]
+  claim terminates
+
   // All sound input is accepted, and all other input is refused.
   claim succeeds == (job.is_well_formed(steps, cycle_time) and not job.has_circle(steps))
 
