@@ -24,6 +24,15 @@ pub fn sample(seed: u64, max_steps: Size) -> Sample {
   Sample { steps, cycle_time: longest + rng.below(2 * longest) }
 }
 
+// The same steps in a much finer unit of time, so that two times can overflow an Int.
+pub fn Sample.scaled_up(self) -> Sample {
+  factor = Int.max_value() / @cycle_time
+  Sample {
+    steps: @steps.map(step => Step { ..step, time: step.time * factor }),
+    cycle_time: @cycle_time * factor,
+  }
+}
+
 pub type Flaw =
   | no_cycle_time
   | repeated_name

@@ -161,6 +161,14 @@ test "a station lists its steps in the order that the plain method places them" 
   }
 }
 
+test "the unit of time doesn't change the line" (seed: u64) {
+  given = sample(seed, 40)
+  scaled = given.scaled_up()
+  expected = balance(given.steps, given.cycle_time)
+  result = balance(scaled.steps, scaled.cycle_time)
+  expect names(result) == names(expected) and result.lower_bound == expected.lower_bound
+}
+
 test "the model's check refuses a line that breaks any one rule" {
   a = Step { name: "a", time: 2 }
   b = Step { name: "b", time: 2, after: ["a"] }

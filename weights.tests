@@ -30,7 +30,7 @@ test "a weight can be more than an Int holds" {
 }
 
 test "weights agree with a plain search, across several batches" (seed: u64) {
-  given = sample(seed, 200)
+  given = if each(false, true) { sample(seed, 200).scaled_up() } else { sample(seed, 200) }
   expected = given.steps.map(step => model.weight(given.steps, step))
   expect positional_weights(Job.new(given.steps, given.cycle_time)) == expected
 }

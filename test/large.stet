@@ -49,7 +49,23 @@ fn is_valid(line: Line, cycle_time: Int) -> Bool {
   station_of.size == step_count and line.lower_bound <= line.stations.size
 }
 
+// The search for a circle has to go down the whole chain before it finds this one.
+fn refuses_long_circle() -> Bool {
+  var steps = steps_of(:chain)
+  steps[0].after = ["{step_count - 1}"]
+  _ = stations.balance(steps, 100) catch problem {
+    return problem is :circular(names) and names.size == step_count
+  }
+
+  false
+}
+
 fn main() -> u8 {
+  if not refuses_long_circle() {
+    Log.line("a circle through all the steps wasn't reported")
+    return 1
+  }
+
   for shape in Shape.all {
     steps = steps_of(shape)
     for cycle_time in [100, 30_000] {
