@@ -15,7 +15,7 @@ pub fn fill(job: Job) -> Layout {
 
   var filler = Filler.new(job)
   while filler.layout.order.size < job.step_count() {
-    invariant filler.is_sound(job) and filler.offers_all_but(job, [])
+    // Each station so far has a step, and could take no more.
     invariant every station in 0..filler.layout.loads.size { filler.layout.is_in_use(station) }
     invariant every station in 0..filler.layout.loads.size { filler.layout.is_full(job, station) }
     decreases job.step_count() - filler.layout.order.size

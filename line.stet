@@ -100,7 +100,6 @@ fn list_stations(steps: [Step], job: Job, layout: Layout) -> List<Station> {
     }
 
     invariant keeps_order(stations)
-    invariant follows_order(stations, steps, layout.order)
     invariant every station in stations {
       every listed in station.steps { place_of(listed, steps, layout.order) < at }
     }

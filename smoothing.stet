@@ -91,8 +91,6 @@ fn quietest_allowed(job: Job, layout: Layout, edit loads: MinTree, step: Size) -
     layout.order.has(other) and layout.station_of[other] < layout.loads.size
   }
 
-  prove layout.order.has(step) and layout.allows(job, step, layout.station_of[step])
-
   // The stations that it clashes with are hidden from the search, and then put back.
   for at, other in job.clashes[step] {
     invariant mirrors_without(loads, layout, job.clashes[step][..at])

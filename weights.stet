@@ -42,6 +42,7 @@ fn positional_weights(job: Job) -> List<i128> {
     // Going backward, a step has all its bits by its turn. It leaves 0 for the next batch.
     spec before = weights
     for at, step in reverse order[..end] {
+      // A batch adds to each weight just once, which is why none overflows.
       invariant every other, weight in weights { 0 <= weight <= before[other] + max_batch_total }
       invariant every other in order[..at] { weights[other] == before[other] }
 

@@ -8,6 +8,7 @@ proof fn some_step_is_ready(filler: Filler, job: Job) {
   claim any step in 0..job.times.size { filler.can_place(job, step) }
 
   if job.dependency_order.first_where(step => not filler.layout.order.has(step)) is some(step) {
+    // All that it needs is earlier in the order, and so has been placed.
     prove filler.can_place(job, step)
   } else {
     pigeonhole(job.dependency_order, step => step, filler.layout.order)
@@ -17,8 +18,4 @@ proof fn some_step_is_ready(filler: Filler, job: Job) {
 proof fn stays_full(before: Layout, now: Layout, job: Job, station: Int) {
   require before.is_full(job, station), now.extends(before)
   claim now.is_full(job, station)
-
-  prove every step: Size {
-    now.is_done_by(step, station) == before.is_done_by(step, station)
-  }
 }

@@ -14,6 +14,7 @@ proof fn order_rules_out_circle(order: [Size], needs: [List<Size>], steps: [Step
       need_is_earlier(order, needs, steps, names[at - 1], names[at])
     }
 
+    // But the link that closes the circle puts the first before the last.
     need_is_earlier(order, needs, steps, names[names.size - 1], names[0])
     last_is_least(places)
   }

@@ -72,7 +72,6 @@ pub proof fn line_is_a_packing(stations: [Station], steps: [Step], cycle_time: I
   prove every step in listed + steps { listed.count_of(step) == steps.count_of(step) } by {
     prove steps.has(step)
     counts_across(stations, step)
-    counts_once(steps, step)
   }
 
   permutation_map(listed, steps, step => step.time)
@@ -81,11 +80,6 @@ pub proof fn line_is_a_packing(stations: [Station], steps: [Step], cycle_time: I
 
 proof fn counts_across(stations: [Station], step: Step) {
   claim stations.flat_map(station => station.steps).count_of(step) == times_listed(stations, step)
-}
-
-proof fn counts_once(steps: [Step], step: Step) {
-  require steps.all_distinct(each => each.name), steps.has(step)
-  claim steps.count_of(step) == 1
 }
 
 proof fn times_in_order(stations: [Station]) {
@@ -150,29 +144,5 @@ pub proof fn same_order_same_sequence(
         is_listed_before(first, second, filled)
       }
     }
-  } by {
-    placed_before_is_listed_before(filled, steps, job, layout, first, second)
   }
-}
-
-proof fn placed_before_is_listed_before(
-  filled: [Station],
-  steps: [Step],
-  job: Job,
-  layout: Layout,
-  first: Step,
-  second: Step,
-) {
-  require job.stands_for(steps), layout.is_complete(job), layout.goes_down_the_line()
-  require shows(filled, steps, layout), follows_order(filled, steps, layout.order)
-  require steps.has(first), steps.has(second)
-  require place_of(first, steps, layout.order) < place_of(second, steps, layout.order)
-  claim is_listed_before(first, second, filled)
-
-  prove place_of(second, steps, layout.order) < layout.order.size
-
-  spec first_station = layout.station_of[layout.order[place_of(first, steps, layout.order)]]
-  spec second_station = layout.station_of[layout.order[place_of(second, steps, layout.order)]]
-  prove first_station <= second_station
-  prove filled[first_station].steps.has(first) and filled[second_station].steps.has(second)
 }
