@@ -17,7 +17,7 @@ pub fn Layout.shift(edit self, job: Job, step: Size, target: Size) {
   proved require @is_complete(job) and @allows(job, step, target) and target != @station_of[step]
   proved require @loads[target] + job.times[step] <= job.cycle_time
   proved require job.times[step] < @loads[@station_of[step]]
-  claim @is_complete(job)
+  claim @is_complete(job) and @station_of == (old @station_of).with_item_at(step, target)
 
   proof has_company(@order, @station_of, job.times, step)
   source = @station_of[step]
