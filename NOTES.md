@@ -13,6 +13,8 @@
 5. Smoothing never adds a station, and never makes the slowest one slower.
 6. No line for my steps has fewer stations than the lower bound.
 7. The loads, the idle times and the station that sets the pace are those of the line that I was given.
+8. I get a line unless my input has a fault, and a refusal names steps that really have the fault.
+9. No station is empty, and filling never leaves a step for a later station if an earlier one could take it.
 
 ## Other rules
 - The lower bound is the largest of: the total time over the cycle time, rounded up; for each step's time, the stations needed to hold the steps that take at least that long, if each took just that long; and 1, if there are any steps.

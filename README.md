@@ -44,22 +44,39 @@ Times are whole numbers in any one unit, and may be 0. `after` names the steps t
 
 [demo/main.stet](demo/main.stet) draws a sandwich counter before and after smoothing. Build it with `stet build demo/main.stet -o tmp/demo`, and run `tmp/demo`.
 
-There's no limit on the number of steps, but the time to rank them grows with its square. Balancing 100,000 steps took from 0.3 to 4 seconds, depending on how they were linked, and about 50 MB.
+There's no limit on the number of steps, but the time to rank them grows with its square. Balancing 100,000 steps took from 0.3 to 4 seconds, depending on how they were linked, in a program that peaked at about 75 MB.
 
 ## What's proved
-For every line that `balance` returns (the claims are in [stations.stet](stations.stet)):
-- Each step is at exactly one station, once, and nothing else is.
+The claims are in [stations.stet](stations.stet), and the terms that they use are at the ends of job.stet, line.stet and bound.stet. They hold for every input.
+
+Of every call of `balance`:
+- It's refused if the input has one of the faults above, and otherwise it returns a line.
+- A refusal is true: the steps that it names have that fault. For a circle, they're all different, each comes after the next, and the last comes after the first.
+- It ends, and doesn't panic, so no sum overflows and no index is out of range.
+
+Of every line:
+- Each step is at exactly one station, once, and nothing else is. No station is empty.
 - Everything that a step depends on is at an earlier station, or earlier at its own.
 - No station's steps take longer than the cycle time, and none holds two steps that are to be kept apart.
 - The loads, the idle times, the pace and the pace setter are those of the stations' steps.
-- The smoothed line has the same number of stations as the unsmoothed one, and its pace is no slower.
-- No way of grouping the steps within the cycle time has fewer stations than the lower bound, which is at least the total time over the cycle time.
+- No way of grouping the steps within the cycle time has fewer stations than the lower bound, and that bound is exactly the one that [NOTES.md](NOTES.md) gives.
 
-It's also proved that smoothing ends, and that input with none of the faults above can only be refused as circular.
+Of the number of stations:
+- Before smoothing, no station could take a step from further down the line. Each such step wouldn't be ready, wouldn't fit or would clash.
+- If there are steps and none are kept apart, there are fewer stations than twice the lower bound.
+
+Of smoothing:
+- It keeps the number of stations, and the pace is no slower.
+- Afterward, no step could move to a station that may take it and bring the two loads closer together.
+- Steps that share a station are in the order that they had along the unsmoothed line, and a step that takes no time stays at its station.
+
+### Where the proofs stop
+- They take Stet's own library as given, and don't cover running out of memory, time or stack. Only the search tree recurses, and it halves its list at each level.
+- They don't say that a line has the fewest stations or the best pace, and it may not.
+- If the input has several faults, they don't say which is reported.
 
 ## What's only tested
-- That input is refused as circular only if it has a circle, and that each refusal names the right steps.
-- That `balance` doesn't panic. It checks at run time that each new station gets a step, and indexes and sums are guarded.
-- That the weights are right and the heaviest step that can go in is the one chosen. Both are compared with a plain version.
-- That no station is empty, and that after smoothing no single shift would bring two loads closer together.
-- The running time, by [test/large.stet](test/large.stet), which prints it.
+- That the weights are right, and that the heaviest step that can go in is the one chosen, or the first listed of those that tie. Both are compared with a plain version in [model.tests](model.tests), on drawn input.
+- Which shifts smoothing makes on the way. Each one is compared with a plain version of the rule in NOTES.md, on drawn input.
+- The wording of a `Problem`'s message.
+- That 100,000 steps can be balanced, or refused for a circle through them all, by [test/large.stet](test/large.stet). It prints the running times, but sets no limit on them.
