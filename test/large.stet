@@ -1,11 +1,12 @@
 // Balances 100,000 steps in several shapes, and checks each line. Anything that took quadratic
-// memory, or recursed along a chain, wouldn't get through.
+// memory, or recursed along a chain, wouldn't get through, and nor would minutes of smoothing.
 import random
 import stations { Line, Step }
 
 const step_count = 100_000
+const time_limit = 60s
 
-type Shape = independent | chain | tangle | one_last_step | clashing
+type Shape = independent | chain | tangle | one_last_step | clashing | chain_and_long_steps
 
 fn steps_of(shape: Shape) -> List<Step> {
   var rng = random.new(1), steps = List<Step>()
@@ -20,6 +21,12 @@ fn steps_of(shape: Shape) -> List<Step> {
           step.after = steps.map(other => other.name)
         }
         :clashing => step.apart_from = ["{rng.below(number)}", "{rng.below(number)}"]
+        :chain_and_long_steps => if number < step_count / 10 * 9 {
+          step.time = 10
+          step.after = ["{number - 1}"]
+        } else {
+          step.time = 60
+        }
       }
     }
 
@@ -77,6 +84,11 @@ fn main() -> u8 {
       )
       if not is_valid(line, cycle_time) {
         Log.line("that line breaks a rule")
+        return 1
+      }
+
+      if elapsed > time_limit {
+        Log.line("that took too long")
         return 1
       }
     }
