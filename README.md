@@ -44,7 +44,7 @@ Times are whole numbers in any one unit, and may be 0. `after` names the steps t
 
 [demo/main.stet](demo/main.stet) draws a sandwich counter before and after smoothing. Build it with `stet build demo/main.stet -o tmp/demo`, and run `tmp/demo`.
 
-There's no limit on the number of steps, but the time to rank them grows with its square. Balancing 100,000 steps took from 0.3 to 4 seconds, depending on how they were linked, in a program that peaked at about 75 MB.
+There's no limit on the number of steps, but the time to rank them grows with its square. Balancing 100,000 steps took from 0.3 to 4 seconds in [test/large.stet](test/large.stet), which peaked at about 75 MB. It can take longer when linked short steps have to spread out among long ones: the slowest such mix that was tried took 20 seconds.
 
 ## What's proved
 The claims are in [stations.stet](stations.stet), and the terms that they use are at the ends of job.stet, line.stet and bound.stet. They hold for every input.
@@ -78,5 +78,7 @@ Of smoothing:
 ## What's only tested
 - That the weights are right, and that the heaviest step that can go in is the one chosen, or the first listed of those that tie. Both are compared with a plain version in [model.tests](model.tests), on drawn input.
 - Which shifts smoothing makes on the way. Each one is compared with a plain version of the rule in NOTES.md, on drawn input.
+- That leveling gets the loads close to even. That's how smoothing moves many steps at once, on a large line where single shifts would take too long. The proofs above hold with it too.
 - The wording of a `Problem`'s message.
-- That 100,000 steps can be balanced, or refused for a circle through them all, by [test/large.stet](test/large.stet). It prints the running times, but sets no limit on them.
+- That 100,000 steps can be balanced, or refused for a circle through them all, by [test/large.stet](test/large.stet). Each line has to take under a minute.
+- That smoothing takes at most 50 times as long as filling, on the drawn mixes of short and long steps in [test/mixed.stet](test/mixed.stet).

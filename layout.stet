@@ -20,6 +20,15 @@ pub fn Layout.shift(edit self, job: Job, step: Size, target: Size) {
   claim @is_complete(job) and @station_of == (old @station_of).with_item_at(step, target)
 
   proof has_company(@order, @station_of, job.times, step)
+  @reassign(job, step, target)
+}
+
+// Moves a step to another station, even if that leaves its own empty.
+pub fn Layout.reassign(edit self, job: Job, step: Size, target: Size) {
+  proved require @places_all(job) and @allows(job, step, target) and target != @station_of[step]
+  proved require @loads[target] + job.times[step] <= job.cycle_time
+  claim @places_all(job) and @station_of == (old @station_of).with_item_at(step, target)
+
   source = @station_of[step]
   @station_of[step] = target
   @loads[source] -= job.times[step]
@@ -55,11 +64,14 @@ pub spec fn Layout.is_sound(self, job: Job) -> Bool {
     and every load in @loads { load <= job.cycle_time }
 }
 
+// Whether it's sound, and has every step.
+pub spec fn Layout.places_all(self, job: Job) -> Bool {
+  @is_sound(job) and every step in 0..job.times.size { @order.has(step) }
+}
+
 // Whether it's sound, and has every step and no empty station.
 pub spec fn Layout.is_complete(self, job: Job) -> Bool {
-  @is_sound(job)
-    and (every step in 0..job.times.size { @order.has(step) })
-    and every station in 0..@loads.size { @is_in_use(station) }
+  @places_all(job) and every station in 0..@loads.size { @is_in_use(station) }
 }
 
 pub spec fn Layout.is_in_use(self, station: Int) -> Bool {

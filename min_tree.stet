@@ -34,6 +34,17 @@ pub fn MinTree.find_at_most(self, limit: Int) -> Size? {
   @search(Query { limit, from: 0, to: @values.size, wants_last: false }, 0, @values.size)
 }
 
+// Asks for the first or the last value in from..to that's no more than the limit.
+pub data Query { limit: Int, from: Size, to: Size, wants_last: Bool }
+
+pub fn MinTree.find(self, query: Query) -> Size? {
+  claim if result is some(at) {
+    query.from <= at < query.to and @has_at_most(at, query.limit)
+  }
+
+  @search(query, 0, @values.size)
+}
+
 // Returns where the least value in from..to is. If several tie, it's the last of them.
 pub fn MinTree.find_least(self, from: Size, to: Size) -> Size? {
   claim if result is some(at) {
@@ -99,9 +110,6 @@ fn MinTree.least_in(self, from: Size, to: Size, low: Size, high: Size) -> Int? {
   middle = (low + high) / 2
   lesser(@least_in(from, to, low, middle), @least_in(from, to, middle, high))
 }
-
-// Asks for the first or the last value in from..to that's no more than the limit.
-type Query { limit: Int, from: Size, to: Size, wants_last: Bool }
 
 fn MinTree.search(self, query: Query, low: Size, high: Size) -> Size? {
   decreases high - low

@@ -20,6 +20,11 @@ test "searches agree with a plain list" (size: Length, writes: List<(u8, Value?)
     for to in 0..=size {
       for from in 0..=to {
         expect tree.find_least(from, to) == last_least(plain, from, to)
+        fitting = List
+          .filled_by(to - from, offset => from + offset)
+          .filter(index => plain[index] is some(n) and n <= 2)
+        expect tree.find(Query { limit: 2, from, to, wants_last: false }) == fitting.first()
+        expect tree.find(Query { limit: 2, from, to, wants_last: true }) == fitting.last()
       }
     }
   }

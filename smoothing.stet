@@ -1,58 +1,129 @@
 // Evens out the loads by shifting steps, one at a time, from busier stations to quieter ones.
 
+part leveling
+
 import ./job { Job }
 import ./layout { Layout }
-import ./min_tree { MinTree }
+import ./min_tree { MinTree, Query }
+
+// How many shifts are tried before leveling starts, which is about a second's work.
+const default_patience = 4_000_000
+
+// A round of leveling costs about as much as this many sweeps, so the two share the time.
+const sweeps_per_round = 16
+
+// Swaps tidy up what the first rounds leave. After that they'd only pass spare time back along a
+// level line, one step for each sweep.
+const rounds_with_swaps = 2
 
 // Shifts steps until no shift would help. Each one lowers the sum of the squares of the loads, or
 // leaves that alone and moves a step down the line, so they can't go on forever.
-pub fn smooth(job: Job, edit layout: Layout) {
+pub fn smooth(job: Job, edit layout: Layout, patience: Size = default_patience) {
   proved require layout.is_complete(job)
-  claim layout.is_complete(job) and layout.order == old layout.order
-  claim layout.loads.size == old layout.loads.size and is_no_slower(layout.loads, old layout.loads)
+  claim is_smoothed_from(job, old layout, layout)
   claim every step in 0..job.times.size { layout.is_settled(job, step) }
-  claim keeps_instant_steps(job, old layout, layout)
   claim terminates
 
   var loads = MinTree.new(layout.loads.size)
   for station, load in layout.loads { loads.set(station, load) }
 
-  // A step that moves later frees those that it needs to follow it, and one that moves earlier
-  // frees its followers. So the sweeps go both ways, and a whole chain can move in one of them.
-  var sweep = copy layout.order
+  var turns = copy layout.order, longest = job.cycle_time
+  for _ in 0..patience / max(turns.size, 1) {
+    invariant is_smoothed_from(job, old layout, layout) and mirrors(loads, layout)
+    invariant is_permutation(turns, layout.order)
+
+    longest = sweep(job, edit layout, edit loads, edit turns, may_swap: true)
+    if longest == 0 { return }
+  }
+
+  // Steps are creeping along the line, so leveling takes them most of the way. The limit on rounds
+  // only serves to show that this ends, and plain sweeps finish what they leave.
+  for round in 0..turns.size {
+    invariant is_smoothed_from(job, old layout, layout) and mirrors(loads, layout)
+    invariant is_permutation(turns, layout.order)
+
+    level(job, edit layout, edit loads, longest, round)
+    for _ in 0..sweeps_per_round {
+      invariant is_smoothed_from(job, old layout, layout) and mirrors(loads, layout)
+      invariant is_permutation(turns, layout.order)
+
+      longest = sweep(job, edit layout, edit loads, edit turns, may_swap: round < rounds_with_swaps)
+      if longest == 0 { return }
+    }
+  }
+
   loop {
-    invariant layout.is_complete(job) and mirrors(loads, layout)
-    invariant is_permutation(sweep, layout.order) and keeps_instant_steps(job, old layout, layout)
+    invariant is_smoothed_from(job, old layout, layout) and mirrors(loads, layout)
+    invariant is_permutation(turns, layout.order)
     decreases (unevenness(layout), distance_from_end(layout))
 
-    spec before = layout
-    sweep.reverse()
-    var has_shifted = false
-    for at, step in sweep {
-      invariant has_shifted or every done in sweep[..at] { layout.is_settled(job, done) }
-      invariant if has_shifted { is_progress(before, layout) } else { layout == before }
-
-      if try_shift(job, edit layout, edit loads, step) { has_shifted = true }
-    }
-
-    if not has_shifted { return }
+    if sweep(job, edit layout, edit loads, edit turns, may_swap: false) == 0 { return }
   }
+}
+
+// Tries to shift each step in turn. Returns the time of the longest that moved, or 0 if none did.
+fn sweep(
+  job: Job,
+  edit layout: Layout,
+  edit loads: MinTree,
+  edit turns: List<Size>,
+  may_swap: Bool,
+) -> Int {
+  proved require layout.is_complete(job) and mirrors(loads, layout)
+  proved require is_permutation(turns, layout.order)
+  claim is_smoothed_from(job, old layout, layout) and mirrors(loads, layout)
+  claim is_permutation(turns, layout.order)
+  claim if result == 0 {
+    every step in 0..job.times.size { layout.is_settled(job, step) }
+  } else {
+    is_progress(old layout, layout)
+  }
+
+  // A step that moves later frees those that it needs to follow it, and one that moves earlier
+  // frees its followers. So the sweeps go both ways, and a whole chain can move in one of them.
+  turns.reverse()
+  var longest = 0
+  for at, step in turns {
+    invariant is_smoothed_from(job, old layout, layout) and mirrors(loads, layout)
+    invariant longest > 0 or every done in turns[..at] { layout.is_settled(job, done) }
+    invariant if longest == 0 { layout == old layout } else { is_progress(old layout, layout) }
+
+    if try_shift(job, edit layout, edit loads, step, may_swap) {
+      longest = max(longest, job.times[step])
+    }
+  }
+
+  longest
 }
 
 // Moves a step to the quietest station that may take it, if that helps.
 // `loads` is a searchable copy of the layout's.
-fn try_shift(job: Job, edit layout: Layout, edit loads: MinTree, step: Size) -> Bool {
+fn try_shift(
+  job: Job,
+  edit layout: Layout,
+  edit loads: MinTree,
+  step: Size,
+  may_swap: Bool,
+) -> Bool {
   proved require layout.is_complete(job) and mirrors(loads, layout) and step < job.times.size
-  claim layout.is_complete(job) and mirrors(loads, layout)
-  claim layout.loads.size == old layout.loads.size and is_no_slower(layout.loads, old layout.loads)
-  claim if result { is_progress(old layout, layout) } else { layout == old layout }
+  claim is_smoothed_from(job, old layout, layout) and mirrors(loads, layout)
+  claim if result {
+    is_progress(old layout, layout) and job.times[step] > 0
+  } else {
+    layout == old layout
+  }
+
   claim result or layout.is_settled(job, step)
-  claim keeps_instant_steps(job, old layout, layout)
 
   source = layout.station_of[step]
   time = job.times[step]
   target = quietest_allowed(job, layout, edit loads, step)
-  if not helps(time, layout.loads[source], layout.loads[target], is_later: target > source) {
+  if not helps(
+    time,
+    layout.loads[source],
+    layout.loads[target],
+    takes_swap: may_swap and target > source,
+  ) {
     return false
   }
 
@@ -64,10 +135,10 @@ fn try_shift(job: Job, edit layout: Layout, edit loads: MinTree, step: Size) -> 
 
 // A shift helps if it brings the two loads closer together. One that just swaps them helps too, if
 // it goes down the line, where filling leaves the spare time. That's how loads of 8, 6 and 4 become
-// 6, 8 and 4, and then 6, 6 and 6. No shift may empty a station.
-fn helps(time: Int, source_load: Int, target_load: Int, is_later: Bool) -> Bool {
+// 6, 8 and 4, and then 6, 6 and 6. No shift may take the last of a station's work.
+fn helps(time: Int, source_load: Int, target_load: Int, takes_swap: Bool) -> Bool {
   gap = source_load - target_load
-  0 < time < source_load and (time < gap or (time == gap and is_later))
+  0 < time < source_load and (time < gap or (time == gap and takes_swap))
 }
 
 // Of the stations where a step would be in order and clash with nothing, returns the one with the
@@ -87,19 +158,38 @@ fn quietest_allowed(job: Job, layout: Layout, edit loads: MinTree, step: Size) -
   (earliest, latest) = window(job, layout, step)
   if earliest == latest { return earliest }
 
+  hide_clashes(job, layout, edit loads, step)
+  prove loads.values[layout.station_of[step]] is not none
+  quietest = loads.find_least(earliest, latest + 1) else panic("a step's own station is allowed")
+  restore_clashes(job, layout, edit loads, step)
+  quietest
+}
+
+// Hides the stations that a step clashes with from searches.
+fn hide_clashes(job: Job, layout: Layout, edit loads: MinTree, step: Size) {
+  proved require layout.places_all(job) and mirrors(loads, layout) and step < job.times.size
+  claim mirrors_without(loads, layout, job.clashes[step])
+
   prove every other in job.clashes[step] {
     layout.order.has(other) and layout.station_of[other] < layout.loads.size
   }
 
-  // The stations that it clashes with are hidden from the search, and then put back.
   for at, other in job.clashes[step] {
     invariant mirrors_without(loads, layout, job.clashes[step][..at])
 
     loads.set(layout.station_of[other], none)
   }
+}
 
-  prove loads.values[layout.station_of[step]] is not none
-  quietest = loads.find_least(earliest, latest + 1) else panic("a step's own station is allowed")
+fn restore_clashes(job: Job, layout: Layout, edit loads: MinTree, step: Size) {
+  proved require layout.places_all(job) and step < job.times.size
+  proved require mirrors_without(loads, layout, job.clashes[step])
+  claim mirrors(loads, layout)
+
+  prove every other in job.clashes[step] {
+    layout.order.has(other) and layout.station_of[other] < layout.loads.size
+  }
+
   for at, other in job.clashes[step] {
     invariant loads.values.size == layout.loads.size and every station, load in layout.loads {
       loads.values[station] == load
@@ -109,13 +199,11 @@ fn quietest_allowed(job: Job, layout: Layout, edit loads: MinTree, step: Size) -
     station = layout.station_of[other]
     loads.set(station, layout.loads[station])
   }
-
-  quietest
 }
 
 // Returns the first and the last station where a step would be in order.
 fn window(job: Job, layout: Layout, step: Size) -> (Int, Int) {
-  proved require layout.is_complete(job) and step < job.times.size
+  proved require layout.places_all(job) and step < job.times.size
   claim 0 <= result.0 <= layout.station_of[step] <= result.1 < layout.loads.size
   claim every need in job.needs[step] { layout.station_of[need] <= result.0 }
   claim every follower in job.followers[step] { result.1 <= layout.station_of[follower] }
@@ -150,6 +238,15 @@ spec fn mirrors_without(loads: MinTree, layout: Layout, steps: [Size]) -> Bool {
       loads.values[station] == load
     }
   }
+}
+
+// Whether it's a line of the same stations and order, and no slower.
+spec fn is_smoothed_from(job: Job, before: Layout, now: Layout) -> Bool {
+  now.is_complete(job)
+    and now.order == before.order
+    and now.loads.size == before.loads.size
+    and is_no_slower(now.loads, before.loads)
+    and keeps_instant_steps(job, before, now)
 }
 
 // Whether the steps that take no time are where they were.

@@ -3,10 +3,10 @@ import ./job { Step }
 import ./model
 import ./samples { sample }
 
-fn smoothed(steps: [Step], cycle_time: Int) -> Layout {
+fn smoothed(steps: [Step], cycle_time: Int, patience: Size = default_patience) -> Layout {
   job = Job.new(steps, cycle_time)
   var layout = filling.fill(job)
-  smooth(job, edit layout)
+  smooth(job, edit layout, patience)
   layout
 }
 
@@ -71,7 +71,32 @@ test "each shift follows the plain rule" (seed: u64) {
     for number, station in layout.station_of { stations[station].push(given.steps[number]) }
     from = layout.station_of[step]
     expected = model.shift(stations, from, given.steps[step])
-    expect try_shift(job, edit layout, edit loads, step) == (expected != from)
+    expect try_shift(job, edit layout, edit loads, step, may_swap: true) == (expected != from)
     expect layout.station_of[step] == expected
   }
+}
+
+test "leveling spreads a long chain among long steps, in any unit of time" {
+  unit = each(1, 10, Int.max_value() / 10)
+  long_steps = List.filled_by(300, at => Step { name: "long {at}", time: 6 * unit })
+  job = Job.new(chain(List.filled(2700, unit)) + long_steps, 10 * unit)
+  var layout = filling.fill(job), loads = MinTree.new(layout.loads.size)
+  for station, load in layout.loads { loads.set(station, load) }
+
+  // That's 4,500 units of work at 570 stations.
+  level(job, edit layout, edit loads, longest: unit, round: 0)
+  expect layout.loads.size == 570 and layout.loads.all(load => 7 * unit <= load <= 8 * unit)
+}
+
+test "a line that's leveled keeps the rules, and has no helpful shift left" (seed: u64) {
+  given = sample(seed, 40)
+  filled = filling.fill(Job.new(given.steps, given.cycle_time))
+  layout = smoothed(given.steps, given.cycle_time, patience: each(0, 40))
+  var stations = List.filled(filled.loads.size, List<Step>())
+  for step in layout.order { stations[layout.station_of[step]].push(given.steps[step]) }
+
+  expect model.is_valid(stations, given.steps, given.cycle_time)
+  expect stations.all(station => not station.is_empty()) and not model.has_helpful_shift(stations)
+  expect layout.loads == stations.map(model.load)
+  expect (layout.loads.max() else 0) <= (filled.loads.max() else 0)
 }

@@ -1,0 +1,241 @@
+// Levels whole stretches of the line at once. One shift can't take a step past those that it's
+// linked to, so a long chain only creeps toward spare time. Here its leading steps go far ahead,
+// even if that leaves their stations empty, and the rest close up behind them.
+
+part of smoothing
+
+// The stations first..end, and the end of them that steps are carried toward.
+type Stretch { first: Size, end: Size, goes_down: Bool }
+
+// Levels the whole line, and then ever shorter stretches of it. Only steps that take no more than
+// `longest` move. Each round cuts the line in other places than the last.
+fn level(job: Job, edit layout: Layout, edit loads: MinTree, longest: Int, round: Size) {
+  proved require layout.is_complete(job) and mirrors(loads, layout)
+  claim is_smoothed_from(job, old layout, layout) and mirrors(loads, layout)
+
+  count = layout.loads.size
+  var width = 2 * count
+  while width >= 4 {
+    invariant is_smoothed_from(job, old layout, layout) and mirrors(loads, layout)
+    decreases width
+
+    offset = width / 8 * (round * 3 % 5)
+    for goes_down in [true, false] {
+      invariant is_smoothed_from(job, old layout, layout) and mirrors(loads, layout)
+
+      steps_at = movable_by_station(job, layout, longest)
+      var first = 0
+      while first < count {
+        invariant is_smoothed_from(job, old layout, layout) and mirrors(loads, layout)
+        invariant 0 <= first <= count and steps_at.size == count
+        invariant every station in first..count {
+          are_movable_in(steps_at[station], job, layout, station, station + 1)
+        }
+
+        decreases count - first
+
+        end = min(first + width - (if first == 0 { offset } else { 0 }), count)
+
+        // The steps that lead the way come first.
+        var steps = steps_at[first..end].flat_map(at_one => at_one)
+        if goes_down { steps.reverse() }
+        level_stretch(job, edit layout, edit loads, Stretch { first, end, goes_down }, steps)
+        first = end
+      }
+    }
+
+    width /= 2
+  }
+}
+
+// For each station, the steps that take some time but no more than `longest`, in order.
+fn movable_by_station(job: Job, layout: Layout, longest: Int) -> List<List<Size>> {
+  proved require layout.is_complete(job)
+  claim result.size == layout.loads.size
+    and every station, steps in result { are_movable_in(steps, job, layout, station, station + 1) }
+
+  var steps_at = List.filled(layout.loads.size, List<Size>())
+  for step in layout.order {
+    if 0 < job.times[step] <= longest { steps_at[layout.station_of[step]].push(step) }
+  }
+
+  steps_at
+}
+
+// Pours these steps over the rest of the stretch's work, and puts them all back unless that leaves
+// it more even.
+fn level_stretch(
+  job: Job,
+  edit layout: Layout,
+  edit loads: MinTree,
+  stretch: Stretch,
+  steps: [Size],
+) {
+  proved require layout.is_complete(job) and mirrors(loads, layout)
+  proved require stretch.first < stretch.end <= layout.loads.size
+  proved require are_movable_in(steps, job, layout, stretch.first, stretch.end)
+  claim is_smoothed_from(job, old layout, layout) and mirrors(loads, layout)
+  claim only_differ_in(old layout, layout, stretch, steps)
+
+  before = copy layout.loads[stretch.first..stretch.end]
+  var homes = List<Size>()
+  for step in steps { homes.push(layout.station_of[step]) }
+
+  pour(job, edit layout, edit loads, stretch, steps)
+  if is_more_even(layout.loads[stretch.first..stretch.end], before) { return }
+
+  for at, step in steps { layout.station_of[step] = homes[at] }
+  for at, load in before {
+    layout.loads[stretch.first + at] = load
+    loads.set(stretch.first + at, load)
+  }
+
+  prove layout == old layout
+}
+
+// Carries each step toward the station where it would be if the loads were level. That may leave a
+// station empty.
+fn pour(job: Job, edit layout: Layout, edit loads: MinTree, stretch: Stretch, steps: [Size]) {
+  proved require layout.places_all(job) and mirrors(loads, layout)
+  proved require stretch.first < stretch.end <= layout.loads.size
+  proved require are_movable_in(steps, job, layout, stretch.first, stretch.end)
+  claim layout.places_all(job) and mirrors(loads, layout)
+  claim only_differ_in(old layout, layout, stretch, steps)
+  claim is_no_slower(layout.loads, old layout.loads)
+
+  before = copy layout.loads[stretch.first..stretch.end]
+  slowest = before.max() else panic("a stretch has a station")
+  var fixed = before.map(load => F64(load))
+  for step in steps {
+    fixed[layout.station_of[step] - stretch.first] -= F64(job.times[step])
+  }
+
+  if stretch.goes_down { fixed.reverse() }
+  water = water_level(fixed, before.sum(load => F64(load)))
+  below_water = water.ceil().to_int_clamped(0) - 1
+
+  // The stations get their shares in turn, from the far end. What one gets too much or too little
+  // is made up by the next, so that the steps neither run out early nor pile up at the near end.
+  var shares_given = 0, owed = 0.0
+  for step in steps {
+    invariant layout.places_all(job) and mirrors(loads, layout)
+    invariant only_differ_in(old layout, layout, stretch, steps)
+    invariant are_movable_in(steps, job, layout, stretch.first, stretch.end)
+    invariant is_no_slower(layout.loads, old layout.loads)
+
+    time = job.times[step]
+    while shares_given == 0 or (shares_given < fixed.size and owed < F64(time) / 2.0) {
+      decreases fixed.size - shares_given
+
+      owed += max(water - fixed[shares_given], 0.0)
+      shares_given += 1
+    }
+
+    owed -= F64(time)
+    aim = if stretch.goes_down {
+      stretch.end - shares_given
+    } else {
+      stretch.first + shares_given - 1
+    }
+
+    carry(
+      job,
+      edit layout,
+      edit loads,
+      stretch,
+      step,
+      aim,
+      max_load: min(below_water, slowest - time),
+    )
+  }
+}
+
+// Moves a step as near to `aim` as it may go, among the stations with no more than `max_load`. It
+// only goes the stretch's way.
+fn carry(
+  job: Job,
+  edit layout: Layout,
+  edit loads: MinTree,
+  stretch: Stretch,
+  step: Size,
+  aim: Size,
+  max_load: Int,
+) {
+  proved require layout.places_all(job) and mirrors(loads, layout)
+  proved require stretch.first <= aim < stretch.end <= layout.loads.size
+  proved require are_movable_in([step], job, layout, stretch.first, stretch.end)
+  proved require max_load + job.times[step] <= job.cycle_time
+  claim layout.places_all(job) and mirrors(loads, layout)
+  claim only_differ_in(old layout, layout, stretch, [step])
+  claim stretch.first <= layout.station_of[step] < stretch.end
+  claim every station, load in layout.loads {
+    load <= max(max_load + job.times[step], (old layout.loads)[station])
+  }
+
+  source = layout.station_of[step]
+  (earliest, latest) = window(job, layout, step)
+  from = if stretch.goes_down { source + 1 } else { max(earliest, aim) }
+  to = if stretch.goes_down { min(latest, aim) + 1 } else { source }
+  if from >= to { return }
+
+  hide_clashes(job, layout, edit loads, step)
+  farthest = loads.find(Query { limit: max_load, from, to, wants_last: stretch.goes_down })
+  restore_clashes(job, layout, edit loads, step)
+  target = farthest else return
+  layout.reassign(job, step, target)
+  loads.set(source, layout.loads[source])
+  loads.set(target, layout.loads[target])
+}
+
+// Returns how high a total of work would stand, if all but each station's fixed part could flow.
+// It only guides the steps, so rounding can't break a rule.
+fn water_level(fixed: [F64], total: F64) -> F64 {
+  var flooded = fixed.sorted_by(load => load), work = total
+  while flooded.size > 1
+      and flooded.last() is some(highest)
+      and highest * F64(flooded.size) > work {
+    decreases flooded.size
+
+    work -= highest
+    _ = flooded.pop()
+  }
+
+  work / F64(flooded.size)
+}
+
+// Whether no station lost all its work, and the largest load is lower, or failing that the next.
+fn is_more_even(now: [Int], before: [Int]) -> Bool {
+  proved require now.size == before.size
+  claim if result {
+    every at, load in now { load > 0 or before[at] <= 0 }
+  }
+
+  for at, load in now {
+    if load <= 0 and before[at] > 0 { return false }
+  }
+
+  now.sorted().reversed() < before.sorted().reversed()
+}
+
+// Whether these steps take some time, and are at the stations first..end.
+spec fn are_movable_in(steps: [Size], job: Job, layout: Layout, first: Int, end: Int) -> Bool {
+  every step in steps {
+    step < job.times.size
+      and job.times[step] > 0
+      and step < layout.station_of.size
+      and first <= layout.station_of[step] < end
+  }
+}
+
+// Whether only these steps have moved, and only the stretch's loads have changed.
+spec fn only_differ_in(before: Layout, now: Layout, stretch: Stretch, steps: [Size]) -> Bool {
+  now.order == before.order
+    and now.loads.size == before.loads.size
+    and now.station_of.size == before.station_of.size
+    and (every step, station in now.station_of {
+      steps.has(step) or station == before.station_of[step]
+    })
+    and every station, load in now.loads {
+      stretch.first <= station < stretch.end or load == before.loads[station]
+    }
+}
