@@ -18,7 +18,7 @@
 
 ## Other rules
 - The lower bound is the largest of: the total time over the cycle time, rounded up; for each step's time, the stations needed to hold the steps that take at least that long, if each took just that long; and 1, if there are any steps.
-- Smoothing moves a step to the quietest station that may take it, or the last of those that tie. It does so if that brings the two loads closer, or if it swaps them and the step goes down the line. It never empties a station.
+- Smoothing moves a step to the quietest station that may take it, or the last of those that tie. It does so if that brings the two loads closer, or if it swaps them and the step goes down the line. It never takes the last of a station's work, even if steps that take no time would stay there.
 - If single shifts haven't settled after 4 million tries, smoothing also levels whole stretches of the line at once, and soon stops making swaps.
 - Smoothing never moves a step that takes no time, so such a step can hold its neighbors in place.
 - A station lists its steps in the order that filling placed them, even after smoothing.

@@ -100,3 +100,13 @@ test "a line that's leveled keeps the rules, and has no helpful shift left" (see
   expect layout.loads == stations.map(model.load)
   expect (layout.loads.max() else 0) <= (filled.loads.max() else 0)
 }
+
+test "a swap doesn't take the last of a station's work, even if a step would stay there" {
+  steps = [
+    Step { name: "work", time: 4 },
+    Step { name: "first mark", time: 0 },
+    Step { name: "second mark", time: 0, apart_from: ["first mark"] },
+  ]
+
+  expect smoothed(steps, 4).loads == [4, 0]
+}
