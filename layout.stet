@@ -19,6 +19,7 @@ pub fn Layout.shift(edit self, job: Job, step: Size, target: Size) {
   proved require job.times[step] < @loads[@station_of[step]]
   claim @is_complete(job) and @station_of == (old @station_of).with_item_at(step, target)
 
+  // Another step stays behind, so the station isn't left empty.
   proof has_company(@order, @station_of, job.times, step)
   @reassign(job, step, target)
 }

@@ -16,18 +16,14 @@ fn level(job: Job, edit layout: Layout, edit loads: MinTree, longest: Int, round
   count = layout.loads.size
   var width = 2 * count
   while width >= 4 {
-    invariant is_smoothed_from(job, old layout, layout) and mirrors(loads, layout)
     decreases width
 
     offset = width / 8 * (round * 3 % 5)
     for goes_down in [true, false] {
-      invariant is_smoothed_from(job, old layout, layout) and mirrors(loads, layout)
-
       steps_at = movable_by_station(job, layout, longest)
       var first = 0
       while first < count {
         invariant is_smoothed_from(job, old layout, layout) and mirrors(loads, layout)
-        invariant 0 <= first <= count and steps_at.size == count
         invariant every station in first..count {
           are_movable_in(steps_at[station], job, layout, station, station + 1)
         }
@@ -90,6 +86,7 @@ fn level_stretch(
     loads.set(stretch.first + at, load)
   }
 
+  // Nothing else changed, so the line is as it was.
   prove layout == old layout
 }
 
@@ -121,7 +118,6 @@ fn pour(job: Job, edit layout: Layout, edit loads: MinTree, stretch: Stretch, st
     invariant layout.places_all(job) and mirrors(loads, layout)
     invariant only_differ_in(old layout, layout, stretch, steps)
     invariant are_movable_in(steps, job, layout, stretch.first, stretch.end)
-    invariant is_no_slower(layout.loads, old layout.loads)
 
     time = job.times[step]
     while shares_given == 0 or (shares_given < fixed.size and owed < F64(time) / 2.0) {

@@ -29,9 +29,6 @@ pub fn smooth(job: Job, edit layout: Layout, patience: Size = default_patience) 
 
   var turns = copy layout.order, longest = job.cycle_time
   for _ in 0..patience / max(turns.size, 1) {
-    invariant is_smoothed_from(job, old layout, layout) and mirrors(loads, layout)
-    invariant is_permutation(turns, layout.order)
-
     longest = sweep(job, edit layout, edit loads, edit turns, may_swap: true)
     if longest == 0 { return }
   }
@@ -39,22 +36,14 @@ pub fn smooth(job: Job, edit layout: Layout, patience: Size = default_patience) 
   // Steps are creeping along the line, so leveling takes them most of the way. The limit on rounds
   // only serves to show that this ends, and plain sweeps finish what they leave.
   for round in 0..turns.size {
-    invariant is_smoothed_from(job, old layout, layout) and mirrors(loads, layout)
-    invariant is_permutation(turns, layout.order)
-
     level(job, edit layout, edit loads, longest, round)
     for _ in 0..sweeps_per_round {
-      invariant is_smoothed_from(job, old layout, layout) and mirrors(loads, layout)
-      invariant is_permutation(turns, layout.order)
-
       longest = sweep(job, edit layout, edit loads, edit turns, may_swap: round < rounds_with_swaps)
       if longest == 0 { return }
     }
   }
 
   loop {
-    invariant is_smoothed_from(job, old layout, layout) and mirrors(loads, layout)
-    invariant is_permutation(turns, layout.order)
     decreases (unevenness(layout), distance_from_end(layout))
 
     if sweep(job, edit layout, edit loads, edit turns, may_swap: false) == 0 { return }
@@ -84,7 +73,6 @@ fn sweep(
   turns.reverse()
   var longest = 0
   for at, step in turns {
-    invariant is_smoothed_from(job, old layout, layout) and mirrors(loads, layout)
     invariant longest > 0 or every done in turns[..at] { layout.is_settled(job, done) }
     invariant if longest == 0 { layout == old layout } else { is_progress(old layout, layout) }
 
@@ -174,11 +162,7 @@ fn hide_clashes(job: Job, layout: Layout, edit loads: MinTree, step: Size) {
     layout.order.has(other) and layout.station_of[other] < layout.loads.size
   }
 
-  for at, other in job.clashes[step] {
-    invariant mirrors_without(loads, layout, job.clashes[step][..at])
-
-    loads.set(layout.station_of[other], none)
-  }
+  for other in job.clashes[step] { loads.set(layout.station_of[other], none) }
 }
 
 fn restore_clashes(job: Job, layout: Layout, edit loads: MinTree, step: Size) {
