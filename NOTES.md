@@ -2,7 +2,9 @@
 
 ## Open questions about the spec
 - **What are "incompatible steps"?** The spec forbids them in one station, but doesn't list them among the inputs. The caller names pairs: a step lists the steps that it has to be kept apart from.
-- **May smoothing trade two steps?** The spec says that it "shifts steps", so it moves one at a time. Trades would even out some lines further.
+- **May smoothing trade two steps?** The spec says that it "shifts steps", so it moves one at a time. Trades would even out some lines further: steps of 5, 5, 3 and 3, with a cycle time of 10, get loads of 10 and 6, and not 8 and 8.
+- **May smoothing move a step that takes no time?** It doesn't, so a checkpoint can cost a lot. With a cycle time of 10, a chain of 5, 5 and 1 gets loads of 5 and 6, but with a checkpoint before the last step it gets 10 and 1. The alternative is to take such steps along with their neighbors.
+- **Should smoothing have a limit on its running time?** It has none, and goes on until no shift would help. A limit would bound the wait on every input, but could return a less even line.
 - **Which lower bound?** The spec names none. Ours goes by the times alone, so it can be far too low where dependencies or incompatible pairs decide the number of stations.
 
 ## Rules that must always hold

@@ -30,7 +30,7 @@ whip cream, plate: 7 idle
 pace 9, and at least 2 stations are needed
 ```
 
-Times are whole numbers in any one unit, and may be 0. `after` names the steps that have to come first, and `apart_from` those that can't share the station (one of a pair is enough). List the steps in any order: it only breaks ties, in favor of the earlier step. Pass `should_smooth: false` to get the line as it was first filled.
+Times are whole numbers in any one unit, and may be 0. `after` names the steps that have to come first, and `apart_from` those that can't share the station (one of a pair is enough). List the steps in any order: it only breaks ties, in favor of the earlier step. Pass `should_smooth: false` to get the line as it was first filled. Smoothing never moves a step that takes no time, so a checkpoint in a chain can leave the line much less even.
 
 | A `Line` has | Which is |
 |-|-|
@@ -52,7 +52,7 @@ The claims are in [stations.stet](stations.stet), and the terms that they use ar
 Of every call of `balance`:
 - It's refused if the input has one of the faults above, and otherwise it returns a line.
 - A refusal is true: the steps that it names have that fault. For a circle, they're all different, each comes after the next, and the last comes after the first.
-- It ends, and doesn't panic, so no sum overflows and no index is out of range.
+- It ends, and doesn't panic, so no sum overflows and no index is out of range. How long it takes is only tested.
 
 Of every line:
 - Each step is at exactly one station, once, and nothing else is. No station is empty.
@@ -72,7 +72,8 @@ Of smoothing:
 
 ### Where the proofs stop
 - They take Stet's own library as given, and don't cover running out of memory, time or stack. Only the search tree recurses, and it halves its list at each level.
-- They don't say that a line has the fewest stations or the best pace, and it may not.
+- They don't say that a line has the fewest stations or the best pace, and it may not. Trading two steps, or moving several together, may still even it out.
+- They're about a `Line` as it's returned. If you change it, its figures don't follow, and `pace()` can panic.
 - If the input has several faults, they don't say which is reported.
 
 ## What's only tested

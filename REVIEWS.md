@@ -4,6 +4,8 @@
 I read the spec, the code and the claims, and called the package from a new project. I tried README.md's example, odd and repeated names, 2,000 shuffled jobs cut from ten full stations (the bound was always 10, and the line 11 at most), 100,000 ties and steps of no time, 2,000 steps that all clash or all depend on each other, a million steps (13 seconds), and some 90 mixes of shape and cycle time, with and without smoothing. I also ran the drawn tests for two minutes. No line broke a rule of the spec.
 
 ### Bugs
+Both are fixed, the first in the code and the second in NOTES.md.
+
 1. **Smoothing takes minutes when a long chain of short steps has to spread out among long ones.** With a cycle time of 10, give 10,000 independent steps of time 6, and a chain of 90,000 steps of time 1. That should take seconds: README.md gives 0.3 to 4 for 100,000 steps, and filling this line takes 1.6. `balance` took 335 seconds, and 11.5 for a fifth as many steps.
 2. **NOTES.md promises a shift that isn't made.** With a cycle time of 4, give `work` (4), `a` (0) and `b` (0, apart from `a`). By NOTES.md, `work` goes to the second station, since that swaps the loads, goes down the line and leaves `a` behind. It stays at the first. The line is as good either way.
 
