@@ -1,11 +1,7 @@
 # Notes
 
 ## Open questions about the spec
-- **What are "incompatible steps"?** The spec forbids them in one station, but doesn't list them among the inputs. The caller names pairs: a step lists the steps that it has to be kept apart from.
-- **May smoothing trade two steps?** The spec says that it "shifts steps", so it moves one at a time. Trades would even out some lines further: steps of 5, 5, 3 and 3, with a cycle time of 10, get loads of 10 and 6, and not 8 and 8.
-- **May smoothing move a step that takes no time?** It doesn't, so a checkpoint can cost a lot. With a cycle time of 10, a chain of 5, 5 and 1 gets loads of 5 and 6, but with a checkpoint before the last step it gets 10 and 1. The alternative is to take such steps along with their neighbors.
-- **Should smoothing have a limit on its running time?** It has none, and goes on until no shift would help. A limit would bound the wait on every input, but could return a less even line.
-- **Which lower bound?** The spec names none. Ours goes by the times alone, so it can be far too low where dependencies or incompatible pairs decide the number of stations.
+None.
 
 ## Rules that must always hold
 1. Each of my steps is done at exactly one station, and once.
@@ -17,10 +13,17 @@
 7. The loads, the idle times and the station that sets the pace are those of the line that I was given.
 8. I get a line unless my input has a fault, and a refusal names steps that really have the fault.
 9. No station is empty, and filling never leaves a step for a later station if an earlier one could take it.
+10. After smoothing, no step could move to another station, taking along the checkpoints in its way, and bring the two loads closer. A checkpoint is a step of time 0, and rules 1 to 9 hold for it whether it moves or not.
 
 ## Other rules
-- The lower bound is the largest of: the total time over the cycle time, rounded up; for each step's time, the stations needed to hold the steps that take at least that long, if each took just that long; and 1, if there are any steps.
-- Smoothing moves a step to the quietest station that may take it, or the last of those that tie. It does so if that brings the two loads closer, or if it swaps them and the step goes down the line. It never takes the last of a station's work, even if steps that take no time would stay there.
+- Incompatible steps are pairs that the caller names.
+- The lower bound is the largest of: the total time over the cycle time, rounded up; for each step's time, the stations needed to hold the steps that take at least that long, if each took just that long; and 1, if there are any steps. It goes by the times alone, so it can be far too low where dependencies or incompatible pairs decide the number of stations.
+- Smoothing moves a step to the quietest station that may take it, or the last of those that tie. It does so if that brings the two loads closer, or if it swaps them and the step goes down the line. It never takes the last of a station's work, even if checkpoints would stay there.
+- A step that's shifted takes the checkpoints in its way to the same station, from however many stations. Going down the line, those are the ones that depend on it, directly or through other checkpoints, and are at a station before its new one. Going up, they're the ones that it depends on in the same way, and are at a station after its new one.
+- A station may not take a step if the shift would leave any step ahead of one that it depends on, put two steps together that are to be kept apart (whether they're moving or already there), or leave a station with no step.
+- A checkpoint moves only to make way for a step that takes time. One with no dependencies either way stays where filling put it.
+- Smoothing doesn't trade one step for another. Steps of 5, 5, 3 and 3, with a cycle time of 10, get loads of 10 and 6.
+- Smoothing has no time limit, and goes on until no shift would help.
 - If single shifts haven't settled after 4 million tries, smoothing also levels whole stretches of the line at once, and soon stops making swaps.
-- Smoothing never moves a step that takes no time, so such a step can hold its neighbors in place.
 - A station lists its steps in the order that filling placed them, even after smoothing.
+- Callers may build or change a `Line`, and its figures are then their own concern.
