@@ -12,44 +12,88 @@ pub data Layout {
   loads: List<Int>,
 }
 
-// Moves a step to another station.
-pub fn Layout.shift(edit self, job: Job, step: Size, target: Size) {
-  proved require @is_complete(job) and @allows(job, step, target) and target != @station_of[step]
-  proved require @loads[target] + job.times[step] <= job.cycle_time
-  proved require job.times[step] < @loads[@station_of[step]]
-  claim @is_complete(job) and @station_of == (old @station_of).with_item_at(step, target)
+// Moves a step and some checkpoints to another station.
+pub fn Layout.shift(edit self, job: Job, step: Size, checkpoints: Set<Size>, target: Size) {
+  proved require @is_complete(job) and @allows(job, step, checkpoints, target)
+  proved require target != @station_of[step] and @loads[target] + job.times[step] <= job.cycle_time
+  proved require job.times[step] < @loads[@station_of[step]] and @can_spare(checkpoints)
+  claim @is_complete(job) and @has_moved(old self, step, checkpoints, target)
 
   // Another step stays behind, so the station isn't left empty.
   proof has_company(@order, @station_of, job.times, step)
-  @reassign(job, step, target)
+  @reassign(job, step, checkpoints, target)
 }
 
-// Moves a step to another station, even if that leaves its own empty.
-pub fn Layout.reassign(edit self, job: Job, step: Size, target: Size) {
-  proved require @places_all(job) and @allows(job, step, target) and target != @station_of[step]
-  proved require @loads[target] + job.times[step] <= job.cycle_time
-  claim @places_all(job) and @station_of == (old @station_of).with_item_at(step, target)
+// Moves a step and some checkpoints to another station, even if that leaves theirs empty.
+pub fn Layout.reassign(edit self, job: Job, step: Size, checkpoints: Set<Size>, target: Size) {
+  proved require @places_all(job) and @allows(job, step, checkpoints, target)
+  proved require target != @station_of[step] and @loads[target] + job.times[step] <= job.cycle_time
+  claim @places_all(job) and @has_moved(old self, step, checkpoints, target)
 
   source = @station_of[step]
   @station_of[step] = target
   @loads[source] -= job.times[step]
   @loads[target] += job.times[step]
+  for checkpoint in checkpoints { @station_of[checkpoint] = target }
 }
 
-// Whether a step would be in order at a station, and clash with nothing there.
-pub spec fn Layout.allows(self, job: Job, step: Size, station: Size) -> Bool {
+// Whether a step and these checkpoints would be in order at a station, and clash with nothing.
+pub spec fn Layout.allows(
+  self,
+  job: Job,
+  step: Size,
+  checkpoints: Set<Size>,
+  station: Size,
+) -> Bool {
   @station_of.size == job.times.size
     and step < job.times.size
     and station < @loads.size
-    and (every need in job.needs[step] { @station_of[need] <= station })
-    and (every follower in job.followers[step] { station <= @station_of[follower] })
-    and every other in job.clashes[step] { @station_of[other] != station }
+    and (every checkpoint in checkpoints {
+      checkpoint < job.times.size and job.times[checkpoint] == 0
+    })
+    and every mover in 0..job.times.size {
+      if is_moving(mover, step, checkpoints) {
+        (every need in job.needs[mover] {
+          is_moving(need, step, checkpoints) or @station_of[need] <= station
+        })
+          and (every follower in job.followers[mover] {
+            is_moving(follower, step, checkpoints) or station <= @station_of[follower]
+          })
+          and every other in job.clashes[mover] {
+            not is_moving(other, step, checkpoints) and @station_of[other] != station
+          }
+      }
+    }
+}
+
+// Whether each station has a step other than these.
+pub spec fn Layout.can_spare(self, checkpoints: Set<Size>) -> Bool {
+  every station in 0..@loads.size {
+    any step, own in @station_of { own == station and not checkpoints.has(step) }
+  }
+}
+
+// Whether the step and the checkpoints are at the target, and the rest are where they were.
+pub spec fn Layout.has_moved(
+  self,
+  before: Layout,
+  step: Size,
+  checkpoints: Set<Size>,
+  target: Size,
+) -> Bool {
+  @station_of.size == before.station_of.size and every other, station in @station_of {
+    station == if is_moving(other, step, checkpoints) { target } else { before.station_of[other] }
+  }
+}
+
+pub spec fn is_moving(other: Size, step: Size, checkpoints: Set<Size>) -> Bool {
+  other == step or checkpoints.has(other)
 }
 
 // Whether no station that may take the step would be left quieter than the step's own is now.
 pub spec fn Layout.is_settled(self, job: Job, step: Size) -> Bool {
   step < job.times.size and every station, load in @loads {
-    if @allows(job, step, station) and job.times[step] > 0 {
+    if @allows(job, step, Set(), station) and job.times[step] > 0 {
       load + job.times[step] >= (@loads.get(@station_of[step]) else 0)
     }
   }

@@ -174,11 +174,12 @@ fn carry(
   to = if stretch.goes_down { min(latest, aim) + 1 } else { source }
   if from >= to { return }
 
-  hide_clashes(job, layout, edit loads, step)
+  choices = Choices.new(job, layout, step, earliest, latest)
+  hide(layout, edit loads, choices.avoided)
   farthest = loads.find(Query { limit: max_load, from, to, wants_last: stretch.goes_down })
-  restore_clashes(job, layout, edit loads, step)
+  restore(layout, edit loads, choices.avoided)
   target = farthest else return
-  layout.reassign(job, step, target)
+  layout.reassign(job, step, Set(), target)
   loads.set(source, layout.loads[source])
   loads.set(target, layout.loads[target])
 }

@@ -60,16 +60,14 @@ pub fn is_valid(stations: [List<Step>], steps: [Step], cycle_time: Int) -> Bool 
   })
 }
 
-// Whether some step could move to another station and bring the two stations' loads closer
-// together.
+// Whether some step could move to another station, with the checkpoints in its way, and bring the
+// two stations' loads closer together.
 pub fn has_helpful_shift(stations: [List<Step>]) -> Bool {
   for from, source in stations {
     for step in source {
       for to, target in stations {
         gap = load(source) - load(target)
-        if to != from and may_take(stations, to, step) and (gap - 2 * step.time).abs() < gap {
-          return true
-        }
+        if (gap - 2 * step.time).abs() < gap and may_take(stations, from, to, step) { return true }
       }
     }
   }
@@ -81,8 +79,8 @@ pub fn has_helpful_shift(stations: [List<Step>]) -> Bool {
 pub fn shift(stations: [List<Step>], from: Size, step: Step) -> Size {
   var quietest = from
   for to, target in stations {
-    if may_take(stations, to, step)
-        and (load(target), -to) < (load(stations[quietest]), -quietest) {
+    if (load(target), -to) < (load(stations[quietest]), -quietest)
+        and may_take(stations, from, to, step) {
       quietest = to
     }
   }
@@ -94,10 +92,44 @@ pub fn shift(stations: [List<Step>], from: Size, step: Step) -> Size {
   if step.time > 0 and leaves_work and (is_closer or is_swap_down) { quietest } else { from }
 }
 
-fn may_take(stations: [List<Step>], to: Size, step: Step) -> Bool {
-  is_ready(step, stations[to + 1..].flat_map(station => station))
-    and stations[..to].all(station => station.all(other => not other.after.has(step.name)))
-    and not stations[to].any(other => clash(step, other))
+// The stations after a step has moved, with the checkpoints in its way.
+pub fn shifted(stations: [List<Step>], from: Size, to: Size, step: Step) -> List<List<Step>> {
+  passed = if to > from { stations[..to] } else { stations[to + 1..] }
+  moving = with_checkpoints(stations, step, goes_down: to > from)
+    .filter(other => other == step or passed.any(station => station.has(other)))
+  var result = stations.map(station => station.filter(other => not moving.has(other)))
+  result[to].extend(moving)
+  result
+}
+
+// The step, and the checkpoints that depend on it directly or through other checkpoints. Going up
+// the line, it's those that it depends on.
+fn with_checkpoints(stations: [List<Step>], step: Step, goes_down: Bool) -> List<Step> {
+  checkpoints = stations.flat_map(station => station).filter(other => other.time == 0)
+  var reached: List<Step> = [step]
+  var at = 0
+  while at < reached.size {
+    linked = copy reached[at]
+    for other in checkpoints {
+      is_next = if goes_down { other.after.has(linked.name) } else { linked.after.has(other.name) }
+      if is_next { _ = reached.push_unique(other) }
+    }
+
+    at += 1
+  }
+
+  reached
+}
+
+// Makes the shift, and looks at the whole line that it leaves.
+fn may_take(stations: [List<Step>], from: Size, to: Size, step: Step) -> Bool {
+  after = shifted(stations, from, to, step)
+  for index, station in after {
+    later = after[index + 1..].flat_map(other => other)
+    if station.is_empty() or not station.all(each => is_ready(each, later)) { return false }
+  }
+
+  not after[to].any(a => after[to].any(b => clash(a, b)))
 }
 
 // Whether the input has none of the faults that README.md lists.

@@ -24,6 +24,16 @@ pub fn sample(seed: u64, max_steps: Size) -> Sample {
   Sample { steps, cycle_time: longest + rng.below(2 * longest) }
 }
 
+// The same steps, with about half of them made checkpoints.
+pub fn Sample.with_checkpoints(self, seed: u64) -> Sample {
+  var rng = random.new(seed), steps = copy @steps
+  for edit step in steps {
+    if rng.below(2) == 0 { step.time = 0 }
+  }
+
+  Sample { steps, cycle_time: @cycle_time }
+}
+
 // The same steps in a much finer unit of time, so that two times can overflow an Int.
 pub fn Sample.scaled_up(self) -> Sample {
   factor = Int.max_value() / @cycle_time

@@ -1,6 +1,7 @@
-// Evens out the loads by shifting steps, one at a time, from busier stations to quieter ones.
+// Evens out the loads by shifting steps, one at a time, from busier stations to quieter ones. Each
+// takes along the checkpoints that are in its way.
 
-part leveling
+part checkpoints, leveling
 
 import ./job { Job }
 import ./layout { Layout }
@@ -103,22 +104,38 @@ fn try_shift(
 
   claim result or layout.is_settled(job, step)
 
-  source = layout.station_of[step]
   time = job.times[step]
-  target = quietest_allowed(job, layout, edit loads, step)
-  if not helps(
-    time,
-    layout.loads[source],
-    layout.loads[target],
-    takes_swap: may_swap and target > source,
-  ) {
-    return false
-  }
+  if time == 0 { return false }
+  source = layout.station_of[step]
+  (earliest, latest) = window_past_checkpoints(job, layout, step)
+  if earliest == latest { return false }
 
-  layout.shift(job, step, target)
-  loads.set(source, layout.loads[source])
-  loads.set(target, layout.loads[target])
-  true
+  // If the quietest of the choices doesn't help then none does, so checkpoints are only gathered
+  // for a shift that's worth making.
+  var choices = Choices.new(job, layout, step, earliest, latest)
+  loop {
+    target = find_quietest(layout, edit loads, choices)
+    goes_down = target > source
+    if not helps(
+      time,
+      layout.loads[source],
+      layout.loads[target],
+      takes_swap: may_swap and goes_down,
+    ) {
+      return false
+    }
+
+    checkpoints = gather_checkpoints(job, layout, step, target, edit choices) else continue
+    if find_emptied(layout, checkpoints) is some(station) {
+      choices.stop_at(station, goes_down)
+      continue
+    }
+
+    layout.shift(job, step, checkpoints, target)
+    loads.set(source, layout.loads[source])
+    loads.set(target, layout.loads[target])
+    return true
+  }
 }
 
 // A shift helps if it brings the two loads closer together. One that just swaps them helps too, if
@@ -129,70 +146,66 @@ fn helps(time: Int, source_load: Int, target_load: Int, takes_swap: Bool) -> Boo
   0 < time < source_load and (time < gap or (time == gap and takes_swap))
 }
 
-// Of the stations where a step would be in order and clash with nothing, returns the one with the
-// least load, which may be the step's own. A tie goes to the last, since a step that went to the
-// first would creep down a long line, a sweep at a time.
-fn quietest_allowed(job: Job, layout: Layout, edit loads: MinTree, step: Size) -> Size {
-  proved require layout.is_complete(job) and mirrors(loads, layout) and step < job.times.size
+// Returns the choice with the least load, which may be the step's own station. A tie goes to the
+// last, since a step that went to the first would creep down a long line, a sweep at a time.
+fn find_quietest(layout: Layout, edit loads: MinTree, choices: Choices) -> Size {
+  proved require mirrors(loads, layout)
   claim never panics except ["deep recursion"]
   claim mirrors(loads, layout)
-  claim layout.allows(job, step, result)
+  claim choices.has(result)
   claim every station, load in layout.loads {
-    if layout.allows(job, step, station) {
+    if choices.has(station) {
       layout.loads[result] < load or (layout.loads[result] == load and station <= result)
     }
   }
 
-  (earliest, latest) = window(job, layout, step)
-  if earliest == latest { return earliest }
-
-  hide_clashes(job, layout, edit loads, step)
-  prove loads.values[layout.station_of[step]] is not none
-  quietest = loads.find_least(earliest, latest + 1) else panic("a step's own station is allowed")
-  restore_clashes(job, layout, edit loads, step)
+  hide(layout, edit loads, choices.avoided)
+  quietest = loads.find_least(choices.earliest, choices.latest + 1)
+    else panic("a step's own station is allowed")
+  restore(layout, edit loads, choices.avoided)
   quietest
 }
 
-// Hides the stations that a step clashes with from searches.
-fn hide_clashes(job: Job, layout: Layout, edit loads: MinTree, step: Size) {
-  proved require layout.places_all(job) and mirrors(loads, layout) and step < job.times.size
-  claim mirrors_without(loads, layout, job.clashes[step])
+// Hides these stations from searches.
+fn hide(layout: Layout, edit loads: MinTree, stations: [Size]) {
+  proved require mirrors(loads, layout)
+    and every station in stations { station < layout.loads.size }
+  claim mirrors_without(loads, layout, stations)
 
-  prove every other in job.clashes[step] {
-    layout.order.has(other) and layout.station_of[other] < layout.loads.size
-  }
-
-  for other in job.clashes[step] { loads.set(layout.station_of[other], none) }
+  for station in stations { loads.set(station, none) }
 }
 
-fn restore_clashes(job: Job, layout: Layout, edit loads: MinTree, step: Size) {
-  proved require layout.places_all(job) and step < job.times.size
-  proved require mirrors_without(loads, layout, job.clashes[step])
+fn restore(layout: Layout, edit loads: MinTree, stations: [Size]) {
+  proved require every station in stations { station < layout.loads.size }
+  proved require mirrors_without(loads, layout, stations)
   claim mirrors(loads, layout)
 
-  prove every other in job.clashes[step] {
-    layout.order.has(other) and layout.station_of[other] < layout.loads.size
+  for station in stations { loads.set(station, layout.loads[station]) }
+}
+
+// Returns the first and the last station where a step would be in order with the steps that take
+// time.
+fn window_past_checkpoints(job: Job, layout: Layout, step: Size) -> (Size, Size) {
+  var earliest: Size = 0, latest = Size(layout.loads.size - 1)
+  for need in job.needs[step] {
+    if job.times[need] > 0 { earliest = max(earliest, layout.station_of[need]) }
   }
 
-  for at, other in job.clashes[step] {
-    invariant loads.values.size == layout.loads.size and every station, load in layout.loads {
-      loads.values[station] == load
-        or any left in job.clashes[step][at..] { layout.station_of[left] == station }
-    }
-
-    station = layout.station_of[other]
-    loads.set(station, layout.loads[station])
+  for follower in job.followers[step] {
+    if job.times[follower] > 0 { latest = min(latest, layout.station_of[follower]) }
   }
+
+  (earliest, latest)
 }
 
 // Returns the first and the last station where a step would be in order.
-fn window(job: Job, layout: Layout, step: Size) -> (Int, Int) {
+fn window(job: Job, layout: Layout, step: Size) -> (Size, Size) {
   proved require layout.places_all(job) and step < job.times.size
   claim 0 <= result.0 <= layout.station_of[step] <= result.1 < layout.loads.size
   claim every need in job.needs[step] { layout.station_of[need] <= result.0 }
   claim every follower in job.followers[step] { result.1 <= layout.station_of[follower] }
   claim every station in 0..layout.loads.size {
-    if layout.allows(job, step, station) { result.0 <= station <= result.1 }
+    if layout.allows(job, step, Set(), station) { result.0 <= station <= result.1 }
   }
 
   // Each of its followers needs it, and so is at its station or a later one.
@@ -213,10 +226,10 @@ spec fn mirrors(loads: MinTree, layout: Layout) -> Bool {
     and every station, load in layout.loads { loads.values[station] == load }
 }
 
-// Whether it has the layout's loads, but none for the stations of these steps.
-spec fn mirrors_without(loads: MinTree, layout: Layout, steps: [Size]) -> Bool {
+// Whether it has the layout's loads, but none for these stations.
+spec fn mirrors_without(loads: MinTree, layout: Layout, stations: [Size]) -> Bool {
   loads.values.size == layout.loads.size and every station, load in layout.loads {
-    if any step in steps { layout.station_of.get(step) == station } {
+    if stations.has(station) {
       loads.values[station] is none
     } else {
       loads.values[station] == load
@@ -230,13 +243,15 @@ spec fn is_smoothed_from(job: Job, before: Layout, now: Layout) -> Bool {
     and now.order == before.order
     and now.loads.size == before.loads.size
     and is_no_slower(now.loads, before.loads)
-    and keeps_instant_steps(job, before, now)
+    and keeps_loose_checkpoints(job, before, now)
 }
 
-// Whether the steps that take no time are where they were.
-spec fn keeps_instant_steps(job: Job, before: Layout, now: Layout) -> Bool {
+// Whether the checkpoints that have no dependencies either way are where they were.
+spec fn keeps_loose_checkpoints(job: Job, before: Layout, now: Layout) -> Bool {
   every step, time in job.times {
-    time > 0 or now.station_of.get(step) == before.station_of.get(step)
+    if time == 0 and job.needs[step].is_empty() and job.followers[step].is_empty() {
+      now.station_of.get(step) == before.station_of.get(step)
+    }
   }
 }
 

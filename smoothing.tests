@@ -1,7 +1,7 @@
 import ./filling
 import ./job { Step }
 import ./model
-import ./samples { sample }
+import ./samples { Sample, sample }
 
 fn smoothed(steps: [Step], cycle_time: Int, patience: Size = default_patience) -> Layout {
   job = Job.new(steps, cycle_time)
@@ -60,8 +60,8 @@ test "equal steps in a chain are shared out as evenly as they can be" {
   expect loads.all(a => loads.all(b => a - b <= 1))
 }
 
-test "each shift follows the plain rule" (seed: u64) {
-  given = sample(seed, 25)
+// Tries each step twice, and compares where all the steps then are with the model.
+fn expect_plain_shifts(given: Sample) {
   job = Job.new(given.steps, given.cycle_time)
   var layout = filling.fill(job), loads = MinTree.new(layout.loads.size)
   for station, load in layout.loads { loads.set(station, load) }
@@ -70,10 +70,22 @@ test "each shift follows the plain rule" (seed: u64) {
     var stations = List.filled(layout.loads.size, List<Step>())
     for number, station in layout.station_of { stations[station].push(given.steps[number]) }
     from = layout.station_of[step]
-    expected = model.shift(stations, from, given.steps[step])
-    expect try_shift(job, edit layout, edit loads, step, may_swap: true) == (expected != from)
-    expect layout.station_of[step] == expected
+    to = model.shift(stations, from, given.steps[step])
+    expect try_shift(job, edit layout, edit loads, step, may_swap: true) == (to != from)
+    expected = if to == from {
+      stations
+    } else {
+      model.shifted(stations, from, to, given.steps[step])
+    }
+
+    for number, station in layout.station_of { expect expected[station].has(given.steps[number]) }
   }
+}
+
+test "each shift follows the plain rule" (seed: u64) { expect_plain_shifts(sample(seed, 25)) }
+
+test "each shift follows the plain rule among many checkpoints" (seed: u64) {
+  expect_plain_shifts(sample(seed, 25).with_checkpoints(seed))
 }
 
 test "leveling spreads a long chain among long steps, in any unit of time" {

@@ -107,14 +107,17 @@ pub proof fn smoothing_keeps_the_sequence(steps: [Step], cycle_time: Int) {
   }
 }
 
-// Smoothing never moves a step that takes no time.
-pub proof fn instant_steps_stay(steps: [Step], cycle_time: Int) {
+// Smoothing never moves a checkpoint that depends on nothing, and that nothing depends on.
+pub proof fn loose_checkpoints_stay(steps: [Step], cycle_time: Int) {
   claim if balance(steps, cycle_time, false) returns filled
       and balance(steps, cycle_time, true) returns smoothed {
     every index, station in filled.stations {
       every step in station.steps {
-        step.time > 0
-          or (index < smoothed.stations.size and smoothed.stations[index].steps.has(step))
+        if step.time == 0
+            and step.after.is_empty()
+            and every other in steps { not other.after.has(step.name) } {
+          index < smoothed.stations.size and smoothed.stations[index].steps.has(step)
+        }
       }
     }
   }

@@ -42,7 +42,7 @@ proof fn shows_no_helpful_shift(stations: [Station], steps: [Step], job: Job, la
 
   prove every number, step in steps {
     every index in 0..stations.size {
-      if could_move(step, stations, index) { layout.allows(job, number, index) }
+      if could_move(step, stations, index) { layout.allows(job, number, Set(), index) }
     }
   } by {
     move_is_allowed(stations, steps, job, layout, number, index)
@@ -59,7 +59,7 @@ proof fn move_is_allowed(
 ) {
   require job.stands_for(steps), shows(stations, steps, layout), number < steps.size
   require could_move(steps[number], stations, index)
-  claim layout.allows(job, number, index)
+  claim layout.allows(job, number, Set(), index)
 }
 
 // The stations' times are a grouping of the steps' times, like those that the lower bound is about.
