@@ -104,10 +104,6 @@ fn links_ahead(job: Job, step: Size, goes_down: Bool) -> [Size] {
   if goes_down { job.followers[step] } else { job.needs[step] }
 }
 
-fn is_beyond(station: Int, other: Int, goes_down: Bool) -> Bool {
-  if goes_down { station > other } else { station < other }
-}
-
 spec fn Choices.has(self, station: Int) -> Bool {
   @earliest <= station <= @latest and every avoided in @avoided { avoided != station }
 }

@@ -37,6 +37,11 @@ pub fn Layout.reassign(edit self, job: Job, step: Size, checkpoints: Set<Size>, 
   for checkpoint in checkpoints { @station_of[checkpoint] = target }
 }
 
+// Whether a station is past another, for a step that's going down or up the line.
+pub fn is_beyond(station: Size, other: Size, goes_down: Bool) -> Bool {
+  if goes_down { station > other } else { station < other }
+}
+
 // Whether a step and these checkpoints would be in order at a station, and clash with nothing.
 pub spec fn Layout.allows(
   self,

@@ -3,8 +3,9 @@
 
 part checkpoints, leveling
 
+import ./fences { Fences }
 import ./job { Job }
-import ./layout { Layout }
+import ./layout { Layout, is_beyond }
 import ./min_tree { MinTree, Query }
 
 // How many shifts are tried before leveling starts, which is about a second's work.
@@ -28,9 +29,9 @@ pub fn smooth(job: Job, edit layout: Layout, patience: Size = default_patience) 
   var loads = MinTree.new(layout.loads.size)
   for station, load in layout.loads { loads.set(station, load) }
 
-  var turns = copy layout.order, longest = job.cycle_time
+  var fences = Fences.new(job, layout), turns = copy layout.order, longest = job.cycle_time
   for _ in 0..patience / max(turns.size, 1) {
-    longest = sweep(job, edit layout, edit loads, edit turns, may_swap: true)
+    longest = sweep(job, edit layout, edit loads, edit fences, edit turns, may_swap: true)
     if longest == 0 { return }
   }
 
@@ -38,8 +39,16 @@ pub fn smooth(job: Job, edit layout: Layout, patience: Size = default_patience) 
   // only serves to show that this ends, and plain sweeps finish what they leave.
   for round in 0..turns.size {
     level(job, edit layout, edit loads, longest, round)
+    fences = Fences.new(job, layout)
     for _ in 0..sweeps_per_round {
-      longest = sweep(job, edit layout, edit loads, edit turns, may_swap: round < rounds_with_swaps)
+      longest = sweep(
+        job,
+        edit layout,
+        edit loads,
+        edit fences,
+        edit turns,
+        may_swap: round < rounds_with_swaps,
+      )
       if longest == 0 { return }
     }
   }
@@ -47,7 +56,7 @@ pub fn smooth(job: Job, edit layout: Layout, patience: Size = default_patience) 
   loop {
     decreases (unevenness(layout), distance_from_end(layout))
 
-    if sweep(job, edit layout, edit loads, edit turns, may_swap: false) == 0 { return }
+    if sweep(job, edit layout, edit loads, edit fences, edit turns, may_swap: false) == 0 { return }
   }
 }
 
@@ -56,6 +65,7 @@ fn sweep(
   job: Job,
   edit layout: Layout,
   edit loads: MinTree,
+  edit fences: Fences,
   edit turns: List<Size>,
   may_swap: Bool,
 ) -> Int {
@@ -77,7 +87,8 @@ fn sweep(
     invariant longest > 0 or every done in turns[..at] { layout.is_settled(job, done) }
     invariant if longest == 0 { layout == old layout } else { is_progress(old layout, layout) }
 
-    if try_shift(job, edit layout, edit loads, step, may_swap) {
+    fences.refresh(job, layout, step)
+    if try_shift(job, edit layout, edit loads, fences, step, may_swap) {
       longest = max(longest, job.times[step])
     }
   }
@@ -91,6 +102,7 @@ fn try_shift(
   job: Job,
   edit layout: Layout,
   edit loads: MinTree,
+  fences: Fences,
   step: Size,
   may_swap: Bool,
 ) -> Bool {
@@ -107,7 +119,7 @@ fn try_shift(
   time = job.times[step]
   if time == 0 { return false }
   source = layout.station_of[step]
-  (earliest, latest) = window_past_checkpoints(job, layout, step)
+  (earliest, latest) = fences.window(job, layout, step)
   if earliest == latest { return false }
 
   // If the quietest of the choices doesn't help then none does, so checkpoints are only gathered
@@ -181,21 +193,6 @@ fn restore(layout: Layout, edit loads: MinTree, stations: [Size]) {
   claim mirrors(loads, layout)
 
   for station in stations { loads.set(station, layout.loads[station]) }
-}
-
-// Returns the first and the last station where a step would be in order with the steps that take
-// time.
-fn window_past_checkpoints(job: Job, layout: Layout, step: Size) -> (Size, Size) {
-  var earliest: Size = 0, latest = Size(layout.loads.size - 1)
-  for need in job.needs[step] {
-    if job.times[need] > 0 { earliest = max(earliest, layout.station_of[need]) }
-  }
-
-  for follower in job.followers[step] {
-    if job.times[follower] > 0 { latest = min(latest, layout.station_of[follower]) }
-  }
-
-  (earliest, latest)
 }
 
 // Returns the first and the last station where a step would be in order.

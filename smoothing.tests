@@ -66,12 +66,14 @@ fn expect_plain_shifts(given: Sample) {
   var layout = filling.fill(job), loads = MinTree.new(layout.loads.size)
   for station, load in layout.loads { loads.set(station, load) }
 
+  // Nothing refreshes the fences, which shows that stale ones don't change a shift.
+  fences = Fences.new(job, layout)
   for step in layout.order.reversed() + layout.order {
     var stations = List.filled(layout.loads.size, List<Step>())
     for number, station in layout.station_of { stations[station].push(given.steps[number]) }
     from = layout.station_of[step]
     to = model.shift(stations, from, given.steps[step])
-    expect try_shift(job, edit layout, edit loads, step, may_swap: true) == (to != from)
+    expect try_shift(job, edit layout, edit loads, fences, step, may_swap: true) == (to != from)
     expected = if to == from {
       stations
     } else {
@@ -86,6 +88,26 @@ test "each shift follows the plain rule" (seed: u64) { expect_plain_shifts(sampl
 
 test "each shift follows the plain rule among many checkpoints" (seed: u64) {
   expect_plain_shifts(sample(seed, 25).with_checkpoints(seed))
+}
+
+test "each sweep keeps the fences exact" (seed: u64) {
+  given = sample(seed, 40).with_checkpoints(seed)
+  job = Job.new(given.steps, given.cycle_time)
+  var layout = filling.fill(job), loads = MinTree.new(layout.loads.size)
+  for station, load in layout.loads { loads.set(station, load) }
+
+  var fences = Fences.new(job, layout), turns = copy layout.order
+  for pass in 0..4 {
+    _ = sweep(job, edit layout, edit loads, edit fences, edit turns, may_swap: true)
+
+    // That's on the side where the sweep started, which the next one meets last.
+    exact = Fences.new(job, layout)
+    for step in turns {
+      kept = fences.window(job, layout, step)
+      expected = exact.window(job, layout, step)
+      expect if pass % 2 == 0 { kept.1 == expected.1 } else { kept.0 == expected.0 }
+    }
+  }
 }
 
 test "leveling spreads a long chain among long steps, in any unit of time" {

@@ -4,9 +4,20 @@ import random
 import stations { Line, Step }
 
 const step_count = 100_000
+const middle = step_count / 2
 const time_limit = 60s
 
-type Shape = independent | chain | tangle | one_last_step | clashing | chain_and_long_steps
+type Shape =
+  | independent
+  | chain
+  | tangle
+  | one_last_step
+  | clashing
+  | chain_and_long_steps
+  | chain_of_checkpoints
+  | milestone
+  | milestone_kept_apart
+  | many_sign_offs
 
 fn steps_of(shape: Shape) -> List<Step> {
   var rng = random.new(1), steps = List<Step>()
@@ -26,6 +37,29 @@ fn steps_of(shape: Shape) -> List<Step> {
           step.after = ["{number - 1}"]
         } else {
           step.time = 60
+        }
+        :chain_of_checkpoints => {
+          step.after = ["{number - 1}"]
+          if number % 2 == 1 { step.time = 0 }
+        }
+        :milestone | :milestone_kept_apart => if number == middle {
+          step.time = 0
+          step.after = steps.map(other => other.name)
+          if shape == :milestone_kept_apart { step.apart_from = ["{middle + 1}"] }
+        } else if number > middle {
+          // The second half leaves room at its stations, which the first half's steps try for.
+          step.time = 60
+          step.after = ["{middle}"]
+        }
+        :many_sign_offs => if middle / 2 <= number < middle {
+          step.time = 0
+          step.after = if number == middle / 2 {
+            steps.map(other => other.name)
+          } else {
+            ["{number - 1}"]
+          }
+        } else if number >= middle {
+          step.after = ["{middle - 1}"]
         }
       }
     }
