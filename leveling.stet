@@ -14,7 +14,7 @@ fn level(job: Job, edit layout: Layout, edit loads: MinTree, longest: Int, round
   claim is_smoothed_from(job, old layout, layout) and mirrors(loads, layout)
 
   count = layout.loads.size
-  var width = 2 * count
+  var fences = Fences.new(job, layout), width = 2 * count
   while width >= 4 {
     decreases width
 
@@ -35,7 +35,14 @@ fn level(job: Job, edit layout: Layout, edit loads: MinTree, longest: Int, round
         // The steps that lead the way come first.
         var steps = steps_at[first..end].flat_map(at_one => at_one)
         if goes_down { steps.reverse() }
-        level_stretch(job, edit layout, edit loads, Stretch { first, end, goes_down }, steps)
+        level_stretch(
+          job,
+          edit layout,
+          edit loads,
+          edit fences,
+          Stretch { first, end, goes_down },
+          steps,
+        )
         first = end
       }
     }
@@ -44,7 +51,8 @@ fn level(job: Job, edit layout: Layout, edit loads: MinTree, longest: Int, round
   }
 }
 
-// For each station, the steps that take some time but no more than `longest`, in order.
+// For each station, the steps that take no more than `longest`, in order. That includes the
+// checkpoints, which may be taken along.
 fn movable_by_station(job: Job, layout: Layout, longest: Int) -> List<List<Size>> {
   proved require layout.is_complete(job)
   claim result.size == layout.loads.size
@@ -52,18 +60,19 @@ fn movable_by_station(job: Job, layout: Layout, longest: Int) -> List<List<Size>
 
   var steps_at = List.filled(layout.loads.size, List<Size>())
   for step in layout.order {
-    if 0 < job.times[step] <= longest { steps_at[layout.station_of[step]].push(step) }
+    if job.times[step] <= longest { steps_at[layout.station_of[step]].push(step) }
   }
 
   steps_at
 }
 
 // Pours these steps over the rest of the stretch's work, and puts them all back unless that leaves
-// it more even.
+// it more even, with no station empty.
 fn level_stretch(
   job: Job,
   edit layout: Layout,
   edit loads: MinTree,
+  edit fences: Fences,
   stretch: Stretch,
   steps: [Size],
 ) {
@@ -77,8 +86,11 @@ fn level_stretch(
   var homes = List<Size>()
   for step in steps { homes.push(layout.station_of[step]) }
 
-  pour(job, edit layout, edit loads, stretch, steps)
-  if is_more_even(layout.loads[stretch.first..stretch.end], before) { return }
+  pour(job, edit layout, edit loads, edit fences, stretch, steps)
+  if is_more_even(layout.loads[stretch.first..stretch.end], before)
+      and is_all_in_use(layout, stretch, steps) {
+    return
+  }
 
   for at, step in steps { layout.station_of[step] = homes[at] }
   for at, load in before {
@@ -92,7 +104,14 @@ fn level_stretch(
 
 // Carries each step toward the station where it would be if the loads were level. That may leave a
 // station empty.
-fn pour(job: Job, edit layout: Layout, edit loads: MinTree, stretch: Stretch, steps: [Size]) {
+fn pour(
+  job: Job,
+  edit layout: Layout,
+  edit loads: MinTree,
+  edit fences: Fences,
+  stretch: Stretch,
+  steps: [Size],
+) {
   proved require layout.places_all(job) and mirrors(loads, layout)
   proved require stretch.first < stretch.end <= layout.loads.size
   proved require are_movable_in(steps, job, layout, stretch.first, stretch.end)
@@ -119,7 +138,9 @@ fn pour(job: Job, edit layout: Layout, edit loads: MinTree, stretch: Stretch, st
     invariant only_differ_in(old layout, layout, stretch, steps)
     invariant are_movable_in(steps, job, layout, stretch.first, stretch.end)
 
+    fences.refresh(job, layout, step)
     time = job.times[step]
+    if time == 0 { continue }
     while shares_given == 0 or (shares_given < fixed.size and owed < F64(time) / 2.0) {
       decreases fixed.size - shares_given
 
@@ -138,6 +159,7 @@ fn pour(job: Job, edit layout: Layout, edit loads: MinTree, stretch: Stretch, st
       job,
       edit layout,
       edit loads,
+      fences,
       stretch,
       step,
       aim,
@@ -147,11 +169,12 @@ fn pour(job: Job, edit layout: Layout, edit loads: MinTree, stretch: Stretch, st
 }
 
 // Moves a step as near to `aim` as it may go, among the stations with no more than `max_load`. It
-// only goes the stretch's way.
+// only goes the stretch's way, and takes along the checkpoints that are in it.
 fn carry(
   job: Job,
   edit layout: Layout,
   edit loads: MinTree,
+  fences: Fences,
   stretch: Stretch,
   step: Size,
   aim: Size,
@@ -162,26 +185,29 @@ fn carry(
   proved require are_movable_in([step], job, layout, stretch.first, stretch.end)
   proved require max_load + job.times[step] <= job.cycle_time
   claim layout.places_all(job) and mirrors(loads, layout)
-  claim only_differ_in(old layout, layout, stretch, [step])
   claim stretch.first <= layout.station_of[step] < stretch.end
   claim every station, load in layout.loads {
     load <= max(max_load + job.times[step], (old layout.loads)[station])
   }
 
   source = layout.station_of[step]
-  (earliest, latest) = window(job, layout, step)
-  from = if stretch.goes_down { source + 1 } else { max(earliest, aim) }
-  to = if stretch.goes_down { min(latest, aim) + 1 } else { source }
-  if from >= to { return }
+  (earliest, latest) = fences.window(job, layout, step)
+  var choices = Choices.new(job, layout, step, earliest, latest)
+  loop {
+    from = if stretch.goes_down { source + 1 } else { max(choices.earliest, aim) }
+    to = if stretch.goes_down { min(choices.latest, aim) + 1 } else { source }
+    if from >= to { return }
 
-  choices = Choices.new(job, layout, step, earliest, latest)
-  hide(layout, edit loads, choices.avoided)
-  farthest = loads.find(Query { limit: max_load, from, to, wants_last: stretch.goes_down })
-  restore(layout, edit loads, choices.avoided)
-  target = farthest else return
-  layout.reassign(job, step, Set(), target)
-  loads.set(source, layout.loads[source])
-  loads.set(target, layout.loads[target])
+    hide(layout, edit loads, choices.avoided)
+    farthest = loads.find(Query { limit: max_load, from, to, wants_last: stretch.goes_down })
+    restore(layout, edit loads, choices.avoided)
+    target = farthest else return
+    checkpoints = gather_checkpoints(job, layout, step, target, edit choices) else continue
+    layout.reassign(job, step, checkpoints, target)
+    loads.set(source, layout.loads[source])
+    loads.set(target, layout.loads[target])
+    return
+  }
 }
 
 // Returns how high a total of work would stand, if all but each station's fixed part could flow.
@@ -214,11 +240,17 @@ fn is_more_even(now: [Int], before: [Int]) -> Bool {
   now.sorted().reversed() < before.sorted().reversed()
 }
 
-// Whether these steps take some time, and are at the stations first..end.
+// Whether each of the stretch's stations has some work, or else one of these steps.
+fn is_all_in_use(layout: Layout, stretch: Stretch, steps: [Size]) -> Bool {
+  var is_in_use = layout.loads[stretch.first..stretch.end].map(load => load > 0)
+  for step in steps { is_in_use[layout.station_of[step] - stretch.first] = true }
+  is_in_use.all(each => each)
+}
+
+// Whether these steps are at the stations first..end.
 spec fn are_movable_in(steps: [Size], job: Job, layout: Layout, first: Int, end: Int) -> Bool {
   every step in steps {
     step < job.times.size
-      and job.times[step] > 0
       and step < layout.station_of.size
       and first <= layout.station_of[step] < end
   }

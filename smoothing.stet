@@ -195,29 +195,6 @@ fn restore(layout: Layout, edit loads: MinTree, stations: [Size]) {
   for station in stations { loads.set(station, layout.loads[station]) }
 }
 
-// Returns the first and the last station where a step would be in order.
-fn window(job: Job, layout: Layout, step: Size) -> (Size, Size) {
-  proved require layout.places_all(job) and step < job.times.size
-  claim 0 <= result.0 <= layout.station_of[step] <= result.1 < layout.loads.size
-  claim every need in job.needs[step] { layout.station_of[need] <= result.0 }
-  claim every follower in job.followers[step] { result.1 <= layout.station_of[follower] }
-  claim every station in 0..layout.loads.size {
-    if layout.allows(job, step, Set(), station) { result.0 <= station <= result.1 }
-  }
-
-  // Each of its followers needs it, and so is at its station or a later one.
-  prove every follower in job.followers[step] {
-    layout.station_of[step] <= layout.station_of[follower]
-  } by {
-    prove layout.order.has(follower) and job.needs[follower].has(step)
-  }
-
-  var earliest = 0, latest = layout.loads.size - 1
-  for need in job.needs[step] { earliest = max(earliest, layout.station_of[need]) }
-  for follower in job.followers[step] { latest = min(latest, layout.station_of[follower]) }
-  (earliest, latest)
-}
-
 spec fn mirrors(loads: MinTree, layout: Layout) -> Bool {
   loads.values.size == layout.loads.size
     and every station, load in layout.loads { loads.values[station] == load }

@@ -122,10 +122,19 @@ test "leveling spreads a long chain among long steps, in any unit of time" {
   expect layout.loads.size == 570 and layout.loads.all(load => 7 * unit <= load <= 8 * unit)
 }
 
-test "a line that's leveled keeps the rules, and has no helpful shift left" (seed: u64) {
-  given = sample(seed, 40)
+test "leveling spreads a long chain that has checkpoints" {
+  long_steps = List.filled_by(300, at => Step { name: "long {at}", time: 6 })
+  job = Job.new(chain(List.filled_by(3000, at => Int(at % 10 != 9))) + long_steps, 10)
+  var layout = filling.fill(job), loads = MinTree.new(layout.loads.size)
+  for station, load in layout.loads { loads.set(station, load) }
+
+  level(job, edit layout, edit loads, longest: 1, round: 0)
+  expect layout.loads.size == 570 and layout.loads.all(load => 7 <= load <= 8)
+}
+
+fn expect_sound_leveling(given: Sample, patience: Size) {
   filled = filling.fill(Job.new(given.steps, given.cycle_time))
-  layout = smoothed(given.steps, given.cycle_time, patience: each(0, 40))
+  layout = smoothed(given.steps, given.cycle_time, patience)
   var stations = List.filled(filled.loads.size, List<Step>())
   for step in layout.order { stations[layout.station_of[step]].push(given.steps[step]) }
 
@@ -133,6 +142,50 @@ test "a line that's leveled keeps the rules, and has no helpful shift left" (see
   expect stations.all(station => not station.is_empty()) and not model.has_helpful_shift(stations)
   expect layout.loads == stations.map(model.load)
   expect (layout.loads.max() else 0) <= (filled.loads.max() else 0)
+}
+
+test "a line that's leveled keeps the rules, and has no helpful shift left" (seed: u64) {
+  expect_sound_leveling(sample(seed, 40), patience: each(0, 40))
+}
+
+test "so does one with many checkpoints" (seed: u64) {
+  expect_sound_leveling(
+    sample(seed, 40).with_checkpoints(seed),
+    patience: each(0, 40, default_patience),
+  )
+}
+
+test "leveling takes a checkpoint only as far as a step that it's in the way of" (seed: u64) {
+  given = sample(seed, 40).with_checkpoints(seed)
+  job = Job.new(given.steps, given.cycle_time)
+  var layout = filling.fill(job), loads = MinTree.new(layout.loads.size)
+  for station, load in layout.loads { loads.set(station, load) }
+  if layout.loads.is_empty() { return }
+
+  stretch = Stretch { first: 0, end: layout.loads.size, goes_down: each(true, false) }
+  before = copy layout.station_of
+  steps = if stretch.goes_down { layout.order.reversed() } else { copy layout.order }
+  var fences = Fences.new(job, layout)
+  pour(job, edit layout, edit loads, edit fences, stretch, steps)
+
+  // One that moved is with a step that came up behind it, which also moved.
+  for step, station in layout.station_of {
+    if job.times[step] > 0 or station == before[step] { continue }
+    behind = if stretch.goes_down { job.needs[step] } else { job.followers[step] }
+    expect behind.any(other => layout.station_of[other] == station and before[other] != station)
+  }
+}
+
+test "leveling doesn't empty a station that only has a checkpoint" {
+  job = Job.new(chain([6, 4, 0, 0]), 10)
+  var layout = Layout { order: [0, 1, 2, 3], station_of: [0, 0, 1, 2], loads: [10, 0, 0] }
+  var loads = MinTree.new(3), fences = Fences.new(job, layout)
+  for station, load in layout.loads { loads.set(station, load) }
+
+  // Pouring would take the second step and the checkpoint to the last station.
+  stretch = Stretch { first: 0, end: 3, goes_down: true }
+  level_stretch(job, edit layout, edit loads, edit fences, stretch, [2, 1])
+  expect layout.station_of == [0, 0, 1, 2] and layout.loads == [10, 0, 0]
 }
 
 test "a swap doesn't take the last of a station's work, even if a step would stay there" {

@@ -14,6 +14,7 @@ type Shape =
   | one_last_step
   | clashing
   | chain_and_long_steps
+  | checkpoints_and_long_steps
   | chain_of_checkpoints
   | milestone
   | milestone_kept_apart
@@ -32,8 +33,8 @@ fn steps_of(shape: Shape) -> List<Step> {
           step.after = steps.map(other => other.name)
         }
         :clashing => step.apart_from = ["{rng.below(number)}", "{rng.below(number)}"]
-        :chain_and_long_steps => if number < step_count / 10 * 9 {
-          step.time = 10
+        :chain_and_long_steps | :checkpoints_and_long_steps => if number < step_count / 10 * 9 {
+          step.time = if shape == :checkpoints_and_long_steps and number % 10 == 0 { 0 } else { 10 }
           step.after = ["{number - 1}"]
         } else {
           step.time = 60

@@ -1,5 +1,6 @@
 // Draws jobs in which linked short steps have to spread out among long ones, and checks that
 // smoothing costs no more than some multiple of filling. That holds on a slow machine too.
+// Each job is also tried with every tenth short step made a checkpoint.
 import random
 import stations { Step }
 
@@ -39,6 +40,13 @@ fn time_to_balance(steps: [Step], cycle_time: Int, should_smooth: Bool) -> Durat
   Clock.monotonic() - started
 }
 
+fn is_quick(label: Str, steps: [Step], cycle_time: Int) -> Bool {
+  filling = time_to_balance(steps, cycle_time, should_smooth: false)
+  both = time_to_balance(steps, cycle_time, should_smooth: true)
+  Console.print("{label}: {filling.ms()} ms, or {both.ms()} ms smoothed")
+  both <= filling * max_slowdown
+}
+
 fn main() -> u8 {
   var rng = random.new(1)
   for _ in 0..job_count {
@@ -50,12 +58,11 @@ fn main() -> u8 {
     add_steps(edit steps, step_count - long_count, 1, 1 + rng.below(2), short_links, edit rng)
     add_steps(edit steps, long_count, cycle_time / 2, cycle_time * 3 / 4, long_links, edit rng)
 
-    filling = time_to_balance(steps, cycle_time, should_smooth: false)
-    both = time_to_balance(steps, cycle_time, should_smooth: true)
-    Console.print(
-      "{short_links.name} among {long_links.name}: {filling.ms()} ms, or {both.ms()} ms smoothed"
-    )
-    if both > filling * max_slowdown {
+    label = "{short_links.name} among {long_links.name}"
+    var marked = copy steps
+    for at in 0..step_count - long_count by 10 { marked[at].time = 0 }
+    if not (is_quick(label, steps, cycle_time)
+        and is_quick("  with checkpoints", marked, cycle_time)) {
       Log.line("smoothing took too long")
       return 1
     }
