@@ -23,6 +23,7 @@ fn Choices.stop_at(edit self, station: Size, goes_down: Bool) {
 fn gather_checkpoints(
   job: Job,
   layout: Layout,
+  edit fences: Fences,
   step: Size,
   target: Size,
   edit choices: Choices,
@@ -30,21 +31,15 @@ fn gather_checkpoints(
   goes_down = target > layout.station_of[step]
   var found = Set<Size>(), pending = List<Size>(), mover = step
   loop {
-    // Clashes come first, since a milestone can have a great many links.
-    station = layout.station_of[mover]
-    for other in job.clashes[mover] {
-      if layout.station_of[other] == target {
-        avoid_clashes(job, layout, mover, goes_down, edit choices)
-        return none
-      }
+    // A milestone can have a great many links and clashes, so the quick refusals come first.
+    if fences.recalls_clash(layout, mover, target) {
+      choices.avoided.push(target)
+      return none
+    }
 
-      if other == step or found.has(other) {
-        // The step can't pass them both.
-        other_station = layout.station_of[other]
-        farther = if is_beyond(station, other_station, goes_down) { station } else { other_station }
-        choices.stop_at(farther, goes_down)
-        return none
-      }
+    if fences.finds_clash(job, layout, mover, target) {
+      avoid_clashes(job, layout, mover, goes_down, edit choices)
+      return none
     }
 
     for next in links_ahead(job, mover, goes_down) {
@@ -55,6 +50,14 @@ fn gather_checkpoints(
       }
 
       if found.add(next) { pending.push(next) }
+    }
+
+    // If two that would move are to be kept apart, the step can't pass them both.
+    if job.clashes[mover].first_where(other => other == step or found.has(other)) is some(other) {
+      one = layout.station_of[mover]
+      another = layout.station_of[other]
+      choices.stop_at(if is_beyond(one, another, goes_down) { one } else { another }, goes_down)
+      return none
     }
 
     mover = pending.pop() else return found

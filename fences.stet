@@ -10,7 +10,12 @@ import ./layout { Layout, is_beyond }
 //
 // When steps move, a fence may stop being the nearest, until it's refreshed. It's still a step that
 // can't be passed, so a window can be too wide but never too narrow.
-pub type Fences { earlier: List<Size?>, later: List<Size?> }
+pub type Fences {
+  earlier: List<Size?>,
+  later: List<Size?>,
+  // The step that each checkpoint was last found to clash with.
+  last_clash: List<Size?>,
+}
 
 pub fn Fences.new(job: Job, layout: Layout) -> Fences {
   own = List<Size?>.filled_by(job.step_count(), step => if job.times[step] > 0 {
@@ -19,7 +24,7 @@ pub fn Fences.new(job: Job, layout: Layout) -> Fences {
     none
   })
 
-  var fences = Fences { earlier: own, later: own }
+  var fences = Fences { earlier: own, later: own, last_clash: List<Size?>.filled(own.size, none) }
   for step in layout.order { fences.refresh(job, layout, step) }
   for step in reverse layout.order { fences.refresh(job, layout, step) }
   fences
@@ -42,6 +47,20 @@ pub fn Fences.window(self, job: Job, layout: Layout, step: Size) -> (Size, Size)
     if earlier is some(fence) { layout.station_of[fence] } else { 0 },
     if later is some(fence) { layout.station_of[fence] } else { layout.loads.size - 1 },
   )
+}
+
+// Whether the step that this one last clashed with is at the station. It often is, since all the
+// steps before a milestone try to take it to the same place.
+pub fn Fences.recalls_clash(self, layout: Layout, step: Size, station: Size) -> Bool {
+  @last_clash[step] is some(other) and layout.station_of[other] == station
+}
+
+// Whether a step clashes with any at the station. If so, it remembers which.
+pub fn Fences.finds_clash(edit self, job: Job, layout: Layout, step: Size, station: Size) -> Bool {
+  other =
+    job.clashes[step].first_where(each => layout.station_of[each] == station) else return false
+  @last_clash[step] = other
+  true
 }
 
 // Of these steps' fences, returns the one that's met first on the way down or up the line.

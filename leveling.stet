@@ -159,7 +159,7 @@ fn pour(
       job,
       edit layout,
       edit loads,
-      fences,
+      edit fences,
       stretch,
       step,
       aim,
@@ -174,7 +174,7 @@ fn carry(
   job: Job,
   edit layout: Layout,
   edit loads: MinTree,
-  fences: Fences,
+  edit fences: Fences,
   stretch: Stretch,
   step: Size,
   aim: Size,
@@ -202,7 +202,8 @@ fn carry(
     farthest = loads.find(Query { limit: max_load, from, to, wants_last: stretch.goes_down })
     restore(layout, edit loads, choices.avoided)
     target = farthest else return
-    checkpoints = gather_checkpoints(job, layout, step, target, edit choices) else continue
+    checkpoints =
+      gather_checkpoints(job, layout, edit fences, step, target, edit choices) else continue
     layout.reassign(job, step, checkpoints, target)
     loads.set(source, layout.loads[source])
     loads.set(target, layout.loads[target])

@@ -88,7 +88,7 @@ fn sweep(
     invariant if longest == 0 { layout == old layout } else { is_progress(old layout, layout) }
 
     fences.refresh(job, layout, step)
-    if try_shift(job, edit layout, edit loads, fences, step, may_swap) {
+    if try_shift(job, edit layout, edit loads, edit fences, step, may_swap) {
       longest = max(longest, job.times[step])
     }
   }
@@ -102,7 +102,7 @@ fn try_shift(
   job: Job,
   edit layout: Layout,
   edit loads: MinTree,
-  fences: Fences,
+  edit fences: Fences,
   step: Size,
   may_swap: Bool,
 ) -> Bool {
@@ -137,7 +137,8 @@ fn try_shift(
       return false
     }
 
-    checkpoints = gather_checkpoints(job, layout, step, target, edit choices) else continue
+    checkpoints =
+      gather_checkpoints(job, layout, edit fences, step, target, edit choices) else continue
     if find_emptied(layout, checkpoints) is some(station) {
       choices.stop_at(station, goes_down)
       continue

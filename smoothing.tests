@@ -67,13 +67,14 @@ fn expect_plain_shifts(given: Sample) {
   for station, load in layout.loads { loads.set(station, load) }
 
   // Nothing refreshes the fences, which shows that stale ones don't change a shift.
-  fences = Fences.new(job, layout)
+  var fences = Fences.new(job, layout)
   for step in layout.order.reversed() + layout.order {
     var stations = List.filled(layout.loads.size, List<Step>())
     for number, station in layout.station_of { stations[station].push(given.steps[number]) }
     from = layout.station_of[step]
     to = model.shift(stations, from, given.steps[step])
-    expect try_shift(job, edit layout, edit loads, fences, step, may_swap: true) == (to != from)
+    expect try_shift(job, edit layout, edit loads, edit fences, step, may_swap: true)
+      == (to != from)
     expected = if to == from {
       stations
     } else {

@@ -17,7 +17,8 @@ type Shape =
   | checkpoints_and_long_steps
   | chain_of_checkpoints
   | milestone
-  | milestone_kept_apart
+  | milestone_apart_from_first
+  | milestone_apart_from_last
   | many_sign_offs
 
 fn steps_of(shape: Shape) -> List<Step> {
@@ -43,14 +44,16 @@ fn steps_of(shape: Shape) -> List<Step> {
           step.after = ["{number - 1}"]
           if number % 2 == 1 { step.time = 0 }
         }
-        :milestone | :milestone_kept_apart => if number == middle {
+        :milestone | :milestone_apart_from_first | :milestone_apart_from_last => if number
+            == middle {
           step.time = 0
           step.after = steps.map(other => other.name)
-          if shape == :milestone_kept_apart { step.apart_from = ["{middle + 1}"] }
+          if shape == :milestone_apart_from_first { step.apart_from = step.after }
         } else if number > middle {
           // The second half leaves room at its stations, which the first half's steps try for.
           step.time = 60
           step.after = ["{middle}"]
+          if shape == :milestone_apart_from_last { step.apart_from = step.after }
         }
         :many_sign_offs => if middle / 2 <= number < middle {
           step.time = 0
