@@ -10,6 +10,23 @@ type Choices { earliest: Size, latest: Size, avoided: List<Size> }
 // The stations in a step's window where it would clash with nothing. Its checkpoints may yet rule
 // out more.
 fn Choices.new(job: Job, layout: Layout, step: Size, earliest: Size, latest: Size) -> Choices {
+  proved require layout.places_all(job) and step < job.times.size
+  proved require earliest <= layout.station_of[step] <= latest < layout.loads.size
+  claim result.fits(layout) and result.has(layout.station_of[step])
+  claim every station in earliest..latest + 1 {
+    if layout.can_shift(job, step, station) { result.has(station) }
+  }
+
+  prove every other in job.clashes[step] {
+    not layout.can_shift(job, step, layout.station_of[other])
+  } by {
+    clash_is_waiting(job, layout, step, step, other, true)
+  }
+
+  prove every other in job.clashes[step] {
+    layout.order.has(other) and layout.station_of[other] < layout.loads.size
+  }
+
   Choices { earliest, latest, avoided: job.clashes[step].map(other => layout.station_of[other]) }
 }
 
@@ -28,11 +45,51 @@ fn gather_checkpoints(
   target: Size,
   edit choices: Choices,
 ) -> Set<Size>? {
+  proved require layout.places_all(job) and fences.is_sound(job) and step < job.times.size
+  proved require target < layout.loads.size
+    and target != layout.station_of[step]
+    and choices.fits(layout)
+    and choices.has(target)
+  claim fences.is_sound(job)
+  claim if result is some(checkpoints) {
+    choices == old choices
+      and layout.allows(job, step, checkpoints, target)
+      and every checkpoint in checkpoints { is_in_the_way(job, layout, step, target, checkpoint) }
+  } else {
+    choices.narrows(old choices, job, layout, step, target)
+  }
+
+  claim if result is none { choices.count(layout) < (old choices).count(layout) } by {
+    fewer_choices(choices, old choices, job, layout, step, target)
+  }
+
+  claim terminates
+
   goes_down = target > layout.station_of[step]
   var found = Set<Size>(), pending = List<Size>(), mover = step
+  proof cannot_pass_itself(job, step, goes_down)
   loop {
+    invariant fences.is_sound(job) and choices == old choices
+    invariant every checkpoint in found { is_in_the_way(job, layout, step, target, checkpoint) }
+    invariant is_moving(mover, step, found) and every waiting in pending { found.has(waiting) }
+    invariant every other in 0..job.times.size {
+      if is_moving(other, step, found) and other != mover and not pending.has(other) {
+        is_clear(job, layout, step, target, found, pending + [mover], other)
+      }
+    }
+
+    decreases job.times.size - found.size + pending.size
+
     // A milestone can have a great many links and clashes, so the quick refusals come first.
-    if fences.recalls_clash(layout, mover, target) {
+    prove every other in job.clashes[mover] {
+      if is_beyond(layout.station_of[other], layout.station_of[mover], goes_down) {
+        not layout.can_shift(job, step, layout.station_of[other])
+      }
+    } by {
+      clash_is_waiting(job, layout, step, mover, other, goes_down)
+    }
+
+    if fences.recalls_clash(job, layout, mover, target) {
       choices.avoided.push(target)
       return none
     }
@@ -42,26 +99,78 @@ fn gather_checkpoints(
       return none
     }
 
-    for next in links_ahead(job, mover, goes_down) {
-      if not is_beyond(target, layout.station_of[next], goes_down) { continue }
-      if job.times[next] > 0 {
-        choices.stop_at(layout.station_of[next], goes_down)
-        return none
-      }
-
-      if found.add(next) { pending.push(next) }
+    if add_links(job, layout, step, target, mover, edit found, edit pending) is some(station) {
+      choices.stop_at(station, goes_down)
+      return none
     }
 
     // If two that would move are to be kept apart, the step can't pass them both.
     if job.clashes[mover].first_where(other => other == step or found.has(other)) is some(other) {
+      proof movers_clash(job, layout, step, mover, other, goes_down)
       one = layout.station_of[mover]
       another = layout.station_of[other]
       choices.stop_at(if is_beyond(one, another, goes_down) { one } else { another }, goes_down)
       return none
     }
 
+    proof pigeonhole_in_range(found.keys(), each => each, 0, job.times.size)
+    prove if pending.is_empty() { layout.allows(job, step, found, target) } by {
+      all_clear(job, layout, step, target, found)
+    }
+
     mover = pending.pop() else return found
   }
+}
+
+// Adds the checkpoints that a mover would pass on its way to the target. If it would pass a step
+// that takes time, returns that step's station.
+fn add_links(
+  job: Job,
+  layout: Layout,
+  step: Size,
+  target: Size,
+  mover: Size,
+  edit found: Set<Size>,
+  edit pending: List<Size>,
+) -> Size? {
+  proved require layout.places_all(job) and step < job.times.size and mover < job.times.size
+  proved require cannot_pass(job, step, mover, target > layout.station_of[step])
+  proved require every checkpoint in found { is_in_the_way(job, layout, step, target, checkpoint) }
+  claim every checkpoint in found { is_in_the_way(job, layout, step, target, checkpoint) }
+  claim found.size - pending.size == old found.size - old pending.size
+  claim every other in found { (old found).has(other) or pending.has(other) }
+  claim every other in old found { found.has(other) }
+  claim every other in old pending { pending.has(other) }
+  claim every other in pending { (old pending).has(other) or found.has(other) }
+  claim if result is some(station) {
+    is_on_the_way(layout.station_of[step], target, station)
+      and every beyond in 0..layout.loads.size {
+        if is_beyond(beyond, station, target > layout.station_of[step]) {
+          not layout.can_shift(job, step, beyond)
+        }
+      }
+  } else {
+    every next in job.links_ahead(mover, target > layout.station_of[step]) {
+      found.has(next)
+        or not is_beyond(target, layout.station_of[next], target > layout.station_of[step])
+    }
+  }
+
+  goes_down = target > layout.station_of[step]
+  for next in job.links_ahead(mover, goes_down) {
+    if not is_beyond(target, layout.station_of[next], goes_down) { continue }
+    proof cannot_pass_link(job, mover, next, goes_down)
+    proof cannot_pass_further(job, step, mover, next, goes_down)
+    proof is_not_past(job, layout, step, next, goes_down)
+    if job.times[next] > 0 {
+      proof work_is_in_the_way(job, layout, step, next, goes_down)
+      return layout.station_of[next]
+    }
+
+    if found.add(next) { pending.push(next) }
+  }
+
+  none
 }
 
 // Rules out the stations that a checkpoint would have to go along to, and would clash at.
@@ -72,6 +181,19 @@ fn avoid_clashes(
   goes_down: Bool,
   edit choices: Choices,
 ) {
+  proved require layout.places_all(job) and checkpoint < job.times.size and choices.fits(layout)
+  claim choices.fits(layout)
+  claim every station in 0..layout.loads.size {
+    choices.has(station)
+      == ((old choices).has(station)
+        and not (is_beyond(station, layout.station_of[checkpoint], goes_down)
+          and any other in job.clashes[checkpoint] { layout.station_of[other] == station }))
+  }
+
+  prove every other in job.clashes[checkpoint] {
+    layout.order.has(other) and layout.station_of[other] < layout.loads.size
+  }
+
   for other in job.clashes[checkpoint] {
     station = layout.station_of[other]
     if is_beyond(station, layout.station_of[checkpoint], goes_down) {
@@ -82,8 +204,24 @@ fn avoid_clashes(
 
 // Returns a station that has no steps but these checkpoints, if there is one.
 fn find_emptied(layout: Layout, checkpoints: Set<Size>) -> Size? {
+  proved require every checkpoint in checkpoints {
+    checkpoint < layout.station_of.size and layout.station_of[checkpoint] < layout.loads.size
+  }
+
+  claim if result is some(station) {
+    (any checkpoint in checkpoints { layout.station_of[checkpoint] == station })
+      and every step, own in layout.station_of { own != station or checkpoints.has(step) }
+  } else {
+    every checkpoint in checkpoints {
+      layout.loads[layout.station_of[checkpoint]] != 0
+        or layout.has_other_step(layout.station_of[checkpoint], checkpoints)
+    }
+  }
+
   var searched = Set<Size>()
   for checkpoint in checkpoints {
+    invariant every station in searched { layout.has_other_step(station, checkpoints) }
+
     // A station with work keeps it, so the search through all the steps is rare.
     station = layout.station_of[checkpoint]
     if layout.loads[station] == 0 and searched.add(station) {
@@ -95,6 +233,8 @@ fn find_emptied(layout: Layout, checkpoints: Set<Size>) -> Size? {
 }
 
 fn keeps_a_step(layout: Layout, station: Size, leaving: Set<Size>) -> Bool {
+  claim result == layout.has_other_step(station, leaving)
+
   for step, own in layout.station_of {
     if own == station and not leaving.has(step) { return true }
   }
@@ -102,11 +242,81 @@ fn keeps_a_step(layout: Layout, station: Size, leaving: Set<Size>) -> Bool {
   false
 }
 
-// The steps that a step may not pass as it goes one way along the line.
-fn links_ahead(job: Job, step: Size, goes_down: Bool) -> [Size] {
-  if goes_down { job.followers[step] } else { job.needs[step] }
+// Whether it's a checkpoint that the step can't pass, and would have to on its way to the target.
+spec fn is_in_the_way(
+  job: Job,
+  layout: Layout,
+  step: Size,
+  target: Size,
+  checkpoint: Size,
+) -> Bool {
+  layout.station_of.size == job.times.size
+    and step < job.times.size
+    and checkpoint < job.times.size
+    and checkpoint != step
+    and job.times[checkpoint] == 0
+    and not is_loose(job, checkpoint)
+    and cannot_pass(job, step, checkpoint, target > layout.station_of[step])
+    and is_on_the_way(layout.station_of[step], target, layout.station_of[checkpoint])
+}
+
+spec fn is_on_the_way(source: Int, target: Int, station: Int) -> Bool {
+  source <= station < target or target < station <= source
+}
+
+// Whether a mover would pass only what's been found, and would clash with nothing at the target,
+// nor with any mover that has been looked at.
+spec fn is_clear(
+  job: Job,
+  layout: Layout,
+  step: Size,
+  target: Size,
+  found: Set<Size>,
+  waiting: [Size],
+  mover: Size,
+) -> Bool {
+  layout.station_of.size == job.times.size
+    and step < job.times.size
+    and mover < job.times.size
+    and (every next in job.links_ahead(mover, target > layout.station_of[step]) {
+      found.has(next)
+        or not is_beyond(target, layout.station_of[next], target > layout.station_of[step])
+    })
+    and every other in job.clashes[mover] {
+      layout.station_of[other] != target
+        and (waiting.has(other) or not is_moving(other, step, found))
+    }
 }
 
 spec fn Choices.has(self, station: Int) -> Bool {
   @earliest <= station <= @latest and every avoided in @avoided { avoided != station }
+}
+
+spec fn Choices.fits(self, layout: Layout) -> Bool {
+  @latest < layout.loads.size and every station in @avoided { station < layout.loads.size }
+}
+
+// Whether the target has been ruled out, but not the step's own station or any that could take it.
+spec fn Choices.narrows(
+  self,
+  before: Choices,
+  job: Job,
+  layout: Layout,
+  step: Size,
+  target: Size,
+) -> Bool {
+  @fits(layout) and not @has(target) and every station in 0..layout.loads.size {
+    if @has(station) {
+      before.has(station)
+    } else {
+      not (before.has(station)
+        and (layout.station_of.get(step) == station or layout.can_shift(job, step, station)))
+    }
+  }
+}
+
+spec fn Choices.count(self, layout: Layout) -> Int {
+  claim result >= 0
+
+  range_list(0, layout.loads.size).count(station => @has(station))
 }

@@ -2,7 +2,10 @@
 // before a milestone would have to look at all the steps after it.
 
 import ./job { Job }
-import ./layout { Layout, is_beyond }
+import ./layout {
+  Layout, cannot_pass, cannot_pass_further, cannot_pass_itself, cannot_pass_link, is_beyond,
+  is_link_ahead, is_not_past, work_is_in_the_way,
+}
 
 // A checkpoint's fences are the nearest steps that take time, of those that it depends on and of
 // those that depend on it, directly or through other checkpoints. A step that takes time is its own
@@ -18,6 +21,16 @@ pub type Fences {
 }
 
 pub fn Fences.new(job: Job, layout: Layout) -> Fences {
+  proved require layout.places_all(job)
+  claim result.is_sound(job)
+
+  prove every step in 0..job.times.size {
+    cannot_pass(job, step, step, true) and cannot_pass(job, step, step, false)
+  } by {
+    cannot_pass_itself(job, step, true)
+    cannot_pass_itself(job, step, false)
+  }
+
   own = List<Size?>.filled_by(job.step_count(), step => if job.times[step] > 0 {
     some(Size(step))
   } else {
@@ -34,15 +47,24 @@ pub fn Fences.new(job: Job, layout: Layout) -> Fences {
 // through the steps in order, either way, keeps them exact by calling this at each one's turn: the
 // steps behind the checkpoint have finished moving, and those ahead of it haven't started.
 pub fn Fences.refresh(edit self, job: Job, layout: Layout, step: Size) {
+  proved require @is_sound(job) and layout.places_all(job) and step < job.times.size
+  claim @is_sound(job)
+
   if job.times[step] > 0 { return }
-  @earlier[step] = nearest(@earlier, job.needs[step], layout, goes_down: false)
-  @later[step] = nearest(@later, job.followers[step], layout, goes_down: true)
+  @earlier[step] = nearest(job, layout, @earlier, step, goes_down: false)
+  @later[step] = nearest(job, layout, @later, step, goes_down: true)
 }
 
 // Returns the first and the last station that a step could reach without passing a fence.
 pub fn Fences.window(self, job: Job, layout: Layout, step: Size) -> (Size, Size) {
-  earlier = nearest(@earlier, job.needs[step], layout, goes_down: false)
-  later = nearest(@later, job.followers[step], layout, goes_down: true)
+  proved require @is_sound(job) and layout.places_all(job) and step < job.times.size
+  claim result.0 <= layout.station_of[step] <= result.1 < layout.loads.size
+  claim every station in 0..layout.loads.size {
+    if layout.can_shift(job, step, station) { result.0 <= station <= result.1 }
+  }
+
+  earlier = nearest(job, layout, @earlier, step, goes_down: false)
+  later = nearest(job, layout, @later, step, goes_down: true)
   (
     if earlier is some(fence) { layout.station_of[fence] } else { 0 },
     if later is some(fence) { layout.station_of[fence] } else { layout.loads.size - 1 },
@@ -51,23 +73,61 @@ pub fn Fences.window(self, job: Job, layout: Layout, step: Size) -> (Size, Size)
 
 // Whether the step that this one last clashed with is at the station. It often is, since all the
 // steps before a milestone try to take it to the same place.
-pub fn Fences.recalls_clash(self, layout: Layout, step: Size, station: Size) -> Bool {
+pub fn Fences.recalls_clash(self, job: Job, layout: Layout, step: Size, station: Size) -> Bool {
+  proved require @is_sound(job)
+    and layout.station_of.size == job.times.size
+    and step < job.times.size
+  claim if result {
+    any other in job.clashes[step] { layout.station_of[other] == station }
+  }
+
   @last_clash[step] is some(other) and layout.station_of[other] == station
 }
 
 // Whether a step clashes with any at the station. If so, it remembers which.
 pub fn Fences.finds_clash(edit self, job: Job, layout: Layout, step: Size, station: Size) -> Bool {
+  proved require @is_sound(job)
+    and layout.station_of.size == job.times.size
+    and step < job.times.size
+  claim @is_sound(job)
+  claim result == any other in job.clashes[step] { layout.station_of[other] == station }
+
   other =
     job.clashes[step].first_where(each => layout.station_of[each] == station) else return false
   @last_clash[step] = other
   true
 }
 
-// Of these steps' fences, returns the one that's met first on the way down or up the line.
-fn nearest(fences: [Size?], steps: [Size], layout: Layout, goes_down: Bool) -> Size? {
+// Of the fences of the steps that this one is linked to, returns the first that it would meet on
+// its way down or up the line.
+fn nearest(job: Job, layout: Layout, fences: [Size?], step: Size, goes_down: Bool) -> Size? {
+  proved require are_fences(fences, job, goes_down)
+    and layout.places_all(job)
+    and step < job.times.size
+  claim if result is some(fence) { is_fence(job, step, fence, goes_down) and fence != step }
+  claim if result is some(fence) {
+    not is_beyond(layout.station_of[step], layout.station_of[fence], goes_down)
+  } by {
+    if result is some(fence) { is_not_past(job, layout, step, fence, goes_down) }
+  }
+
+  claim if result is some(fence) {
+    every station in 0..layout.loads.size {
+      if is_beyond(station, layout.station_of[fence], goes_down) {
+        not layout.can_shift(job, step, station)
+      }
+    }
+  } by {
+    if result is some(fence) { work_is_in_the_way(job, layout, step, fence, goes_down) }
+  }
+
   var best: Size? = none
-  for step in steps {
-    fence = fences[step] else continue
+  for next in job.links_ahead(step, goes_down) {
+    invariant if best is some(other) { is_fence(job, step, other, goes_down) and other != step }
+
+    fence = fences[next] else continue
+    proof cannot_pass_link(job, step, next, goes_down)
+    proof cannot_pass_further(job, step, next, fence, goes_down)
     if best is some(other)
         and not is_beyond(layout.station_of[other], layout.station_of[fence], goes_down) {
       continue
@@ -77,4 +137,23 @@ fn nearest(fences: [Size?], steps: [Size], layout: Layout, goes_down: Bool) -> S
   }
 
   best
+}
+
+pub spec fn Fences.is_sound(self, job: Job) -> Bool {
+  are_fences(@earlier, job, goes_down: false)
+    and are_fences(@later, job, goes_down: true)
+    and @last_clash.size == job.times.size
+    and every step, last in @last_clash {
+      if last is some(other) { job.clashes[step].has(other) }
+    }
+}
+
+spec fn are_fences(fences: [Size?], job: Job, goes_down: Bool) -> Bool {
+  fences.size == job.times.size and every step, kept in fences {
+    if kept is some(fence) { is_fence(job, step, fence, goes_down) }
+  }
+}
+
+spec fn is_fence(job: Job, step: Size, fence: Size, goes_down: Bool) -> Bool {
+  fence < job.times.size and job.times[fence] > 0 and cannot_pass(job, step, fence, goes_down)
 }

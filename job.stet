@@ -83,6 +83,11 @@ pub fn Job.new(steps: [Step], cycle_time: Int) -> Job fails Problem {
 
 pub fn Job.step_count(self) -> Size { @times.size }
 
+// The steps that a step may not pass, as it goes down the line or up it.
+pub fn Job.links_ahead(self, step: Size, goes_down: Bool) -> [Size] {
+  if goes_down { @followers[step] } else { @needs[step] }
+}
+
 fn checked_times(steps: [Step], cycle_time: Int) -> List<Int> fails Problem {
   claim succeeds == every step in steps { 0 <= step.time <= cycle_time }
   claim if fails problem { problem.is_true_of(steps, cycle_time) }

@@ -19,9 +19,10 @@ pub fn Layout.shift(edit self, job: Job, step: Size, checkpoints: Set<Size>, tar
   proved require job.times[step] < @loads[@station_of[step]] and @can_spare(checkpoints)
   claim @is_complete(job) and @has_moved(old self, step, checkpoints, target)
 
-  // Another step stays behind, so the station isn't left empty.
-  proof has_company(@order, @station_of, job.times, step)
   @reassign(job, step, checkpoints, target)
+  prove every station in 0..@loads.size { @is_in_use(station) } by {
+    stays_in_use(job, old self, self, step, checkpoints, target, station)
+  }
 }
 
 // Moves a step and some checkpoints to another station, even if that leaves theirs empty.
@@ -34,7 +35,19 @@ pub fn Layout.reassign(edit self, job: Job, step: Size, checkpoints: Set<Size>, 
   @station_of[step] = target
   @loads[source] -= job.times[step]
   @loads[target] += job.times[step]
-  for checkpoint in checkpoints { @station_of[checkpoint] = target }
+  for checkpoint in checkpoints {
+    invariant @station_of.size == job.times.size and @has_true_loads(job)
+    invariant every other, station in @station_of {
+      station
+        == if other == step or (checkpoints.has(other) and not _rest.has(other)) {
+          target
+        } else {
+          (old @station_of)[other]
+        }
+    }
+
+    @station_of[checkpoint] = target
+  }
 }
 
 // Whether a station is past another, for a step that's going down or up the line.
@@ -73,9 +86,11 @@ pub spec fn Layout.allows(
 
 // Whether each station has a step other than these.
 pub spec fn Layout.can_spare(self, checkpoints: Set<Size>) -> Bool {
-  every station in 0..@loads.size {
-    any step, own in @station_of { own == station and not checkpoints.has(step) }
-  }
+  every station in 0..@loads.size { @has_other_step(station, checkpoints) }
+}
+
+pub spec fn Layout.has_other_step(self, station: Int, checkpoints: Set<Size>) -> Bool {
+  any step, own in @station_of { own == station and not checkpoints.has(step) }
 }
 
 // Whether the step and the checkpoints are at the target, and the rest are where they were.
@@ -98,10 +113,70 @@ pub spec fn is_moving(other: Size, step: Size, checkpoints: Set<Size>) -> Bool {
 // Whether no station that may take the step would be left quieter than the step's own is now.
 pub spec fn Layout.is_settled(self, job: Job, step: Size) -> Bool {
   step < job.times.size and every station, load in @loads {
-    if @allows(job, step, Set(), station) and job.times[step] > 0 {
+    if @can_shift(job, step, station) and job.times[step] > 0 {
       load + job.times[step] >= (@loads.get(@station_of[step]) else 0)
     }
   }
+}
+
+// A station for each step, by number, which a proof only supposes.
+pub spec data Placement { station_of: List<Int> }
+
+// Whether there's any way to move a step to a station, with some checkpoints, and keep the rules.
+pub spec fn Layout.can_shift(self, job: Job, step: Size, target: Int) -> Bool {
+  opaque
+
+  any moved: Placement { @is_shift(job, step, target, moved) }
+}
+
+// Whether only the step and some checkpoints have moved, all to the target. They're in order and
+// clash with nothing, and no station has lost all its steps unless it's the step's own.
+pub spec fn Layout.is_shift(self, job: Job, step: Size, target: Int, moved: Placement) -> Bool {
+  step < job.times.size
+    and @station_of.size == job.times.size
+    and moved.is_in_order(job)
+    and moved.station_of[step] == target
+    and (every other, station in moved.station_of {
+      other == step
+        or station == @station_of[other]
+        or (job.times[other] == 0 and station == target)
+    })
+    and (every one, station in moved.station_of {
+      every other in job.clashes[one] { moved.station_of[other] != station }
+    })
+    and every station in 0..@loads.size {
+      any other, own in @station_of {
+        own == station and (other == step or moved.station_of[other] == station)
+      }
+    }
+}
+
+pub spec fn Placement.is_in_order(self, job: Job) -> Bool {
+  @station_of.size == job.times.size and every step, station in @station_of {
+    every need in job.needs[step] { @station_of[need] <= station }
+  }
+}
+
+// Whether no line lets a step get past the other, going down or up. So the other is the step
+// itself, or is linked to it through any number of steps.
+pub spec fn cannot_pass(job: Job, step: Size, other: Size, goes_down: Bool) -> Bool {
+  opaque
+
+  step < job.times.size and other < job.times.size and every placement: Placement {
+    if placement.is_in_order(job) {
+      if goes_down {
+        placement.station_of[step] <= placement.station_of[other]
+      } else {
+        placement.station_of[step] >= placement.station_of[other]
+      }
+    }
+  }
+}
+
+// Whether the other directly depends on the step, or going up the line, the step on it.
+pub spec fn is_link_ahead(job: Job, step: Size, other: Size, goes_down: Bool) -> Bool {
+  step < job.times.size
+    and if goes_down { job.followers[step].has(other) } else { job.needs[step].has(other) }
 }
 
 // Whether the steps that have been placed so far keep the rules.

@@ -10,7 +10,7 @@ type Stretch { first: Size, end: Size, goes_down: Bool }
 // Levels the whole line, and then ever shorter stretches of it. Only steps that take no more than
 // `longest` move. Each round cuts the line in other places than the last.
 fn level(job: Job, edit layout: Layout, edit loads: MinTree, longest: Int, round: Size) {
-  proved require layout.is_complete(job) and mirrors(loads, layout)
+  proved require layout.is_complete(job) and mirrors(loads, layout) and longest >= 0
   claim is_smoothed_from(job, old layout, layout) and mirrors(loads, layout)
 
   count = layout.loads.size
@@ -24,8 +24,13 @@ fn level(job: Job, edit layout: Layout, edit loads: MinTree, longest: Int, round
       var first = 0
       while first < count {
         invariant is_smoothed_from(job, old layout, layout) and mirrors(loads, layout)
+        invariant fences.is_sound(job)
         invariant every station in first..count {
           are_movable_in(steps_at[station], job, layout, station, station + 1)
+        }
+
+        invariant every step, station in layout.station_of {
+          if job.times[step] == 0 and station >= first { steps_at[station].has(step) }
         }
 
         decreases count - first
@@ -54,7 +59,11 @@ fn level(job: Job, edit layout: Layout, edit loads: MinTree, longest: Int, round
 // For each station, the steps that take no more than `longest`, in order. That includes the
 // checkpoints, which may be taken along.
 fn movable_by_station(job: Job, layout: Layout, longest: Int) -> List<List<Size>> {
-  proved require layout.is_complete(job)
+  proved require layout.is_complete(job) and longest >= 0
+  claim every step, station in layout.station_of {
+    if job.times[step] == 0 { station < result.size and result[station].has(step) }
+  }
+
   claim result.size == layout.loads.size
     and every station, steps in result { are_movable_in(steps, job, layout, station, station + 1) }
 
@@ -79,8 +88,10 @@ fn level_stretch(
   proved require layout.is_complete(job) and mirrors(loads, layout)
   proved require stretch.first < stretch.end <= layout.loads.size
   proved require are_movable_in(steps, job, layout, stretch.first, stretch.end)
+  proved require has_checkpoints_of(steps, job, layout, stretch) and fences.is_sound(job)
   claim is_smoothed_from(job, old layout, layout) and mirrors(loads, layout)
-  claim only_differ_in(old layout, layout, stretch, steps)
+  claim only_differ_in(old layout, layout, stretch, steps) and fences.is_sound(job)
+  claim are_movable_in(steps, job, layout, stretch.first, stretch.end)
 
   before = copy layout.loads[stretch.first..stretch.end]
   var homes = List<Size>()
@@ -89,6 +100,10 @@ fn level_stretch(
   pour(job, edit layout, edit loads, edit fences, stretch, steps)
   if is_more_even(layout.loads[stretch.first..stretch.end], before)
       and is_all_in_use(layout, stretch, steps) {
+    prove every station in 0..layout.loads.size { layout.is_in_use(station) } by {
+      still_in_use(job, old layout, layout, stretch, steps, station)
+    }
+
     return
   }
 
@@ -115,9 +130,12 @@ fn pour(
   proved require layout.places_all(job) and mirrors(loads, layout)
   proved require stretch.first < stretch.end <= layout.loads.size
   proved require are_movable_in(steps, job, layout, stretch.first, stretch.end)
+  proved require has_checkpoints_of(steps, job, layout, stretch) and fences.is_sound(job)
   claim layout.places_all(job) and mirrors(loads, layout)
-  claim only_differ_in(old layout, layout, stretch, steps)
+  claim only_differ_in(old layout, layout, stretch, steps) and fences.is_sound(job)
+  claim are_movable_in(steps, job, layout, stretch.first, stretch.end)
   claim is_no_slower(layout.loads, old layout.loads)
+    and keeps_loose_checkpoints(job, old layout, layout)
 
   before = copy layout.loads[stretch.first..stretch.end]
   slowest = before.max() else panic("a stretch has a station")
@@ -137,6 +155,7 @@ fn pour(
     invariant layout.places_all(job) and mirrors(loads, layout)
     invariant only_differ_in(old layout, layout, stretch, steps)
     invariant are_movable_in(steps, job, layout, stretch.first, stretch.end)
+    invariant keeps_loose_checkpoints(job, old layout, layout) and fences.is_sound(job)
 
     fences.refresh(job, layout, step)
     time = job.times[step]
@@ -184,8 +203,17 @@ fn carry(
   proved require stretch.first <= aim < stretch.end <= layout.loads.size
   proved require are_movable_in([step], job, layout, stretch.first, stretch.end)
   proved require max_load + job.times[step] <= job.cycle_time
-  claim layout.places_all(job) and mirrors(loads, layout)
-  claim stretch.first <= layout.station_of[step] < stretch.end
+    and fences.is_sound(job)
+    and job.times[step] > 0
+  claim layout.places_all(job) and mirrors(loads, layout) and fences.is_sound(job)
+  claim is_alike_outside(old layout, layout, stretch)
+  claim every other, station in layout.station_of {
+    station == (old layout.station_of)[other]
+      or (stretch.has(station)
+        and stretch.has((old layout.station_of)[other])
+        and (other == step or (job.times[other] == 0 and not is_loose(job, other))))
+  }
+
   claim every station, load in layout.loads {
     load <= max(max_load + job.times[step], (old layout.loads)[station])
   }
@@ -194,6 +222,10 @@ fn carry(
   (earliest, latest) = fences.window(job, layout, step)
   var choices = Choices.new(job, layout, step, earliest, latest)
   loop {
+    invariant layout == old layout and mirrors(loads, layout) and fences.is_sound(job)
+    invariant choices.fits(layout)
+    decreases choices.count(layout)
+
     from = if stretch.goes_down { source + 1 } else { max(choices.earliest, aim) }
     to = if stretch.goes_down { min(choices.latest, aim) + 1 } else { source }
     if from >= to { return }
@@ -243,8 +275,30 @@ fn is_more_even(now: [Int], before: [Int]) -> Bool {
 
 // Whether each of the stretch's stations has some work, or else one of these steps.
 fn is_all_in_use(layout: Layout, stretch: Stretch, steps: [Size]) -> Bool {
+  proved require stretch.first < stretch.end <= layout.loads.size
+  proved require every step in steps {
+    step < layout.station_of.size and stretch.has(layout.station_of[step])
+  }
+
+  claim if result {
+    every station in stretch.first..stretch.end {
+      layout.loads[station] > 0 or any step in steps { layout.station_of[step] == station }
+    }
+  }
+
   var is_in_use = layout.loads[stretch.first..stretch.end].map(load => load > 0)
-  for step in steps { is_in_use[layout.station_of[step] - stretch.first] = true }
+  for at, step in steps {
+    invariant is_in_use.size == stretch.end - stretch.first
+      and every station in stretch.first..stretch.end {
+        if is_in_use[station - stretch.first] {
+          layout.loads[station] > 0
+            or any done in steps[..at] { layout.station_of[done] == station }
+        }
+      }
+
+    is_in_use[layout.station_of[step] - stretch.first] = true
+  }
+
   is_in_use.all(each => each)
 }
 
@@ -257,15 +311,26 @@ spec fn are_movable_in(steps: [Size], job: Job, layout: Layout, first: Int, end:
   }
 }
 
+// Whether these steps include all the stretch's checkpoints.
+spec fn has_checkpoints_of(steps: [Size], job: Job, layout: Layout, stretch: Stretch) -> Bool {
+  every step, station in layout.station_of {
+    if job.times.get(step) == 0 and stretch.has(station) { steps.has(step) }
+  }
+}
+
 // Whether only these steps have moved, and only the stretch's loads have changed.
 spec fn only_differ_in(before: Layout, now: Layout, stretch: Stretch, steps: [Size]) -> Bool {
+  is_alike_outside(before, now, stretch) and every step, station in now.station_of {
+    steps.has(step) or station == before.station_of[step]
+  }
+}
+
+// Whether it has the same order, steps and stations, and the same loads outside the stretch.
+spec fn is_alike_outside(before: Layout, now: Layout, stretch: Stretch) -> Bool {
   now.order == before.order
     and now.loads.size == before.loads.size
     and now.station_of.size == before.station_of.size
-    and (every step, station in now.station_of {
-      steps.has(step) or station == before.station_of[step]
-    })
-    and every station, load in now.loads {
-      stretch.first <= station < stretch.end or load == before.loads[station]
-    }
+    and every station, load in now.loads { stretch.has(station) or load == before.loads[station] }
 }
+
+spec fn Stretch.has(self, station: Int) -> Bool { @first <= station < @end }

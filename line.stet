@@ -4,7 +4,7 @@ part proofs/line
 
 import ./bound
 import ./job { Job, Step }
-import ./layout { Layout, work_at }
+import ./layout { Layout, Placement, work_at }
 
 pub data Station {
   // In an order that they can be done in.
@@ -219,22 +219,49 @@ spec fn could_join(step: Step, stations: [Station], index: Int, cycle_time: Int)
     and total_time(stations[index].steps) + step.time <= cycle_time
 }
 
-// No step could move to another station and bring the two loads closer together.
+// No step could move to another station, taking along any checkpoints at all, and bring the two
+// loads closer together.
 pub spec fn has_no_helpful_shift(stations: [Station]) -> Bool {
   every source in stations {
     every step in source.steps {
       every index, target in stations {
-        if could_move(step, stations, index) { not (0 < step.time < source.load - target.load) }
+        every taken: List<Step> {
+          if could_move(step, taken, stations, index) {
+            not (0 < step.time < source.load - target.load)
+          }
+        }
       }
     }
   }
 }
 
-// Whether the step would be in order at a station, and clash with nothing there.
-spec fn could_move(step: Step, stations: [Station], index: Int) -> Bool {
-  is_welcome_at(step, stations, index) and every earlier in 0..index {
-    every other in stations[earlier].steps { not other.after.has(step.name) }
-  }
+// Whether the steps that are taken along take no time and aren't all that a station has, and the
+// line would be in order and free of clashes with them and the step at this station.
+spec fn could_move(step: Step, taken: [Step], stations: [Station], index: Int) -> Bool {
+  (every checkpoint in taken { checkpoint.time == 0 })
+    and (every station in stations {
+      any other in station.steps { not taken.has(other) }
+    })
+    and every i, one in stations {
+      every j, another in stations {
+        every a in one.steps {
+          every b in another.steps {
+            may_be_at(
+              a,
+              if a == step or taken.has(a) { index } else { i },
+              b,
+              if b == step or taken.has(b) { index } else { j },
+            )
+          }
+        }
+      }
+    }
+}
+
+// Whether a at one station wouldn't be ahead of b at another if it depends on b, nor with b if they
+// clash.
+spec fn may_be_at(a: Step, a_index: Int, b: Step, b_index: Int) -> Bool {
+  (b_index <= a_index or not a.after.has(b.name)) and (a_index != b_index or not a.clashes_with(b))
 }
 
 // Whether all that the step depends on is done by the end of a station, and nothing there clashes.

@@ -1,11 +1,15 @@
 // Evens out the loads by shifting steps, one at a time, from busier stations to quieter ones. Each
 // takes along the checkpoints that are in its way.
 
-part checkpoints, leveling
+part checkpoints, leveling, proofs/smoothing
 
 import ./fences { Fences }
 import ./job { Job }
-import ./layout { Layout, is_beyond }
+import ./layout {
+  Layout, cannot_pass, is_beyond, is_moving, cannot_pass_itself, cannot_pass_link,
+  cannot_pass_further, is_not_past, work_is_in_the_way, clash_is_waiting, movers_clash,
+  station_would_be_empty, has_work,
+}
 import ./min_tree { MinTree, Query }
 
 // How many shifts are tried before leveling starts, which is about a second's work.
@@ -70,9 +74,10 @@ fn sweep(
   may_swap: Bool,
 ) -> Int {
   proved require layout.is_complete(job) and mirrors(loads, layout)
-  proved require is_permutation(turns, layout.order)
+  proved require is_permutation(turns, layout.order) and fences.is_sound(job)
   claim is_smoothed_from(job, old layout, layout) and mirrors(loads, layout)
-  claim is_permutation(turns, layout.order)
+  claim is_permutation(turns, layout.order) and fences.is_sound(job)
+  claim result >= 0
   claim if result == 0 {
     every step in 0..job.times.size { layout.is_settled(job, step) }
   } else {
@@ -107,7 +112,10 @@ fn try_shift(
   may_swap: Bool,
 ) -> Bool {
   proved require layout.is_complete(job) and mirrors(loads, layout) and step < job.times.size
-  claim is_smoothed_from(job, old layout, layout) and mirrors(loads, layout)
+  proved require fences.is_sound(job)
+  claim is_smoothed_from(job, old layout, layout)
+    and mirrors(loads, layout)
+    and fences.is_sound(job)
   claim if result {
     is_progress(old layout, layout) and job.times[step] > 0
   } else {
@@ -126,6 +134,14 @@ fn try_shift(
   // for a shift that's worth making.
   var choices = Choices.new(job, layout, step, earliest, latest)
   loop {
+    invariant layout == old layout and mirrors(loads, layout) and fences.is_sound(job)
+    invariant choices.fits(layout) and choices.has(source)
+    invariant every station in 0..layout.loads.size {
+      if layout.can_shift(job, step, station) { choices.has(station) }
+    }
+
+    decreases choices.count(layout)
+
     target = find_quietest(layout, edit loads, choices)
     goes_down = target > source
     if not helps(
@@ -140,15 +156,51 @@ fn try_shift(
     checkpoints =
       gather_checkpoints(job, layout, edit fences, step, target, edit choices) else continue
     if find_emptied(layout, checkpoints) is some(station) {
+      spec before = choices
+      proof station_would_be_empty(job, layout, step, station, goes_down)
       choices.stop_at(station, goes_down)
+      proof fewer_choices(choices, before, job, layout, step, target)
       continue
     }
 
-    layout.shift(job, step, checkpoints, target)
-    loads.set(source, layout.loads[source])
-    loads.set(target, layout.loads[target])
+    proof can_be_spared(job, layout, checkpoints)
+    make_shift(job, edit layout, edit loads, step, checkpoints, target)
     return true
   }
+}
+
+fn make_shift(
+  job: Job,
+  edit layout: Layout,
+  edit loads: MinTree,
+  step: Size,
+  checkpoints: Set<Size>,
+  target: Size,
+) {
+  proved require layout.is_complete(job) and mirrors(loads, layout)
+  proved require layout.allows(job, step, checkpoints, target) and layout.can_spare(checkpoints)
+  proved require every checkpoint in checkpoints {
+    is_in_the_way(job, layout, step, target, checkpoint)
+  }
+
+  proved require helps(
+    job.times[step],
+    layout.loads[layout.station_of[step]],
+    layout.loads[target],
+    takes_swap: target > layout.station_of[step],
+  )
+  claim is_smoothed_from(job, old layout, layout) and mirrors(loads, layout)
+  claim is_progress(old layout, layout)
+
+  source = layout.station_of[step]
+  layout.shift(job, step, checkpoints, target)
+  prove if target > source { distance_from_end(layout) < distance_from_end(old layout) } by {
+    nearer_the_end(layout.station_of, old layout.station_of, layout.loads.size, step)
+  }
+
+  proof evener(old layout.loads, layout.loads, source, target, job.times[step])
+  loads.set(source, layout.loads[source])
+  loads.set(target, layout.loads[target])
 }
 
 // A shift helps if it brings the two loads closer together. One that just swaps them helps too, if
@@ -162,7 +214,8 @@ fn helps(time: Int, source_load: Int, target_load: Int, takes_swap: Bool) -> Boo
 // Returns the choice with the least load, which may be the step's own station. A tie goes to the
 // last, since a step that went to the first would creep down a long line, a sweep at a time.
 fn find_quietest(layout: Layout, edit loads: MinTree, choices: Choices) -> Size {
-  proved require mirrors(loads, layout)
+  proved require mirrors(loads, layout) and choices.fits(layout)
+  proved require any station in 0..layout.loads.size { choices.has(station) }
   claim never panics except ["deep recursion"]
   claim mirrors(loads, layout)
   claim choices.has(result)
@@ -193,7 +246,13 @@ fn restore(layout: Layout, edit loads: MinTree, stations: [Size]) {
   proved require mirrors_without(loads, layout, stations)
   claim mirrors(loads, layout)
 
-  for station in stations { loads.set(station, layout.loads[station]) }
+  for at, station in stations {
+    invariant loads.values.size == layout.loads.size and every other, load in layout.loads {
+      loads.values[other] == load or stations[at..].has(other)
+    }
+
+    loads.set(station, layout.loads[station])
+  }
 }
 
 spec fn mirrors(loads: MinTree, layout: Layout) -> Bool {
@@ -224,10 +283,12 @@ spec fn is_smoothed_from(job: Job, before: Layout, now: Layout) -> Bool {
 // Whether the checkpoints that have no dependencies either way are where they were.
 spec fn keeps_loose_checkpoints(job: Job, before: Layout, now: Layout) -> Bool {
   every step, time in job.times {
-    if time == 0 and job.needs[step].is_empty() and job.followers[step].is_empty() {
-      now.station_of.get(step) == before.station_of.get(step)
-    }
+    if time == 0 and is_loose(job, step) { now.station_of.get(step) == before.station_of.get(step) }
   }
+}
+
+spec fn is_loose(job: Job, step: Size) -> Bool {
+  step < job.times.size and job.needs[step].is_empty() and job.followers[step].is_empty()
 }
 
 // Whether no load is more than the largest was before.

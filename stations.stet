@@ -121,6 +121,19 @@ pub proof fn loose_checkpoints_stay(steps: [Step], cycle_time: Int) {
       }
     }
   }
+
+  if Job.new(steps, cycle_time) returns numbered {
+    prove every number, step in steps {
+      if step.after.is_empty() and every other in steps { not other.after.has(step.name) } {
+        numbered.needs[number].is_empty() and numbered.followers[number].is_empty()
+      }
+    } by {
+      if numbered.followers[number].first() is some(follower) {
+        prove numbered.needs[follower].has(number)
+        prove steps[follower].after.has(step.name)
+      }
+    }
+  }
 }
 
 // Unless steps are kept apart, a line has fewer than twice the stations that any line needs.

@@ -42,10 +42,12 @@ proof fn shows_no_helpful_shift(stations: [Station], steps: [Step], job: Job, la
 
   prove every number, step in steps {
     every index in 0..stations.size {
-      if could_move(step, stations, index) { layout.allows(job, number, Set(), index) }
+      every taken: List<Step> {
+        if could_move(step, taken, stations, index) { layout.can_shift(job, number, index) }
+      }
     }
   } by {
-    move_is_allowed(stations, steps, job, layout, number, index)
+    move_is_allowed(stations, steps, job, layout, number, taken, index)
   }
 }
 
@@ -55,11 +57,48 @@ proof fn move_is_allowed(
   job: Job,
   layout: Layout,
   number: Size,
+  taken: [Step],
   index: Size,
 ) {
   require job.stands_for(steps), shows(stations, steps, layout), number < steps.size
-  require could_move(steps[number], stations, index)
-  claim layout.allows(job, number, Set(), index)
+  require could_move(steps[number], taken, stations, index)
+  claim layout.can_shift(job, number, index)
+
+  spec moved = Placement {
+    station_of: range_list(0, steps.size)
+      .map(other => if other == number or taken.has(steps.get(other) else steps[number]) {
+        Int(index)
+      } else {
+        layout.station_of.get(other) else 0
+      }),
+  }
+
+  prove every other, station in moved.station_of {
+    station
+      == if steps[other] == steps[number] or taken.has(steps[other]) {
+        index
+      } else {
+        layout.station_of[other]
+      }
+  }
+
+  prove every a in 0..steps.size {
+    every b in 0..steps.size {
+      may_be_at(steps[a], moved.station_of[a], steps[b], moved.station_of[b])
+    }
+  } by {
+    prove stations[layout.station_of[a]].steps.has(steps[a])
+    prove stations[layout.station_of[b]].steps.has(steps[b])
+  }
+
+  prove moved.is_in_order(job)
+  prove every station in 0..stations.size {
+    any other, own in layout.station_of { own == station and not taken.has(steps[other]) }
+  } by {
+    prove any listed in stations[station].steps { not taken.has(listed) }
+  }
+
+  prove layout.is_shift(job, number, index, moved)
 }
 
 // The stations' times are a grouping of the steps' times, like those that the lower bound is about.
