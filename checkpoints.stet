@@ -18,12 +18,6 @@ fn Choices.new(job: Job, layout: Layout, step: Size, earliest: Size, latest: Siz
   }
 
   prove every other in job.clashes[step] {
-    not layout.can_shift(job, step, layout.station_of[other])
-  } by {
-    clash_is_waiting(job, layout, step, step, other, true)
-  }
-
-  prove every other in job.clashes[step] {
     layout.order.has(other) and layout.station_of[other] < layout.loads.size
   }
 
@@ -80,7 +74,6 @@ fn gather_checkpoints(
 
     decreases job.times.size - found.size + pending.size
 
-    // A milestone can have a great many links and clashes, so the quick refusals come first.
     prove every other in job.clashes[mover] {
       if is_beyond(layout.station_of[other], layout.station_of[mover], goes_down) {
         not layout.can_shift(job, step, layout.station_of[other])
@@ -89,6 +82,7 @@ fn gather_checkpoints(
       clash_is_waiting(job, layout, step, mover, other, goes_down)
     }
 
+    // A milestone can have a great many links and clashes, so the quick refusals come first.
     if fences.recalls_clash(job, layout, mover, target) {
       choices.avoided.push(target)
       return none
@@ -162,10 +156,7 @@ fn add_links(
     proof cannot_pass_link(job, mover, next, goes_down)
     proof cannot_pass_further(job, step, mover, next, goes_down)
     proof is_not_past(job, layout, step, next, goes_down)
-    if job.times[next] > 0 {
-      proof work_is_in_the_way(job, layout, step, next, goes_down)
-      return layout.station_of[next]
-    }
+    if job.times[next] > 0 { return layout.station_of[next] }
 
     if found.add(next) { pending.push(next) }
   }

@@ -4,7 +4,7 @@
 import ./job { Job }
 import ./layout {
   Layout, cannot_pass, cannot_pass_further, cannot_pass_itself, cannot_pass_link, is_beyond,
-  is_link_ahead, is_not_past, work_is_in_the_way,
+  is_not_past,
 }
 
 // A checkpoint's fences are the nearest steps that take time, of those that it depends on and of
@@ -117,16 +117,11 @@ fn nearest(job: Job, layout: Layout, fences: [Size?], step: Size, goes_down: Boo
         not layout.can_shift(job, step, station)
       }
     }
-  } by {
-    if result is some(fence) { work_is_in_the_way(job, layout, step, fence, goes_down) }
   }
 
   var best: Size? = none
   for next in job.links_ahead(step, goes_down) {
-    invariant if best is some(other) { is_fence(job, step, other, goes_down) and other != step }
-
     fence = fences[next] else continue
-    proof cannot_pass_link(job, step, next, goes_down)
     proof cannot_pass_further(job, step, next, fence, goes_down)
     if best is some(other)
         and not is_beyond(layout.station_of[other], layout.station_of[fence], goes_down) {

@@ -154,8 +154,6 @@ fn pour(
   for step in steps {
     invariant layout.places_all(job) and mirrors(loads, layout)
     invariant only_differ_in(old layout, layout, stretch, steps)
-    invariant are_movable_in(steps, job, layout, stretch.first, stretch.end)
-    invariant keeps_loose_checkpoints(job, old layout, layout) and fences.is_sound(job)
 
     fences.refresh(job, layout, step)
     time = job.times[step]

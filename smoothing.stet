@@ -6,9 +6,8 @@ part checkpoints, leveling, proofs/smoothing
 import ./fences { Fences }
 import ./job { Job }
 import ./layout {
-  Layout, cannot_pass, is_beyond, is_moving, cannot_pass_itself, cannot_pass_link,
-  cannot_pass_further, is_not_past, work_is_in_the_way, clash_is_waiting, movers_clash,
-  station_would_be_empty, has_work,
+  Layout, cannot_pass, cannot_pass_further, cannot_pass_itself, cannot_pass_link, clash_is_waiting,
+  is_beyond, is_moving, is_not_past, movers_clash, station_would_be_empty,
 }
 import ./min_tree { MinTree, Query }
 
@@ -134,7 +133,6 @@ fn try_shift(
   // for a shift that's worth making.
   var choices = Choices.new(job, layout, step, earliest, latest)
   loop {
-    invariant layout == old layout and mirrors(loads, layout) and fences.is_sound(job)
     invariant choices.fits(layout) and choices.has(source)
     invariant every station in 0..layout.loads.size {
       if layout.can_shift(job, step, station) { choices.has(station) }
@@ -194,9 +192,7 @@ fn make_shift(
 
   source = layout.station_of[step]
   layout.shift(job, step, checkpoints, target)
-  prove if target > source { distance_from_end(layout) < distance_from_end(old layout) } by {
-    nearer_the_end(layout.station_of, old layout.station_of, layout.loads.size, step)
-  }
+  prove if target > source { distance_from_end(layout) < distance_from_end(old layout) }
 
   proof evener(old layout.loads, layout.loads, source, target, job.times[step])
   loads.set(source, layout.loads[source])

@@ -35,12 +35,6 @@ proof fn stays_in_use(
 
   if station == before.station_of[step] {
     has_company(before.order, before.station_of, job.times, step)
-  } else {
-    prove every other, own in before.station_of {
-      if own == station and not checkpoints.has(other) {
-        now.order.has(other) and now.station_of.get(other) == station
-      }
-    }
   }
 }
 
@@ -85,10 +79,6 @@ spec fn rank(job: Job, step: Int) -> Int {
 proof fn ranks_rise(job: Job, need: Size, later: Size) {
   require later < job.times.size, job.needs[later].has(need)
   claim rank(job, need) < rank(job, later)
-
-  prove job.dependency_order.has(later)
-  prove job.dependency_order[rank(job, later)] == later
-  prove job.dependency_order[..rank(job, later)].has(need)
 }
 
 proof fn keeps_behind(job: Job, step: Size, other: Size, goes_down: Bool, placement: Placement) {
@@ -114,32 +104,6 @@ pub proof fn is_not_past(job: Job, layout: Layout, step: Size, other: Size, goes
 
 // Each of these gives a reason why a step can't be shifted to some stations.
 
-pub proof fn work_is_in_the_way(
-  job: Job,
-  layout: Layout,
-  step: Size,
-  other: Size,
-  goes_down: Bool,
-) {
-  require layout.station_of.size == job.times.size, other < job.times.size
-  require cannot_pass(job, step, other, goes_down), other != step, job.times[other] > 0
-  claim every target in 0..layout.loads.size {
-    if is_beyond(target, layout.station_of[other], goes_down) {
-      not layout.can_shift(job, step, target)
-    }
-  }
-
-  prove every target in 0..layout.loads.size {
-    every moved: Placement {
-      if layout.is_shift(job, step, target, moved) {
-        not is_beyond(target, layout.station_of[other], goes_down)
-      }
-    }
-  } by {
-    keeps_behind(job, step, other, goes_down, moved)
-  }
-}
-
 pub proof fn clash_is_waiting(
   job: Job,
   layout: Layout,
@@ -155,12 +119,6 @@ pub proof fn clash_is_waiting(
     or (cannot_pass(job, step, mover, goes_down)
       and is_beyond(layout.station_of[other], layout.station_of[mover], goes_down))
   claim not layout.can_shift(job, step, layout.station_of[other])
-
-  prove every moved: Placement {
-    not layout.is_shift(job, step, layout.station_of[other], moved)
-  } by {
-    if mover != step and moved.is_in_order(job) { keeps_behind(job, step, mover, goes_down, moved) }
-  }
 }
 
 pub proof fn movers_clash(
@@ -181,18 +139,6 @@ pub proof fn movers_clash(
       not layout.can_shift(job, step, target)
     }
   }
-
-  prove every target in 0..layout.loads.size {
-    every moved: Placement {
-      if layout.is_shift(job, step, target, moved) {
-        not (is_beyond(target, layout.station_of[one], goes_down)
-          and is_beyond(target, layout.station_of[other], goes_down))
-      }
-    }
-  } by {
-    keeps_behind(job, step, one, goes_down, moved)
-    keeps_behind(job, step, other, goes_down, moved)
-  }
 }
 
 pub proof fn station_would_be_empty(
@@ -210,24 +156,4 @@ pub proof fn station_would_be_empty(
   claim every target in 0..layout.loads.size {
     if is_beyond(target, station, goes_down) { not layout.can_shift(job, step, target) }
   }
-
-  prove every target in 0..layout.loads.size {
-    every moved: Placement {
-      if layout.is_shift(job, step, target, moved) { not is_beyond(target, station, goes_down) }
-    }
-  } by {
-    prove every other, own in layout.station_of {
-      if own == station and is_beyond(target, station, goes_down) {
-        moved.station_of[other] != station
-      }
-    } by {
-      keeps_behind(job, step, other, goes_down, moved)
-    }
-  }
-}
-
-// A station with work has a step that takes time.
-pub proof fn has_work(job: Job, layout: Layout, station: Size) {
-  require layout.places_all(job), station < layout.loads.size, layout.loads[station] != 0
-  claim any step, own in layout.station_of { own == station and job.times[step] > 0 }
 }

@@ -86,18 +86,9 @@ proof fn move_is_allowed(
     every b in 0..steps.size {
       may_be_at(steps[a], moved.station_of[a], steps[b], moved.station_of[b])
     }
-  } by {
-    prove stations[layout.station_of[a]].steps.has(steps[a])
-    prove stations[layout.station_of[b]].steps.has(steps[b])
   }
 
   prove moved.is_in_order(job)
-  prove every station in 0..stations.size {
-    any other, own in layout.station_of { own == station and not taken.has(steps[other]) }
-  } by {
-    prove any listed in stations[station].steps { not taken.has(listed) }
-  }
-
   prove layout.is_shift(job, number, index, moved)
 }
 

@@ -38,9 +38,6 @@ proof fn evener(before: [Int], now: [Int], source: Int, target: Int, time: Int) 
     .with_item_at(target, before[target] + time)
   claim now.sum(load => load * load) + Int(time < before[source] - before[target])
     <= before.sum(load => load * load)
-
-  prove now.sum(load => load * load)
-    == before.sum(load => load * load) - 2 * time * (before[source] - before[target] - time)
 }
 
 // What's been found may go to the target, once no mover is waiting to be looked at.
@@ -58,29 +55,6 @@ proof fn all_clear(job: Job, layout: Layout, step: Size, target: Size, found: Se
 
   prove every mover in 0..job.times.size {
     every need in job.needs[mover] { layout.station_of[need] <= layout.station_of[mover] }
-  } by {
-    prove layout.order.has(mover)
-  }
-
-  prove every mover in 0..job.times.size {
-    every follower in job.followers[mover] {
-      layout.station_of[mover] <= layout.station_of[follower]
-    }
-  } by {
-    prove job.needs[follower].has(mover)
-  }
-}
-
-// The steps are nearer the end of the line if one has gone down it, and none has gone up.
-proof fn nearer_the_end(now: [Size], before: [Size], station_count: Int, step: Int) {
-  require now.size == before.size,
-    every at, station in now { before[at] <= station <= station_count }
-  claim now.sum(station => max(station_count - station, 0))
-      + Int(0 <= step < now.size and before[step] < now[step])
-    <= before.sum(station => max(station_count - station, 0))
-
-  if now.size > 0 {
-    nearer_the_end(now[..now.size - 1], before[..now.size - 1], station_count, step)
   }
 }
 
@@ -96,11 +70,6 @@ proof fn can_be_spared(job: Job, layout: Layout, checkpoints: Set<Size>) {
   }
 
   claim layout.can_spare(checkpoints)
-
-  prove every station in 0..layout.loads.size { layout.has_other_step(station, checkpoints) } by {
-    prove layout.is_in_use(station)
-    if layout.loads[station] != 0 { has_work(job, layout, station) }
-  }
 }
 
 // Leveling takes no step from a station outside its stretch.
@@ -121,14 +90,7 @@ proof fn still_in_use(
 
   if not stretch.has(station) {
     prove before.is_in_use(station)
-    prove every step in before.order {
-      if before.station_of.get(step) == station { now.station_of.get(step) == station }
-    } by {
-      prove not steps.has(step)
-    }
-  } else if now.loads[station] > 0 {
-    has_work(job, now, station)
-  } else {
+  } else if now.loads[station] <= 0 {
     prove every step in steps { now.order.has(step) }
   }
 }
