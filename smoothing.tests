@@ -198,3 +198,19 @@ test "a swap doesn't take the last of a station's work, even if a step would sta
 
   expect smoothed(steps, 4).loads == [4, 0]
 }
+
+// The number came from the package as it was before checkpoints could move.
+test "jobs with no checkpoints get the lines that they always did" {
+  var fingerprint = u64(0)
+  for seed in 0..300 {
+    given = sample(u64(seed), 60)
+    steps = given.steps.map(step => Step { ..step, time: max(step.time, 1) })
+    for patience in [0, default_patience] {
+      for station in smoothed(steps, given.cycle_time, patience).station_of {
+        fingerprint = fingerprint *% 1_000_003 +% u64(station)
+      }
+    }
+  }
+
+  expect fingerprint == 480_670_791_345_198_691
+}
