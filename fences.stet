@@ -8,8 +8,7 @@ import ./layout {
 }
 
 // A checkpoint's fences are the nearest steps that take time, of those that it depends on and of
-// those that depend on it, directly or through other checkpoints. A step that takes time is its own
-// fence on both sides.
+// those that depend on it, directly or through other checkpoints.
 //
 // When steps move, a fence may stop being the nearest, until it's refreshed. It's still a step that
 // can't be passed, so a window can be too wide but never too narrow.
@@ -24,20 +23,8 @@ pub fn Fences.new(job: Job, layout: Layout) -> Fences {
   proved require layout.places_all(job)
   claim result.is_sound(job)
 
-  prove every step in 0..job.times.size {
-    cannot_pass(job, step, step, true) and cannot_pass(job, step, step, false)
-  } by {
-    cannot_pass_itself(job, step, true)
-    cannot_pass_itself(job, step, false)
-  }
-
-  own = List<Size?>.filled_by(job.step_count(), step => if job.times[step] > 0 {
-    some(Size(step))
-  } else {
-    none
-  })
-
-  var fences = Fences { earlier: own, later: own, last_clash: List<Size?>.filled(own.size, none) }
+  blank = List<Size?>.filled(job.step_count(), none)
+  var fences = Fences { earlier: blank, later: blank, last_clash: blank }
   for step in layout.order { fences.refresh(job, layout, step) }
   for step in reverse layout.order { fences.refresh(job, layout, step) }
   fences
@@ -98,8 +85,8 @@ pub fn Fences.finds_clash(edit self, job: Job, layout: Layout, step: Size, stati
   true
 }
 
-// Of the fences of the steps that this one is linked to, returns the first that it would meet on
-// its way down or up the line.
+// Returns the first step that takes time that this one would meet on its way down or up the line,
+// of those that it's linked to and the fences of its checkpoints.
 fn nearest(job: Job, layout: Layout, fences: [Size?], step: Size, goes_down: Bool) -> Size? {
   proved require are_fences(fences, job, goes_down)
     and layout.places_all(job)
@@ -121,7 +108,8 @@ fn nearest(job: Job, layout: Layout, fences: [Size?], step: Size, goes_down: Boo
 
   var best: Size? = none
   for next in job.links_ahead(step, goes_down) {
-    fence = fences[next] else continue
+    fence = if job.times[next] > 0 { next } else { fences[next] else continue }
+    proof cannot_pass_itself(job, next, goes_down)
     proof cannot_pass_further(job, step, next, fence, goes_down)
     if best is some(other)
         and not is_beyond(layout.station_of[other], layout.station_of[fence], goes_down) {
