@@ -30,7 +30,9 @@ whip cream, plate: 7 idle
 pace 9, and at least 2 stations are needed
 ```
 
-Times are whole numbers in any one unit, and may be 0. `after` names the steps that have to come first, and `apart_from` those that can't share the station (one of a pair is enough). List the steps in any order: it only breaks ties, in favor of the earlier step. Pass `should_smooth: false` to get the line as it was first filled. Smoothing never moves a step that takes no time, so a checkpoint in a chain can leave the line much less even.
+Times are whole numbers in any one unit, and may be 0. `after` names the steps that have to come first, and `apart_from` those that can't share the station (one of a pair is enough). List the steps in any order: it only breaks ties, in favor of the earlier step. Pass `should_smooth: false` to get the line as it was first filled.
+
+A step of time 0, such as a sign-off or a milestone, is a checkpoint. When smoothing shifts a step, it takes along the checkpoints that are in its way. [NOTES.md](NOTES.md) has the rule.
 
 | A `Line` has | Which is |
 |-|-|
@@ -44,7 +46,7 @@ Times are whole numbers in any one unit, and may be 0. `after` names the steps t
 
 [demo/main.stet](demo/main.stet) draws a sandwich counter before and after smoothing. Build it with `stet build demo/main.stet -o tmp/demo`, and run `tmp/demo`.
 
-There's no limit on the number of steps, but the time to rank them grows with its square. Balancing 100,000 steps took from 0.3 to 4 seconds in [test/large.stet](test/large.stet), which peaked at about 75 MB. It can take longer when linked short steps have to spread out among long ones: the slowest such mix that was tried took 20 seconds.
+There's no limit on the number of steps, but the time to rank them grows with its square. Balancing 100,000 steps, with or without checkpoints, took from 0.2 to 4 seconds in [test/large.stet](test/large.stet), which peaked at about 75 MB. It can take longer when linked short steps have to spread out among long ones: the slowest such mix that was tried took 20 seconds.
 
 ## What's proved
 The claims are in [stations.stet](stations.stet), and the terms that they use are at the ends of job.stet, line.stet and bound.stet. They hold for every input.
@@ -67,19 +69,21 @@ Of the number of stations:
 
 Of smoothing:
 - It keeps the number of stations, and the pace is no slower.
-- Afterward, no step could move to a station that may take it and bring the two loads closer together.
-- Steps that share a station are in the order that they had along the unsmoothed line, and a step that takes no time stays at its station.
+- Afterward, no step could move to another station, alone or taking any checkpoints there with it, and bring the two loads closer together. That's of the moves that keep the order, put no two steps together that are to be kept apart, and leave no station empty.
+- Steps that share a station are in the order that they had along the unsmoothed line.
+- A checkpoint that depends on nothing, and that nothing depends on, stays at its station.
 
 ### Where the proofs stop
 - They take Stet's own library as given, and don't cover running out of memory, time or stack. Only the search tree recurses, and it halves its list at each level.
-- They don't say that a line has the fewest stations or the best pace, and it may not. Trading two steps, or moving several together, may still even it out.
+- They don't say that a line has the fewest stations or the best pace, and it may not. Trading two steps, or moving several that take time together, may still even it out.
 - They're about a `Line` as it's returned. If you change it, its figures don't follow, and `pace()` can panic.
 - If the input has several faults, they don't say which is reported.
 
 ## What's only tested
 - That the weights are right, and that the heaviest step that can go in is the one chosen, or the first listed of those that tie. Both are compared with a plain version in [model.tests](model.tests), on drawn input.
-- Which shifts smoothing makes on the way. Each one is compared with a plain version of the rule in NOTES.md, on drawn input.
-- That leveling gets the loads close to even. That's how smoothing moves many steps at once, on a large line where single shifts would take too long. The proofs above hold with it too.
+- Which shifts smoothing makes on the way, and that each takes along just the checkpoints in its way. Each one is compared with a plain version of the rule in NOTES.md, on drawn input.
+- That a job with no checkpoints gets the line that it got before checkpoints could move, on 300 drawn jobs.
+- That leveling gets the loads close to even, and only moves a checkpoint to make way. That's how smoothing moves many steps at once, on a large line where single shifts would take too long. The proofs above hold with it too.
 - The wording of a `Problem`'s message.
-- That 100,000 steps can be balanced, or refused for a circle through them all, by [test/large.stet](test/large.stet). Each line has to take under a minute.
-- That smoothing takes at most 50 times as long as filling, on the drawn mixes of short and long steps in [test/mixed.stet](test/mixed.stet).
+- That 100,000 steps can be balanced, or refused for a circle through them all, by [test/large.stet](test/large.stet). Its shapes include chains with checkpoints, and a milestone between two halves of the job. Each line has to take under a minute.
+- That smoothing takes at most 50 times as long as filling, on the drawn mixes of short and long steps in [test/mixed.stet](test/mixed.stet), with and without checkpoints.
