@@ -109,7 +109,6 @@ fn nearest(job: Job, layout: Layout, fences: [Size?], step: Size, goes_down: Boo
   var best: Size? = none
   for next in job.links_ahead(step, goes_down) {
     fence = if job.times[next] > 0 { next } else { fences[next] else continue }
-    proof cannot_pass_itself(job, next, goes_down)
     proof cannot_pass_further(job, step, next, fence, goes_down)
     if best is some(other)
         and not is_beyond(layout.station_of[other], layout.station_of[fence], goes_down) {

@@ -152,6 +152,7 @@ fn pour(
   // is made up by the next, so that the steps neither run out early nor pile up at the near end.
   var shares_given = 0, owed = 0.0
   for step in steps {
+    // Every rule holds after each carry, except that a station may be empty.
     invariant layout.places_all(job) and mirrors(loads, layout)
     invariant only_differ_in(old layout, layout, stretch, steps)
 
