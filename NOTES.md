@@ -14,6 +14,8 @@ None.
 8. I get a line unless my input has a fault, and a refusal names steps that really have the fault.
 9. No station is empty, and filling never leaves a step for a later station if an earlier one could take it.
 10. After smoothing, no step could move to another station, taking along the checkpoints in its way, and bring the two loads closer. A checkpoint is a step of time 0, and rules 1 to 9 hold for it whether it moves or not.
+11. A crew's line never has more stations than the crew. Its cycle time is its own pace, it's always smoothed, and the rules above hold for it, apart from what they say of filling.
+12. No line for that crew is faster than the floor, and I'm never told that no line exists when one does.
 
 ## Other rules
 - Incompatible steps are pairs that the caller names.
@@ -25,5 +27,10 @@ None.
 - Smoothing doesn't trade one step for another. Steps of 5, 5, 3 and 3, with a cycle time of 10, get loads of 10 and 6.
 - Smoothing has no time limit, and goes on until no shift would help.
 - If single shifts haven't settled after 4 million tries, smoothing also levels whole stretches of the line at once, and soon stops making swaps.
-- A station lists its steps in the order that filling placed them, even after smoothing.
+- When I give a cycle time, a station lists its steps in the order that filling placed them, even after smoothing. When I give a crew, it's any order that they can be done in, and the same input always gets the same line.
+- Given a crew, a job of up to 20 steps, counting checkpoints, gets the fastest pace possible, and the fewest stations that can keep it. Its floor is its pace.
+- Given a crew, a larger job gets a line that asking by cycle time doesn't show up. A cycle time one less than its pace is refused or needs more stations than the crew, and its pace as the cycle time needs no fewer stations than it has. Its floor is the longest step, or the total time over the crew, rounded up, if that's more.
+- If no step takes time, a crew's line has a pace of 0, and its lower bound is 1, or 0 with no steps.
+- A crew of less than 1 is refused, and so is a total time of more than the largest Int. No step is too long for a crew.
+- If there's no other fault, a crew is refused when steps that are kept apart need more stations. Up to 20 steps, that's when no line exists, and the refusal gives the smallest crew that has one. For a larger job, it's when the largest cycle time needs more stations than the crew, even if a shorter one wouldn't. That refusal says that no line was found, and gives that number of stations as a crew that gets one.
 - Callers may build or change a `Line`, and its figures are then their own concern.
