@@ -8,12 +8,17 @@ import ./layout { Layout }
 import ./ready { ReadySteps }
 import ./weights
 
-pub fn fill(job: Job) -> Layout {
+pub fn fill(job: Job) -> Layout { fill_by_rank(job, weights.heaviest_first(job)) }
+
+// Ranking is the slow part, and is the same for any cycle time, so a caller that tries several can
+// do it once.
+pub fn fill_by_rank(job: Job, take by_rank: List<Size>) -> Layout {
+  proved require weights.is_ranking(by_rank, job)
   claim result.is_complete(job) and result.goes_down_the_line()
   claim every station in 0..result.loads.size { result.is_full(job, station) }
   claim terminates
 
-  var filler = Filler.new(job)
+  var filler = Filler.new(job, by_rank)
   while filler.layout.order.size < job.step_count() {
     // Each station so far has a step, and could take no more.
     invariant every station in 0..filler.layout.loads.size { filler.layout.is_in_use(station) }
@@ -43,7 +48,8 @@ type Filler {
   ready: ReadySteps,
 }
 
-fn Filler.new(job: Job) -> Filler {
+fn Filler.new(job: Job, take by_rank: List<Size>) -> Filler {
+  proved require weights.is_ranking(by_rank, job)
   claim result.is_sound(job) and result.offers_all_but(job, []) and result.layout.loads.is_empty()
 
   count = job.step_count()
@@ -52,7 +58,7 @@ fn Filler.new(job: Job) -> Filler {
     is_placed: List.filled(count, false),
     needs_met: List.filled(count, Size(0)),
     barred_from: List<Size?>.filled(count, none),
-    ready: ReadySteps.new(weights.heaviest_first(job)),
+    ready: ReadySteps.new(by_rank),
   }
 
   for step in 0..count {

@@ -81,6 +81,12 @@ pub fn Job.new(steps: [Step], cycle_time: Int) -> Job fails Problem {
   }
 }
 
+// The same steps under another cycle time, or none if `Job.new` would refuse it.
+pub fn Job.with_cycle_time(self, cycle_time: Int) -> Job? {
+  if cycle_time <= 0 or @times.any(time => time > cycle_time) { return none }
+  Job { ..self, cycle_time }
+}
+
 pub fn Job.step_count(self) -> Size { @times.size }
 
 // The steps that a step may not pass, as it goes down the line or up it.

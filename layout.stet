@@ -12,6 +12,9 @@ pub data Layout {
   loads: List<Int>,
 }
 
+// The largest load, or 0 if there are no stations.
+pub fn Layout.pace(self) -> Int { @loads.max() else 0 }
+
 // Moves a step and some checkpoints to another station.
 pub fn Layout.shift(edit self, job: Job, step: Size, checkpoints: Set<Size>, target: Size) {
   proved require @is_complete(job) and @allows(job, step, checkpoints, target)

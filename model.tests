@@ -195,3 +195,10 @@ pub fn lower_bound(times: [Int], cycle_time: Int) -> Int {
 
   bound
 }
+
+// Whether asking by cycle time would get the crew a faster line, or as fast a one with fewer
+// stations.
+pub fn is_shown_up(steps: [Step], crew: Int, pace: Int, station_count: Int) -> Bool {
+  (is_acceptable(steps, pace - 1) and fill(steps, pace - 1).size <= crew)
+    or (is_acceptable(steps, pace) and fill(steps, pace).size < station_count)
+}

@@ -9,9 +9,7 @@ const max_batch_total: i128 = 8 * max_entry
 
 // Returns all the steps, heaviest first. Steps of equal weight stay in the caller's order.
 pub fn heaviest_first(job: Job) -> List<Size> {
-  claim result.size == job.step_count()
-  claim every step in 0..result.size { result.has(step) }
-  claim every step in result { step < result.size }
+  claim is_ranking(result, job)
 
   weights = positional_weights(job)
   var steps = List.filled_by(job.step_count(), step => Size(step))
@@ -94,4 +92,11 @@ fn SubsetTotals.total(self, bits: u64) -> i128 {
   var total = i128(0)
   for at, byte in bits.le_bytes() { total += @by_byte[at][byte] }
   total
+}
+
+// Whether it has each of the job's steps once.
+pub spec fn is_ranking(steps: [Size], job: Job) -> Bool {
+  steps.size == job.times.size
+    and (every step in 0..steps.size { steps.has(step) })
+    and every step in steps { step < steps.size }
 }

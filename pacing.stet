@@ -1,0 +1,48 @@
+// Finds a fast line for a crew by filling stations under one cycle time after another.
+
+import ./filling
+import ./job { Job }
+import ./layout { Layout }
+import ./smoothing
+import ./weights
+
+// Speeds up a line that fits the crew, and smooths it. In the end, filling doesn't fit the crew at
+// one less than its pace, and at its pace needs no fewer stations. No line can beat the floor.
+pub fn speed_up(job: Job, take start: Layout, crew: Int, floor: Int) -> Layout {
+  by_rank = weights.heaviest_first(job)
+  var best = start
+  loop {
+    best = bisect(job, by_rank, best, crew, floor)
+    smoothing.smooth(job, edit best)
+
+    // A shorter cycle time can need fewer stations than a longer one. So filling may yet do better
+    // at the pace that smoothing has reached, though it failed above that.
+    pace = best.pace()
+    best = fill_within(job, by_rank, pace - 1, crew)
+      else fill_within(job, by_rank, pace, best.loads.size - 1)
+      else return best
+  }
+}
+
+// Returns the fastest line that it meets on the way to a cycle time where filling stops fitting the
+// crew. It tries the floor first, since a large crew usually reaches that.
+fn bisect(job: Job, by_rank: [Size], take start: Layout, crew: Int, floor: Int) -> Layout {
+  var best = start, low = floor, cycle_time = floor
+  while low < best.pace() {
+    if fill_within(job, by_rank, cycle_time, crew) is some(faster) {
+      best = faster
+    } else {
+      low = cycle_time + 1
+    }
+
+    cycle_time = low + (best.pace() - low) / 2
+  }
+
+  best
+}
+
+// The line that filling makes, unless the cycle time is refused or it has too many stations.
+fn fill_within(job: Job, by_rank: [Size], cycle_time: Int, max_stations: Int) -> Layout? {
+  filled = filling.fill_by_rank(try job.with_cycle_time(cycle_time), by_rank)
+  if filled.loads.size <= max_stations { filled } else { none }
+}
