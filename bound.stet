@@ -1,4 +1,5 @@
-// A number of stations that no line can do without. It goes by the steps' times alone.
+// A number of stations that no line can do without, and a pace that no crew's line can beat. Both
+// go by the steps' times alone.
 
 part proofs/bound
 
@@ -75,6 +76,14 @@ fn by_long_steps(times: [Int], cycle_time: Int) -> Int {
   }
 
   bound
+}
+
+// The longest step, or an even share of the work if that's more. It's none if the total time is
+// more than an Int holds.
+pub fn pace_floor(times: [Int], crew: Int) -> Int? {
+  var total = 0
+  for time in times { total = try total.checked_add(time) }
+  max(times.max() else 0, total.ceil_div(crew))
 }
 
 // Whether the groups have just these times between them, and each fits in the cycle time.

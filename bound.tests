@@ -8,6 +8,15 @@ test lower_bound {
   [3, 3, 3, 3, 3, 3, 3], 11 => 3
 }
 
+test pace_floor {
+  [], 3                       => 0
+  [2, 9, 3, 1], 5             => 9
+  [3, 3, 3], 2                => 5
+  [1, 1], Int.max_value()     => 1
+  [1 << 62, (1 << 62) - 1], 1 => Int.max_value()
+  [1 << 62, 1 << 62], 2       => none
+}
+
 test "the total can be more than an Int holds" {
   most = Int.max_value()
   expect lower_bound([most, most, 1], most) == 3

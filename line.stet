@@ -32,13 +32,20 @@ pub fn Line.pace(self) -> Int {
   if @pace_setter is some(slowest) { @stations[slowest].load } else { 0 }
 }
 
-pub fn describe(steps: [Step], job: Job, layout: Layout, lower_bound: Int) -> Line {
+pub fn describe(
+  steps: [Step],
+  job: Job,
+  layout: Layout,
+  cycle_time: Int,
+  lower_bound: Int,
+) -> Line {
   proved require job.stands_for(steps) and layout.is_complete(job)
+  proved require every load in layout.loads { load <= cycle_time }
   claim has_each_once(result.stations, steps)
     and keeps_order(result.stations)
     and keeps_apart(result.stations)
     and has_no_empty_station(result.stations)
-  claim keeps_within(result.stations, job.cycle_time) and result.has_true_figures(job.cycle_time)
+  claim keeps_within(result.stations, cycle_time) and result.has_true_figures(cycle_time)
   claim result.lower_bound == lower_bound and result.stations.size == layout.loads.size
   claim every index, station in result.stations { station.load == layout.loads[index] }
   claim shows(result.stations, steps, layout)
@@ -55,7 +62,7 @@ pub fn describe(steps: [Step], job: Job, layout: Layout, lower_bound: Int) -> Li
     shows_no_helpful_shift(result.stations, steps, job, layout)
   }
 
-  stations = list_stations(steps, job, layout)
+  stations = list_stations(steps, job, layout, cycle_time)
   var idle_time = i128(0)
   for station in stations { idle_time += station.idle_time }
   Line {
@@ -66,18 +73,18 @@ pub fn describe(steps: [Step], job: Job, layout: Layout, lower_bound: Int) -> Li
   }
 }
 
-fn list_stations(steps: [Step], job: Job, layout: Layout) -> List<Station> {
+fn list_stations(steps: [Step], job: Job, layout: Layout, cycle_time: Int) -> List<Station> {
   proved require job.stands_for(steps) and layout.is_complete(job)
+  proved require every load in layout.loads { load <= cycle_time }
   claim has_each_once(result, steps) and shows(result, steps, layout)
   claim keeps_order(result)
   claim follows_order(result, steps, layout.order)
   claim keeps_apart(result)
   claim has_no_empty_station(result)
-  claim has_loads(result, layout.loads, job.cycle_time)
+  claim has_loads(result, layout.loads, cycle_time)
   claim every station in result { station.load == total_time(station.steps) }
 
-  var stations =
-    layout.loads.map(load => Station { steps: [], load, idle_time: job.cycle_time - load })
+  var stations = layout.loads.map(load => Station { steps: [], load, idle_time: cycle_time - load })
   for at, step in layout.order {
     spec done = layout.order[..at]
 

@@ -43,6 +43,14 @@ pub fn Sample.scaled_up(self) -> Sample {
   }
 }
 
+// The steps in a much finer unit of time, with a total that only just fits in an Int. Those that
+// take time are also made a little shorter, so that there are no ties.
+pub fn Sample.with_largest_total(self, seed: u64) -> List<Step> {
+  var rng = random.new(seed)
+  factor = Int.max_value() / max(@steps.sum(step => step.time), 1)
+  @steps.map(step => Step { ..step, time: step.time * (factor - rng.below(factor / 10)) })
+}
+
 pub type Flaw =
   | no_cycle_time
   | repeated_name

@@ -1,9 +1,10 @@
 // Divides dependent steps among a line of stations, so that no station takes longer than the cycle
-// time.
+// time, or so that a given crew goes as fast as it can.
 
 pub module
 
 import ./bound
+import ./crew as crews
 import ./filling
 import ./job { Job }
 import ./line
@@ -13,6 +14,8 @@ pub type Step = job.Step
 pub type Problem = job.Problem
 pub type Line = line.Line
 pub type Station = line.Station
+pub type CrewLine = crews.CrewLine
+pub type CrewProblem = crews.CrewProblem
 
 // Fills stations with the steps that have the most work depending on them, and then shifts steps to
 // smooth the loads. The steps can be listed in any order, and that order only breaks ties.
@@ -81,7 +84,12 @@ pub fn balance(steps: [Step], cycle_time: Int, should_smooth: Bool = true) -> Li
   numbered = Job.new(steps, cycle_time)
   var layout = filling.fill(numbered)
   if should_smooth { smoothing.smooth(numbered, edit layout) }
-  line.describe(steps, numbered, layout, bound.lower_bound(numbered.times, cycle_time))
+  line.describe(steps, numbered, layout, cycle_time, bound.lower_bound(numbered.times, cycle_time))
+}
+
+// Finds a fast line that has no more stations than the crew.
+pub fn balance_for_crew(steps: [Step], crew: Int) -> CrewLine fails Problem | CrewProblem {
+  crews.plan(steps, crew)
 }
 
 // Smoothing never adds a station, and never makes the slowest one slower.

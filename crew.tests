@@ -1,0 +1,150 @@
+import random
+import ./model
+import ./samples { Flaw, sample }
+import ./stations { balance, balance_for_crew }
+
+fn names(result: CrewLine) -> List<Text> {
+  result.line.stations.map(station => station.steps.map(step => step.name).join(" "))
+}
+
+// Steps that each come after the one before.
+fn chain(timed: [(Text, Int)]) -> List<Step> {
+  var steps = List<Step>()
+  for (name, time) in timed {
+    steps.push(Step { name, time, after: steps.last_items(1).map(step => step.name) })
+  }
+
+  steps
+}
+
+test "a chain gets faster with more crew, until its longest step sets the pace" {
+  steps = chain([("prep", 2), ("bake", 9), ("box", 3), ("label", 1)])
+  expect balance_for_crew(steps, 1).line.pace() == 15
+
+  two = balance_for_crew(steps, 2)
+  expect names(two) == ["prep bake", "box label"] and two.line.pace() == 11
+
+  five = balance_for_crew(steps, 5)
+  expect names(five) == ["prep", "bake", "box label"]
+  expect five.line.pace() == 9 and five.floor == 9 and five.spare_crew == 2
+  expect five.line.stations.map(station => station.idle_time) == [7, 0, 5]
+  expect five.line.idle_time == 12 and five.line.pace_setter == 1 and five.line.lower_bound == 2
+}
+
+test "steps that take no time have a pace of 0" {
+  steps = [Step { name: "sign", time: 0 }, Step { name: "stamp", time: 0, apart_from: ["sign"] }]
+  result = balance_for_crew(steps, 3)
+  expect result.line.stations.size == 2 and result.spare_crew == 1
+  expect result.line.pace() == 0 and result.floor == 0 and result.line.idle_time == 0
+  expect result.line.pace_setter == 0 and result.line.lower_bound == 1
+}
+
+test "no steps leave the whole crew spare" {
+  result = balance_for_crew([], 3)
+  expect result.line.stations.is_empty() and result.spare_crew == 3
+  expect result.line.pace() == 0 and result.floor == 0 and result.line.lower_bound == 0
+}
+
+test "a chain of 10,000 steps is shared among seven" {
+  result = balance_for_crew(chain(List.filled_by(10_000, number => ("{number}", 3))), 7)
+  expect result.line.stations.size == 7 and result.line.pace() == 4287
+  expect result.line.idle_time == 9 and result.floor == 4286
+}
+
+test "the crew has to be at least 1" {
+  steps = [Step { name: "a", time: 3 }]
+  expect balance_for_crew(steps, each(0, -1, Int.min_value())) fails CrewProblem.crew_not_positive
+  expect balance_for_crew(steps, Int.max_value()).spare_crew == Int.max_value() - 1
+}
+
+test "the total time can be as long as the largest cycle time, and no longer" {
+  a = Step { name: "a", time: 1 << 62 }
+  expect balance_for_crew(
+    [a, Step { name: "b", time: a.time }],
+    2,
+  ) fails CrewProblem.total_time_too_long
+  expect balance_for_crew([a, Step { name: "b", time: a.time - 1 }], 1).line.pace()
+    == Int.max_value()
+}
+
+// A chain whose middle step is kept apart from both others.
+fn salad() -> List<Step> {
+  var steps = chain([("trim", 1), ("wash", 1), ("plate", 1)])
+  steps[1].apart_from = ["trim", "plate"]
+  steps
+}
+
+test "a circle is reported ahead of a crew that's too small" {
+  var steps = salad()
+  steps[0].after = ["plate"]
+  expect balance_for_crew(steps, 2) fails Problem.circular(_)
+}
+
+test "a fault in the steps is refused as it is for the largest cycle time" (seed: u64) {
+  var given = sample(seed, 30), rng = random.new(seed)
+  if given.steps.is_empty() { return }
+  given.spoil(each(Flaw.all.filter(flaw => flaw is not :no_cycle_time | :long_step)), edit rng)
+  _ = balance(given.steps, Int.max_value()) catch problem {
+    expect balance_for_crew(given.steps, 1) fails Problem(refusal) and refusal == problem
+    return
+  }
+
+  panic("the flaw wasn't refused")
+}
+
+// Checks all that's asked of a crew's line at any size.
+fn expect_sound(result: CrewLine, steps: [Step], crew: Int) {
+  pace = result.line.pace()
+  groups = result.line.stations.map(station => station.steps)
+  expect groups.size <= crew and result.spare_crew == crew - groups.size
+  expect model.is_valid(groups, steps, pace) and groups.all(group => not group.is_empty())
+  expect not model.has_helpful_shift(groups)
+
+  loads = groups.map(model.load)
+  expect result.line.stations.map(station => station.load) == loads
+  expect result.line.stations.all(station => station.load + station.idle_time == pace)
+  expect result.line.idle_time == i128(groups.size) * pace - model.load(steps)
+  expect pace == (loads.max() else 0) and result.line.pace_setter == loads.find(pace)
+  expect result.line.lower_bound == balance(steps, max(pace, 1)).lower_bound
+
+  expect result.floor <= pace and steps.all(step => step.time <= result.floor)
+  expect i128(result.floor) * crew >= model.load(steps)
+  expect not model.is_shown_up(steps, crew, pace, groups.size)
+  expect balance_for_crew(steps, crew) == result
+}
+
+type Variety = plain | many_checkpoints | huge_times
+type SmallCrew = Int where 1 <= it <= 12
+
+fn drawn_steps(seed: u64, max_steps: Size, variety: Variety) -> List<Step> {
+  given = sample(seed, max_steps)
+  match variety {
+    :plain => given.steps
+    :many_checkpoints => given.with_checkpoints(seed).steps
+    :huge_times => given.with_largest_total(seed)
+  }
+}
+
+test "a larger job gets a sound line, or a crew that would" (
+  seed: u64,
+  variety: Variety,
+  crew: SmallCrew,
+) {
+  steps = drawn_steps(seed, 50, variety)
+  if steps.size <= 20 { return }
+  result = balance_for_crew(steps, crew) catch CrewProblem.no_line_found(larger) {
+    expect model.fill(steps, Int.max_value()).size > crew and larger > crew
+    expect_sound(balance_for_crew(steps, larger), steps, larger)
+    return
+  }
+
+  expect_sound(result, steps, crew)
+}
+
+fn message(problem: CrewProblem) -> Text { "{problem}" }
+
+test message {
+  :crew_not_positive   => "the crew has to be at least 1"
+  :total_time_too_long => "the steps' total time is more than 9223372036854775807"
+  :no_line_found(3)    => "no line was found that keeps the steps apart with this crew, but a crew of 3 gets one"
+}
