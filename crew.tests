@@ -17,6 +17,40 @@ fn chain(timed: [(Text, Int)]) -> List<Step> {
   steps
 }
 
+fn loads_of(result: CrewLine) -> List<Int> { result.line.stations.map(station => station.load) }
+
+fn unlinked(times: [Int]) -> List<Step> {
+  List.filled_by(times.size, number => Step { name: "{number}", time: times[number] })
+}
+
+test "a small job gets a pace that no cycle time would give it" {
+  result = balance_for_crew(unlinked([3, 3, 2, 2, 2, 2]), 2)
+  expect loads_of(result) == [7, 7] and result.floor == 7
+  expect result.spare_crew == 0 and result.line.idle_time == 0
+}
+
+test "a small job fits a crew that filling never would" {
+  steps = [
+    Step { name: "a", time: 2, apart_from: ["c"] },
+    Step { name: "b", time: 2, apart_from: ["d"] },
+    Step { name: "c", time: 2, apart_from: ["d"] },
+    Step { name: "d", time: 2 },
+  ]
+
+  result = balance_for_crew(steps, 2)
+  expect names(result).sorted() == ["a d", "b c"] and result.line.pace() == 4
+}
+
+test "a checkpoint that's kept apart can decide the pace" {
+  var steps = chain([("cut", 5), ("sew", 5), ("check", 0), ("pack", 1)])
+  steps[2].apart_from = ["sew"]
+  two = balance_for_crew(steps, 2)
+  expect names(two) == ["cut sew", "check pack"] and two.line.pace() == 10 and two.floor == 10
+
+  three = balance_for_crew(steps, 3)
+  expect names(three) == ["cut", "sew", "check pack"] and three.line.pace() == 5
+}
+
 test "a chain gets faster with more crew, until its longest step sets the pace" {
   steps = chain([("prep", 2), ("bake", 9), ("box", 3), ("label", 1)])
   expect balance_for_crew(steps, 1).line.pace() == 15
@@ -52,9 +86,9 @@ test "a chain of 10,000 steps is shared among seven" {
 }
 
 test "the crew has to be at least 1" {
-  steps = [Step { name: "a", time: 3 }]
+  steps = unlinked([3, 3, 2, 2, 2, 2])
   expect balance_for_crew(steps, each(0, -1, Int.min_value())) fails CrewProblem.crew_not_positive
-  expect balance_for_crew(steps, Int.max_value()).spare_crew == Int.max_value() - 1
+  expect balance_for_crew(steps, Int.max_value()).spare_crew == Int.max_value() - 6
 }
 
 test "the total time can be as long as the largest cycle time, and no longer" {
@@ -72,6 +106,18 @@ fn salad() -> List<Step> {
   var steps = chain([("trim", 1), ("wash", 1), ("plate", 1)])
   steps[1].apart_from = ["trim", "plate"]
   steps
+}
+
+test "a small job with no line is told the smallest crew" {
+  expect balance_for_crew(salad(), each(1, 2)) fails CrewProblem.no_line_exists(3)
+  expect names(balance_for_crew(salad(), 3)) == ["trim", "wash", "plate"]
+}
+
+test "a job of 21 steps is only told that no line was found" {
+  expect balance_for_crew(
+    salad() + unlinked(List.filled(18, 0)),
+    2,
+  ) fails CrewProblem.no_line_found(3)
 }
 
 test "a circle is reported ahead of a crew that's too small" {
@@ -141,10 +187,29 @@ test "a larger job gets a sound line, or a crew that would" (
   expect_sound(result, steps, crew)
 }
 
+test "a small job gets the best line, or the smallest crew" (seed: u64, variety: Variety) {
+  steps = drawn_steps(seed, 7, variety)
+  best = model.best_paces(steps)
+  for crew in 1..=steps.size + 1 {
+    within = best.first_items(crew + 1)
+    pace = within.filter_map(each => each).min() else {
+      expect balance_for_crew(steps, crew) fails CrewProblem.no_line_exists(smallest)
+        and smallest == best.find_where(each => each is not none)
+      continue
+    }
+
+    result = balance_for_crew(steps, crew)
+    expect_sound(result, steps, crew)
+    expect result.line.pace() == pace and result.floor == pace
+    expect result.line.stations.size == within.find(pace)
+  }
+}
+
 fn message(problem: CrewProblem) -> Text { "{problem}" }
 
 test message {
   :crew_not_positive   => "the crew has to be at least 1"
   :total_time_too_long => "the steps' total time is more than 9223372036854775807"
+  :no_line_exists(3)   => "no line exists that keeps the steps apart with this crew, and the smallest crew that has one is 3"
   :no_line_found(3)    => "no line was found that keeps the steps apart with this crew, but a crew of 3 gets one"
 }

@@ -66,8 +66,10 @@ pub fn has_helpful_shift(stations: [List<Step>]) -> Bool {
   for from, source in stations {
     for step in source {
       for to, target in stations {
-        gap = load(source) - load(target)
-        if (gap - 2 * step.time).abs() < gap and may_take(stations, from, to, step) { return true }
+        gap = i128(load(source)) - load(target)
+        if (gap - 2 * i128(step.time)).abs() < gap and may_take(stations, from, to, step) {
+          return true
+        }
       }
     }
   }
@@ -201,4 +203,29 @@ pub fn lower_bound(times: [Int], cycle_time: Int) -> Int {
 pub fn is_shown_up(steps: [Step], crew: Int, pace: Int, station_count: Int) -> Bool {
   (is_acceptable(steps, pace - 1) and fill(steps, pace - 1).size <= crew)
     or (is_acceptable(steps, pace) and fill(steps, pace).size < station_count)
+}
+
+// For each number of stations from 0 up, the fastest pace of any line that has just that many.
+pub fn best_paces(steps: [Step]) -> List<Int?> {
+  var best = List<Int?>.filled(steps.size + 1, none)
+  try_every_line(steps, 0, 0, edit best)
+  best
+}
+
+// Tries each group of the steps that are left as the next station.
+fn try_every_line(left: [Step], station_count: Int, pace: Int, edit best: List<Int?>) {
+  if left.is_empty() {
+    best[station_count] = min(pace, best[station_count] else pace)
+  }
+
+  for choice in 1..1 << left.size {
+    var station = List<Step>(), rest = List<Step>()
+    for at, step in left {
+      if (choice >> at) % 2 == 1 { station.push(step) } else { rest.push(step) }
+    }
+
+    if station.all(step => is_ready(step, rest) and not station.any(other => clash(step, other))) {
+      try_every_line(rest, station_count + 1, max(pace, load(station)), edit best)
+    }
+  }
 }

@@ -12,6 +12,9 @@ pub fn of(first: [Bool], second: [Bool]) -> List<Bool> {
 // Each list says how many copies of each set there are. This leaves in the first how many pairs,
 // one from each list, have that set as their union. It uses up the second.
 fn count_pairs(edit first: [Int], edit second: [Int]) {
+  claim terminates
+
+  if first.all(count => count == 0) { return }
   if first.size == 1 {
     first[0] *= second[0]
     return
