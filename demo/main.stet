@@ -1,4 +1,5 @@
-// Plans a sandwich counter that has to finish an order every minute, and draws each station's load.
+// Plans a sandwich counter that has to finish an order every minute, and then the fastest one for a
+// crew of five. It draws each station's load.
 import stations { Line, Step }
 
 const cycle_seconds = 60
@@ -34,4 +35,8 @@ fn main() {
   line = stations.balance(steps, cycle_seconds)
   print_line("Smoothed", line)
   Console.print("No line can do it with fewer than {line.lower_bound} stations.")
+
+  staffed = stations.balance_for_crew(steps, crew: 5)
+  print_line("A crew of 5", staffed.line)
+  Console.print("No line for them can beat {staffed.floor} s. Spare crew: {staffed.spare_crew}.")
 }

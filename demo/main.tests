@@ -1,6 +1,6 @@
 import system { FakeLog, FakeStdout }
 
-test "the demo shows smoothing speeding up the counter" {
+test "the demo shows smoothing speeding up the counter, and a crew of five going faster" {
   var stdout = FakeStdout.new()
   code = with Console = edit stdout, Log = FakeLog.new() { main() }
   expect code == 0
@@ -16,6 +16,13 @@ test "the demo shows smoothing speeding up the counter" {
       3 #########... 45 s  chop salad, toast
       4 #########... 45 s  assemble, wrap, take payment
     No line can do it with fewer than 3 stations.
+    A crew of 5: the slowest station takes 40 s, total idle 25 s
+      1 #######..... 35 s  slice bread, trim chicken
+      2 ########.... 40 s  toast, wash salad (sets the pace)
+      3 ########.... 40 s  grill, mix sauce
+      4 ########.... 40 s  chop salad, assemble
+      5 ####........ 20 s  wrap, take payment
+    No line for them can beat 40 s. Spare crew: 0.
 
     """
 }
