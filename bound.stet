@@ -81,8 +81,23 @@ fn by_long_steps(times: [Int], cycle_time: Int) -> Int {
 // The longest step, or an even share of the work if that's more. It's none if the total time is
 // more than an Int holds.
 pub fn pace_floor(times: [Int], crew: Int) -> Int? {
+  proved require crew > 0 and every time in times { time >= 0 }
+  claim (result is none) == (times.sum() > Int.max_value())
+  claim if result is some(floor) {
+    floor >= 0 and floor * crew >= times.sum() and every time in times { time <= floor }
+  }
+
+  claim if result is some(floor) {
+    floor == 0 or times.has(floor) or (floor - 1) * crew < times.sum()
+  }
+
   var total = 0
-  for time in times { total = try total.checked_add(time) }
+  for at, time in times {
+    invariant total == times[..at].sum()
+
+    total = try total.checked_add(time)
+  }
+
   max(times.max() else 0, total.ceil_div(crew))
 }
 

@@ -83,6 +83,8 @@ pub fn Job.new(steps: [Step], cycle_time: Int) -> Job fails Problem {
 
 // The same steps under another cycle time, or none if `Job.new` would refuse it.
 pub fn Job.with_cycle_time(self, cycle_time: Int) -> Job? {
+  claim if result is some(other) { other.cycle_time == cycle_time and other.has_steps_of(self) }
+
   if cycle_time <= 0 or @times.any(time => time > cycle_time) { return none }
   Job { ..self, cycle_time }
 }
@@ -311,6 +313,18 @@ spec fn are_known(names: [Text], steps: [Step]) -> Bool {
   every name in names {
     any step in steps { step.name == name }
   }
+}
+
+pub spec fn Job.has_steps_of(self, other: Job) -> Bool {
+  @times == other.times
+    and @needs == other.needs
+    and @followers == other.followers
+    and @clashes == other.clashes
+}
+
+// Whether no step is longer than this cycle time, which may be 0.
+pub spec fn Job.fits_in(self, cycle_time: Int) -> Bool {
+  cycle_time >= 0 and every time in @times { time <= cycle_time }
 }
 
 // Whether the job has these steps' times, dependencies and incompatible pairs, and no others.

@@ -2,7 +2,7 @@
 
 part proofs/layout
 
-import ./job { Job }
+import ./job { Job, order_has_all_work }
 
 pub data Layout {
   // The steps in the order that they were placed, which is the order to do them in at a station.
@@ -158,6 +158,36 @@ pub spec fn Placement.is_in_order(self, job: Job) -> Bool {
   @station_of.size == job.times.size and every step, station in @station_of {
     every need in job.needs[step] { @station_of[need] <= station }
   }
+}
+
+// Whether it fits the crew, no line that does is faster, and none that's as fast is shorter.
+pub spec fn Layout.is_best(self, job: Job, crew: Int) -> Bool {
+  pace = @loads.max() else 0
+
+  @loads.size <= crew
+    and has_no_line(job, crew, pace - 1)
+    and has_no_line(job, @loads.size - 1, pace)
+}
+
+// Whether no line of at most that many stations can keep the cycle time.
+pub spec fn has_no_line(job: Job, station_count: Int, cycle_time: Int) -> Bool {
+  every placement: Placement { not placement.is_line(job, station_count, cycle_time) }
+}
+
+// Whether it keeps the rules with that many stations, of which some may be empty.
+pub spec fn Placement.is_line(self, job: Job, station_count: Int, cycle_time: Int) -> Bool {
+  station_count >= 0
+    and cycle_time >= 0
+    and @is_in_order(job)
+    and every step, station in @station_of {
+      0 <= station < station_count
+        and @work_at(station, job.dependency_order, job.times) <= cycle_time
+        and every other in job.clashes[step] { @station_of[other] != station }
+    }
+}
+
+pub spec fn Placement.work_at(self, station: Int, steps: [Size], times: [Int]) -> Int {
+  steps.sum(step => if @station_of.get(step) == station { times.get(step) else 0 } else { 0 })
 }
 
 // Whether no line lets a step get past the other, going down or up. So the other is the step

@@ -4,7 +4,7 @@ part proofs/line
 
 import ./bound
 import ./job { Job, Step }
-import ./layout { Layout, Placement, work_at }
+import ./layout { Layout, Placement, has_no_line, work_at }
 
 pub data Station {
   // In an order that they can be done in.
@@ -155,6 +155,21 @@ spec fn has_loads(stations: [Station], loads: [Int], cycle_time: Int) -> Bool {
 }
 
 // The rules, in terms of what the caller gives and gets.
+
+// Whether any line of at most that many stations could do the steps at that pace. It doesn't matter
+// what figures its stations show, or whether some are empty.
+pub spec fn can_keep(steps: [Step], station_count: Int, pace: Int) -> Bool {
+  pace >= 0 and any stations: List<Station> {
+    stations.size <= station_count and is_line_for(stations, steps, pace)
+  }
+}
+
+pub spec fn is_line_for(stations: [Station], steps: [Step], cycle_time: Int) -> Bool {
+  has_each_once(stations, steps)
+    and keeps_order(stations)
+    and keeps_apart(stations)
+    and keeps_within(stations, cycle_time)
+}
 
 // Each of the steps is listed exactly once, and nothing else is.
 pub spec fn has_each_once(stations: [Station], steps: [Step]) -> Bool {

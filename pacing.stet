@@ -9,9 +9,17 @@ import ./weights
 // Speeds up a line that fits the crew, and smooths it. In the end, filling doesn't fit the crew at
 // one less than its pace, and at its pace needs no fewer stations. No line can beat the floor.
 pub fn speed_up(job: Job, take start: Layout, crew: Int, floor: Int) -> Layout {
+  proved require start.is_complete(job) and start.loads.size <= crew and floor >= 0
+  claim result.is_complete(job) and result.loads.size <= crew
+  claim every step in 0..job.times.size { result.is_settled(job, step) }
+  claim terminates
+
   by_rank = weights.heaviest_first(job)
   var best = start
   loop {
+    invariant best.is_complete(job) and best.loads.size <= crew
+    decreases (best.pace(), best.loads.size)
+
     best = bisect(job, by_rank, best, crew, floor)
     smoothing.smooth(job, edit best)
 
@@ -27,8 +35,18 @@ pub fn speed_up(job: Job, take start: Layout, crew: Int, floor: Int) -> Layout {
 // Returns the fastest line that it meets on the way to a cycle time where filling stops fitting the
 // crew. It tries the floor first, since a large crew usually reaches that.
 fn bisect(job: Job, by_rank: [Size], take start: Layout, crew: Int, floor: Int) -> Layout {
+  proved require weights.is_ranking(by_rank, job)
+  proved require start.is_complete(job) and start.loads.size <= crew and floor >= 0
+  claim result.is_complete(job) and result.loads.size <= crew
+  claim result == old start or result.pace() < (old start).pace()
+
   var best = start, low = floor, cycle_time = floor
   while low < best.pace() {
+    invariant best.is_complete(job) and best.loads.size <= crew and low >= 0
+    invariant best == old start or best.pace() < (old start).pace()
+    invariant low >= best.pace() or low <= cycle_time < best.pace()
+    decreases best.pace() - low
+
     if fill_within(job, by_rank, cycle_time, crew) is some(faster) {
       best = faster
     } else {
@@ -43,6 +61,11 @@ fn bisect(job: Job, by_rank: [Size], take start: Layout, crew: Int, floor: Int) 
 
 // The line that filling makes, unless the cycle time is refused or it has too many stations.
 fn fill_within(job: Job, by_rank: [Size], cycle_time: Int, max_stations: Int) -> Layout? {
+  proved require weights.is_ranking(by_rank, job) and cycle_time <= job.cycle_time
+  claim if result is some(found) {
+    found.is_complete(job) and found.loads.size <= max_stations and 0 <= found.pace() <= cycle_time
+  }
+
   filled = filling.fill_by_rank(try job.with_cycle_time(cycle_time), by_rank)
   if filled.loads.size <= max_stations { filled } else { none }
 }

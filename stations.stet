@@ -87,8 +87,68 @@ pub fn balance(steps: [Step], cycle_time: Int, should_smooth: Bool = true) -> Li
   line.describe(steps, numbered, layout, cycle_time, bound.lower_bound(numbered.times, cycle_time))
 }
 
-// Finds a fast line that has no more stations than the crew.
+// Finds a fast line that has no more stations than the crew. For up to 20 steps it's the fastest
+// there is, with the fewest stations that can keep that pace.
 pub fn balance_for_crew(steps: [Step], crew: Int) -> CrewLine fails Problem | CrewProblem {
+  // Every call ends in a line or a refusal. What recurses does so by halving a list.
+  claim never panics except ["deep recursion"]
+  claim terminates
+
+  // The line has no more stations than the crew, and the rest of the crew is spare.
+  claim if succeeds {
+    result.line.stations.size <= crew and result.spare_crew == crew - result.line.stations.size
+  }
+
+  // Each step is done once and in order, steps are kept apart, and no station is slower than the
+  // pace.
+  claim if succeeds {
+    line.is_line_for(result.line.stations, steps, result.line.pace())
+  }
+
+  claim if succeeds { line.has_no_empty_station(result.line.stations) }
+  claim if succeeds { line.has_no_helpful_shift(result.line.stations) }
+
+  // The figures are right, with the pace as the cycle time.
+  claim if succeeds { result.line.has_true_figures(result.line.pace()) }
+  claim if succeeds {
+    bound.is_least_with_room(
+      result.line.lower_bound,
+      steps.map(step => step.time),
+      max(result.line.pace(), 1),
+    )
+  }
+
+  // However the steps are grouped within that pace, there are at least `lower_bound` groups.
+  claim if succeeds {
+    every groups: List<List<Int>> {
+      if bound.is_packing(groups, steps.map(step => step.time), result.line.pace()) {
+        groups.size >= result.line.lower_bound
+      }
+    }
+  }
+
+  // No line for this crew is faster than the floor.
+  claim if succeeds { not line.can_keep(steps, crew, result.floor - 1) }
+  claim if succeeds { result.floor <= result.line.pace() }
+
+  // The floor is at least the longest step, and an even share of the work.
+  claim if succeeds {
+    result.floor * crew >= line.total_time(steps)
+      and every step in steps { step.time <= result.floor }
+  }
+
+  // Up to 20 steps, no line is faster, and none with fewer stations is as fast.
+  claim if succeeds and steps.size <= 20 {
+    result.floor == result.line.pace()
+      and not line.can_keep(steps, result.line.stations.size - 1, result.line.pace())
+  }
+
+  // Input with a fault is refused, and a refusal is true. If it says that no line exists, none
+  // does.
+  claim if succeeds { crews.has_no_fault(steps, crew) }
+  claim if fails Problem(problem) { problem.is_true_of(steps, Int.max_value()) }
+  claim if fails CrewProblem(problem) { problem.is_true_of(steps, crew) }
+
   crews.plan(steps, crew)
 }
 
@@ -154,5 +214,24 @@ pub proof fn stations_are_few(steps: [Step], cycle_time: Int) {
 
   if balance(steps, cycle_time, false) returns filled {
     line.full_stations_are_few(filled.stations, steps, cycle_time)
+  }
+}
+
+// The crew that a refusal gives gets a line.
+pub proof fn larger_crew_gets_a_line(steps: [Step], crew: Int) {
+  claim if balance_for_crew(steps, crew) fails CrewProblem.no_line_exists(smallest) {
+    balance_for_crew(steps, smallest) succeeds
+  }
+
+  claim if balance_for_crew(steps, crew) fails CrewProblem.no_line_found(larger) {
+    balance_for_crew(steps, larger) succeeds
+  }
+}
+
+// No line is found only if the largest cycle time wouldn't fit the crew either.
+pub proof fn no_cycle_time_is_overlooked(steps: [Step], crew: Int) {
+  claim if balance_for_crew(steps, crew) fails CrewProblem.no_line_found(_)
+      and balance(steps, Int.max_value()) returns slowest {
+    slowest.stations.size > crew
   }
 }

@@ -1,6 +1,8 @@
 // Tables about every set of a small job's steps. A set is a number with a bit for each step.
 
-import ./job { Job }
+part proofs/step_sets
+
+import ./job { Job, order_has_all_work }
 
 // The tables have 2 to this power entries.
 pub const max_steps = 20
@@ -13,20 +15,27 @@ pub type StepSets {
   // Whether it has all that its steps need, as the steps of a line's first few stations do.
   pub readonly is_closed: List<Bool>,
 }
+  claim @is_clash_free.size == @loads.size
 
 pub fn StepSets.new(job: Job) -> StepSets {
+  proved require job.times.size <= max_steps and job.times.sum() <= Int.max_value()
+  claim result.describes(job)
+
   count = 1 << job.step_count()
   clashes = job.clashes.map(set_of)
   needs = job.needs.map(set_of)
   StepSets {
     loads: List.filled_by(count, set => load_of(job, set)),
-    is_clash_free: List.filled_by(count, set => linked_to(set, clashes) & set == 0),
-    is_closed: List.filled_by(count, set => linked_to(set, needs) | set == set),
+    is_clash_free: List.filled_by(count, set => are_disjoint(linked_to(set, clashes), set)),
+    is_closed: List.filled_by(count, set => is_part(linked_to(set, needs), set)),
   }
 }
 
 // For each set, whether one station could do it.
 pub fn StepSets.fitting(self, cycle_time: Int) -> List<Bool> {
+  claim result.size == @loads.size
+  claim every set, fits in result { fits == (@is_clash_free[set] and @loads[set] <= cycle_time) }
+
   List.filled_by(@loads.size, set => @is_clash_free[set] and @loads[set] <= cycle_time)
 }
 
@@ -42,24 +51,124 @@ pub fn StepSets.station_loads(self) -> List<Int> {
   found
 }
 
-pub fn has(set: Int, step: Size) -> Bool { (set >> step) & 1 == 1 }
+pub fn has(set: Int, step: Size) -> Bool {
+  proved require step < max_steps
+  claim result == is_in(set, step)
+
+  (set >> step) & 1 == 1
+}
+
+// Whether the set has all the steps of the part.
+pub fn is_part(part: Int, set: Int) -> Bool {
+  proved require is_set(part) and is_set(set)
+  claim result == is_within(part, set) by { within_by_bits(part, set) }
+
+  part | set == set
+}
+
+fn are_disjoint(one: Int, other: Int) -> Bool {
+  proved require is_set(one) and is_set(other)
+  claim result == every step in 0..max_steps { not (is_in(one, step) and is_in(other, step)) } by {
+    disjoint_by_bits(one, other)
+  }
+
+  one & other == 0
+}
 
 fn set_of(steps: [Size]) -> Int {
+  proved require every step in steps { step < max_steps }
+  claim is_set(result) and every step in 0..max_steps { is_in(result, step) == steps.has(step) }
+
   var set = 0
-  for step in steps { set |= 1 << step }
+  proof empty_has_none()
+  for at, step in steps {
+    invariant is_set(set)
+      and every other in 0..max_steps { is_in(set, other) == steps[..at].has(other) }
+
+    proof single_has_one(step)
+    proof union_has_both(set, 1 << step)
+    set |= 1 << step
+  }
+
   set
 }
 
 fn load_of(job: Job, set: Int) -> Int {
-  job.dependency_order.sum(step => if has(set, step) { job.times[step] } else { 0 })
+  proved require job.times.size <= max_steps and job.times.sum() <= Int.max_value()
+  claim result == work_in(set, job.dependency_order, job.times)
+
+  var load = 0
+  for at, step in job.dependency_order {
+    invariant load == work_in(set, job.dependency_order[..at], job.times)
+
+    proof is_part_of_total(job, set, at + 1)
+    if has(set, step) { load += job.times[step] }
+  }
+
+  load
 }
 
 // The steps that any in the set has a link to.
 fn linked_to(set: Int, links: [Int]) -> Int {
+  proved require links.size <= max_steps and every others in links { is_set(others) }
+  claim is_set(result) and every other in 0..max_steps {
+    is_in(result, other) == any step, others in links { is_in(set, step) and is_in(others, other) }
+  }
+
   var linked = 0
+  proof empty_has_none()
   for step, others in links {
+    invariant is_set(linked) and every other in 0..max_steps {
+      is_in(linked, other) == any done in 0..step { is_in(set, done) and is_in(links[done], other) }
+    }
+
+    proof union_has_both(linked, others)
     if has(set, step) { linked |= others }
   }
 
   linked
+}
+
+// Whether the tables are right for this job.
+pub spec fn StepSets.describes(self, job: Job) -> Bool {
+  job.times.size <= max_steps
+    and @loads.size == 1 << job.times.size
+    and @is_clash_free.size == @loads.size
+    and @is_closed.size == @loads.size
+    and (every set, load in @loads { load == work_in(set, job.dependency_order, job.times) })
+    and (every set, is_free in @is_clash_free { is_free == has_no_clash(job, set) })
+    and every set, is_closed in @is_closed { is_closed == has_its_needs(job, set) }
+}
+
+pub spec fn could_be_station(job: Job, set: Int, cycle_time: Int) -> Bool {
+  has_no_clash(job, set) and work_in(set, job.dependency_order, job.times) <= cycle_time
+}
+
+pub spec fn has_no_clash(job: Job, set: Int) -> Bool {
+  every step, others in job.clashes {
+    every other in others { not (is_in(set, step) and is_in(set, other)) }
+  }
+}
+
+pub spec fn has_its_needs(job: Job, set: Int) -> Bool {
+  every step, needs in job.needs {
+    every need in needs { is_in(set, need) or not is_in(set, step) }
+  }
+}
+
+// The total time of those of `steps` that are in the set.
+pub spec fn work_in(set: Int, steps: [Size], times: [Int]) -> Int {
+  steps.sum(step => if is_in(set, step) { times.get(step) else 0 } else { 0 })
+}
+
+pub spec fn is_set(set: Int) -> Bool { 0 <= set < 1 << max_steps }
+
+pub spec fn is_within(part: Int, set: Int) -> Bool {
+  every step in 0..max_steps { is_in(set, step) or not is_in(part, step) }
+}
+
+pub spec fn is_in(set: Int, step: Int) -> Bool {
+  opaque
+
+  0 <= step < max_steps and (set >> step) & 1 == 1
 }

@@ -1,4 +1,4 @@
-// Why steps that can be put in order have no circle.
+// Why steps that can be put in order have no circle, and what else follows from that order.
 
 part of job
 
@@ -39,4 +39,30 @@ proof fn last_is_least(places: [Int]) {
 
 spec fn place_of(name: Text, order: [Size], steps: [Step]) -> Int {
   order.find_where(step => step < steps.size and steps[step].name == name) else order.size
+}
+
+// The dependency order has each step once, so its times add up to the total.
+pub proof fn order_has_all_work(job: Job) {
+  claim job.dependency_order.sum(step => job.times.get(step) else 0) == job.times.sum()
+
+  spec numbers = job.dependency_order.map(step => Int(step))
+  spec all = range_list(0, job.times.size)
+  prove every number in all { numbers.has(number) } by { prove job.dependency_order.has(number) }
+
+  prove every number in numbers { all.has(number) } by { prove all[number] == number }
+  prove every number in numbers + all { numbers.count_of(number) == all.count_of(number) } by {
+    is_listed_once(numbers, number)
+    is_listed_once(all, number)
+  }
+
+  permutation_sum(numbers, all, number => job.times.get(number) else 0)
+  prove all.map(number => job.times.get(number) else 0) == job.times
+}
+
+proof fn is_listed_once(numbers: [Int], number: Int) {
+  require every j in 0..numbers.size {
+    every i in 0..j { numbers[i] != numbers[j] }
+  }
+
+  claim numbers.count_of(number) == Int(numbers.has(number))
 }

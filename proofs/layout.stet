@@ -157,3 +157,122 @@ pub proof fn station_would_be_empty(
     if is_beyond(target, station, goes_down) { not layout.can_shift(job, step, target) }
   }
 }
+
+// If no step is too long, there's a line that gives each a station of its own.
+pub proof fn one_step_each(job: Job, cycle_time: Int) {
+  require job.fits_in(cycle_time)
+  claim not has_no_line(job, job.times.size, cycle_time)
+
+  spec ranks = Placement { station_of: range_list(0, job.times.size).map(each => rank(job, each)) }
+  prove every later in 0..job.times.size {
+    every need in job.needs[later] { rank(job, need) < rank(job, later) }
+  } by {
+    ranks_rise(job, need, later)
+  }
+
+  prove every step, station in ranks.station_of {
+    0 <= station < job.times.size and job.dependency_order[station] == step
+  }
+
+  prove every station in ranks.station_of {
+    ranks.work_at(station, job.dependency_order, job.times) <= cycle_time
+  } by {
+    works_alone(ranks, job.dependency_order, job.times, station)
+  }
+
+  prove ranks.is_line(job, job.times.size, cycle_time)
+}
+
+proof fn works_alone(placement: Placement, order: [Size], times: [Int], station: Int) {
+  require 0 <= station < order.size
+  require every at, step in order { at == station or placement.station_of.get(step) != station }
+  require every time in times { time >= 0 }
+  claim placement.work_at(station, order, times) <= (times.get(order[station]) else 0)
+
+  sum_differs_at(
+    order,
+    station,
+    step => if placement.station_of.get(step) == station { times.get(step) else 0 } else { 0 },
+    _ => 0,
+  )
+}
+
+// No step takes longer than its station does.
+pub proof fn holds_each_step(job: Job, layout: Layout) {
+  require layout.is_complete(job)
+  claim job.fits_in(layout.loads.max() else 0) and (layout.loads.max() else 0) <= job.cycle_time
+
+  prove every step, time in job.times { time <= layout.loads[layout.station_of[step]] } by {
+    is_part_of_work(layout.order, layout.station_of, job.times, step)
+  }
+}
+
+proof fn is_part_of_work(order: [Size], station_of: [Size], times: [Int], step: Size) {
+  require order.has(step),
+    step < station_of.size,
+    step < times.size,
+    every time in times { time >= 0 }
+  claim times[step] <= work_at(station_of[step], order, station_of, times)
+}
+
+// There's no line if a step or the total time doesn't fit.
+pub proof fn holds_all_work(job: Job, station_count: Int, cycle_time: Int) {
+  require not job.fits_in(cycle_time) or station_count * cycle_time < job.times.sum()
+  claim has_no_line(job, station_count, cycle_time)
+
+  order_has_all_work(job)
+  prove every placement: Placement {
+    if placement.is_line(job, station_count, cycle_time) {
+      job.fits_in(cycle_time) and job.times.sum() <= station_count * cycle_time
+    }
+  } by {
+    prove every step, time in job.times { time <= cycle_time } by {
+      is_part_of_placed_work(placement, job.dependency_order, job.times, step)
+    }
+
+    first_stations_hold(job, placement, station_count, cycle_time, station_count)
+    prove work_before(placement, station_count, job.dependency_order, job.times)
+      == job.dependency_order.sum(step => job.times.get(step) else 0)
+  }
+}
+
+proof fn is_part_of_placed_work(placement: Placement, order: [Size], times: [Int], step: Size) {
+  require order.has(step),
+    step < placement.station_of.size,
+    step < times.size,
+    every time in times { time >= 0 }
+  claim times[step] <= placement.work_at(placement.station_of[step], order, times)
+}
+
+proof fn first_stations_hold(
+  job: Job,
+  placement: Placement,
+  station_count: Int,
+  cycle_time: Int,
+  end: Int,
+) {
+  decreases end
+  require placement.is_line(job, station_count, cycle_time), end >= 0
+  claim work_before(placement, end, job.dependency_order, job.times) <= end * cycle_time
+
+  if end > 0 {
+    first_stations_hold(job, placement, station_count, cycle_time, end - 1)
+    one_more_station(placement, end - 1, job.dependency_order, job.times)
+    prove placement.station_of.has(end - 1)
+      or placement.work_at(end - 1, job.dependency_order, job.times) == 0
+  }
+}
+
+proof fn one_more_station(placement: Placement, station: Int, steps: [Size], times: [Int]) {
+  require station >= 0
+  claim work_before(placement, station + 1, steps, times)
+    == work_before(placement, station, steps, times) + placement.work_at(station, steps, times)
+}
+
+spec fn work_before(placement: Placement, end: Int, steps: [Size], times: [Int]) -> Int {
+  steps.sum(step => if placement.station_of.get(step) is some(station) and 0 <= station < end {
+    times.get(step) else 0
+  } else {
+    0
+  })
+}

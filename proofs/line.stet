@@ -176,3 +176,138 @@ pub proof fn same_order_same_sequence(
     }
   }
 }
+
+// A line of the caller's steps gives each of their numbers a station, within the same rules.
+pub proof fn is_placement(steps: [Step], job: Job, station_count: Int, pace: Int) {
+  require job.stands_for(steps)
+  claim if can_keep(steps, station_count, pace) { not has_no_line(job, station_count, pace) }
+
+  prove every stations: List<Station> {
+    if pace >= 0 and stations.size <= station_count and is_line_for(stations, steps, pace) {
+      not has_no_line(job, station_count, pace)
+    }
+  } by {
+    places_numbers(stations, steps, job, station_count, pace)
+  }
+}
+
+proof fn places_numbers(
+  stations: [Station],
+  steps: [Step],
+  job: Job,
+  station_count: Int,
+  pace: Int,
+) {
+  require job.stands_for(steps), is_line_for(stations, steps, pace)
+  require pace >= 0, stations.size <= station_count
+  claim not has_no_line(job, station_count, pace)
+
+  spec placement = Placement { station_of: steps.map(step => index_of(step, stations)) }
+  prove every number, step in steps {
+    0 <= placement.station_of[number] < stations.size and every index, station in stations {
+      station.steps.has(step) == (index == placement.station_of[number])
+    }
+  } by {
+    is_at_one_station(stations, step)
+  }
+
+  prove every number in 0..steps.size {
+    every need in job.needs[number] { placement.station_of[need] <= placement.station_of[number] }
+  } by {
+    prove steps[number].after.has(steps[need].name)
+    need_is_no_later(stations, steps, placement.station_of[number], steps[number], steps[need])
+  }
+
+  prove every number in 0..steps.size {
+    every other in job.clashes[number] {
+      placement.station_of[other] != placement.station_of[number]
+    }
+  } by {
+    prove steps[number].clashes_with(steps[other])
+  }
+
+  prove every index, station in stations {
+    placement.work_at(index, job.dependency_order, job.times) <= pace
+  } by {
+    is_listed_work(placement, index, job.dependency_order, job.times, steps, station.steps)
+    listed_work_is_within(job.dependency_order, steps, station.steps)
+  }
+
+  prove placement.is_line(job, station_count, pace)
+}
+
+spec fn index_of(step: Step, stations: [Station]) -> Int {
+  stations.find_where(station => station.steps.has(step)) else stations.size
+}
+
+proof fn is_at_one_station(stations: [Station], step: Step) {
+  require times_listed(stations, step) == 1
+  claim index_of(step, stations) < stations.size
+  claim every index, station in stations {
+    station.steps.has(step) == (index == index_of(step, stations))
+  }
+
+  prove every j, later in stations {
+    every i in 0..j { not (stations[i].steps.has(step) and later.steps.has(step)) }
+  } by {
+    sum_without(stations, j, station => station.steps.count_of(step))
+    sum_without(stations.without(j), i, station => station.steps.count_of(step))
+  }
+}
+
+proof fn need_is_no_later(stations: [Station], steps: [Step], index: Int, step: Step, need: Step) {
+  require has_each_once(stations, steps),
+    keeps_order(stations),
+    steps.all_distinct(each => each.name)
+  require 0 <= index < stations.size,
+    stations[index].steps.has(step),
+    steps.has(need),
+    step.after.has(need.name)
+  claim any earlier in 0..index + 1 { stations[earlier].steps.has(need) }
+}
+
+// The time of those of the numbered steps that are listed.
+spec fn listed_work(numbers: [Size], steps: [Step], listed: [Step]) -> Int {
+  numbers.sum(number => if steps.get(number) is some(step) and listed.has(step) {
+    step.time
+  } else {
+    0
+  })
+}
+
+proof fn is_listed_work(
+  placement: Placement,
+  index: Int,
+  numbers: [Size],
+  times: [Int],
+  steps: [Step],
+  listed: [Step],
+) {
+  require times.size == steps.size, placement.station_of.size == steps.size
+  require every number, step in steps {
+    times[number] == step.time and listed.has(step) == (placement.station_of[number] == index)
+  }
+
+  claim placement.work_at(index, numbers, times) == listed_work(numbers, steps, listed)
+}
+
+proof fn listed_work_is_within(numbers: [Size], steps: [Step], listed: [Step]) {
+  decreases numbers.size
+  require numbers.all_distinct(number => number), steps.all_distinct(step => step.name)
+  require every step in listed { step.time >= 0 }
+  claim listed_work(numbers, steps, listed) <= total_time(listed)
+
+  if numbers.last() is some(last) {
+    others = numbers[..numbers.size - 1]
+    if steps.get(last) is some(step) and listed.find(step) is some(at) {
+      listed_work_is_within(others, steps, listed.without(at))
+      prove every number in others {
+        if steps.get(number) is some(other) { listed.has(other) == listed.without(at).has(other) }
+      }
+
+      prove listed_work(others, steps, listed) == listed_work(others, steps, listed.without(at))
+    } else {
+      listed_work_is_within(others, steps, listed)
+    }
+  }
+}
