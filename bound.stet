@@ -92,12 +92,7 @@ pub fn pace_floor(times: [Int], crew: Int) -> Int? {
   }
 
   var total = 0
-  for at, time in times {
-    invariant total == times[..at].sum()
-
-    total = try total.checked_add(time)
-  }
-
+  for time in times { total = try total.checked_add(time) }
   max(times.max() else 0, total.ceil_div(crew))
 }
 

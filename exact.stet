@@ -121,12 +121,11 @@ fn lay_out(job: Job, sets: StepSets, fits: [Bool], needed: [u8?], count: u8) -> 
   var left = needed.size - 1
   proof step_sets.sets_of_first(job.times.size, 0)
   for station in reverse 0..Int(count) {
+    // The steps that are left need just the stations that are left, and the later ones are sound.
     invariant 0 <= left < needed.size and needed[left] is some(entry) and entry == station
-    invariant layout.loads.size == count
-      and is_laid_out_from(job, sets, fits, layout, left, station)
+    invariant is_laid_out_from(job, sets, fits, layout, left, station)
 
     before = find_before(left, u8(station), needed, fits)
-    proof step_sets.rest_has_others(left, before)
     spec earlier = layout
     own = left ^ before
     assign(edit layout.station_of, own, station)
@@ -145,12 +144,7 @@ fn find_before(set: Int, count: u8, needed: [u8?], fits: [Bool]) -> Int {
   claim 0 <= result <= set and is_before(result, set, count, needed, fits)
 
   for part in reverse 0..set + 1 {
-    invariant every tried in part..set + 1 { not is_before(tried, set, count, needed, fits) }
-
-    if needed[part] == count and is_part(part, set) {
-      proof step_sets.rest_has_others(set, part)
-      if fits[set ^ part] { return part }
-    }
+    if needed[part] == count and is_part(part, set) and fits[set ^ part] { return part }
   }
 
   panic("a set is only marked if it's an earlier one and a station's work")

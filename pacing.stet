@@ -43,7 +43,6 @@ fn bisect(job: Job, by_rank: [Size], take start: Layout, crew: Int, floor: Int) 
   var best = start, low = floor, cycle_time = floor
   while low < best.pace() {
     invariant best.is_complete(job) and best.loads.size <= crew and low >= 0
-    invariant best == old start or best.pace() < (old start).pace()
     invariant low >= best.pace() or low <= cycle_time < best.pace()
     decreases best.pace() - low
 

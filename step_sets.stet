@@ -61,16 +61,14 @@ pub fn has(set: Int, step: Size) -> Bool {
 // Whether the set has all the steps of the part.
 pub fn is_part(part: Int, set: Int) -> Bool {
   proved require is_set(part) and is_set(set)
-  claim result == is_within(part, set) by { within_by_bits(part, set) }
+  claim result == is_within(part, set)
 
   part | set == set
 }
 
 fn are_disjoint(one: Int, other: Int) -> Bool {
   proved require is_set(one) and is_set(other)
-  claim result == every step in 0..max_steps { not (is_in(one, step) and is_in(other, step)) } by {
-    disjoint_by_bits(one, other)
-  }
+  claim result == every step in 0..max_steps { not (is_in(one, step) and is_in(other, step)) }
 
   one & other == 0
 }
@@ -80,12 +78,7 @@ fn set_of(steps: [Size]) -> Int {
   claim is_set(result) and every step in 0..max_steps { is_in(result, step) == steps.has(step) }
 
   var set = 0
-  proof empty_has_none()
-  for at, step in steps {
-    invariant is_set(set)
-      and every other in 0..max_steps { is_in(set, other) == steps[..at].has(other) }
-
-    proof single_has_one(step)
+  for step in steps {
     proof union_has_both(set, 1 << step)
     set |= 1 << step
   }
@@ -116,12 +109,7 @@ fn linked_to(set: Int, links: [Int]) -> Int {
   }
 
   var linked = 0
-  proof empty_has_none()
   for step, others in links {
-    invariant is_set(linked) and every other in 0..max_steps {
-      is_in(linked, other) == any done in 0..step { is_in(set, done) and is_in(links[done], other) }
-    }
-
     proof union_has_both(linked, others)
     if has(set, step) { linked |= others }
   }

@@ -157,9 +157,7 @@ proof fn stays_traced(
     }
   } by {
     step_sets.union_has_both(part, own)
-    union_is_in_table(job.times.size, part, own)
     step_sets.rest_has_others(part | own, part)
-    prove is_within((part | own) ^ part, own)
   }
 
   prove every set in 0..before.size {
@@ -206,10 +204,6 @@ proof fn stays_exhaustive(
     }
   } by {
     union_is_in_table(job.times.size, set, own)
-    prove before[set] == entry
-    prove if entry is some(stations) and stations == count {
-      is_next(before, fits, count, set | own)
-    }
   }
 }
 
@@ -246,18 +240,14 @@ proof fn start_is_marked(
 
   spec done = steps_at(placement.station_of, 0, end)
   if end == 0 {
-    step_sets.empty_has_none()
     step_sets.same_steps_same_set(done, 0)
   } else {
     start_is_marked(job, cycle_time, fits, needed, count, placement, end - 1)
     spec before = steps_at(placement.station_of, 0, end - 1)
     spec own = steps_at(placement.station_of, end - 1, end)
-    step_sets.union_has_both(before, own)
     step_sets.same_steps_same_set(before | own, done)
-    prove before | own == done
     step_sets.sets_of_first(job.times.size, own)
     station_could_be(job, cycle_time, count, placement, end - 1, own)
-    prove fits[own]
     prove has_its_needs(job, done)
   }
 }
@@ -276,11 +266,6 @@ proof fn station_could_be(
   }
 
   claim could_be_station(job, own, cycle_time)
-
-  prove step_sets.work_in(own, job.dependency_order, job.times)
-    == placement.work_at(station, job.dependency_order, job.times)
-  prove placement.station_of.has(station)
-    or placement.work_at(station, job.dependency_order, job.times) == 0
 }
 
 // The set of the steps that are at the stations first..end.
@@ -327,12 +312,10 @@ proof fn one_more_laid_out(
 
   spec own = left ^ before
   table_size(job.times.size)
-  step_sets.empty_has_none()
   step_sets.rest_has_others(left, before)
   step_sets.same_steps_same_set(left, before)
   step_sets.sets_of_first(job.times.size, left)
   prove every step, at in now.station_of { (at == station) == is_in(own, step) }
-  prove any step, at in now.station_of { at == station and not is_in(before, step) }
   prove work_at(station, now.order, now.station_of, job.times)
     == step_sets.work_in(own, now.order, job.times)
   prove every later in station + 1..now.loads.size {

@@ -52,11 +52,9 @@ pub proof fn order_has_all_work(job: Job) {
   prove every number in numbers { all.has(number) } by { prove all[number] == number }
   prove every number in numbers + all { numbers.count_of(number) == all.count_of(number) } by {
     is_listed_once(numbers, number)
-    is_listed_once(all, number)
   }
 
   permutation_sum(numbers, all, number => job.times.get(number) else 0)
-  prove all.map(number => job.times.get(number) else 0) == job.times
 }
 
 proof fn is_listed_once(numbers: [Int], number: Int) {

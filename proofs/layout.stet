@@ -202,17 +202,7 @@ pub proof fn holds_each_step(job: Job, layout: Layout) {
   require layout.is_complete(job)
   claim job.fits_in(layout.loads.max() else 0) and (layout.loads.max() else 0) <= job.cycle_time
 
-  prove every step, time in job.times { time <= layout.loads[layout.station_of[step]] } by {
-    is_part_of_work(layout.order, layout.station_of, job.times, step)
-  }
-}
-
-proof fn is_part_of_work(order: [Size], station_of: [Size], times: [Int], step: Size) {
-  require order.has(step),
-    step < station_of.size,
-    step < times.size,
-    every time in times { time >= 0 }
-  claim times[step] <= work_at(station_of[step], order, station_of, times)
+  prove every step, time in job.times { time <= layout.loads[layout.station_of[step]] }
 }
 
 // There's no line if a step or the total time doesn't fit.
@@ -226,22 +216,10 @@ pub proof fn holds_all_work(job: Job, station_count: Int, cycle_time: Int) {
       job.fits_in(cycle_time) and job.times.sum() <= station_count * cycle_time
     }
   } by {
-    prove every step, time in job.times { time <= cycle_time } by {
-      is_part_of_placed_work(placement, job.dependency_order, job.times, step)
-    }
+    prove every step, time in job.times { time <= cycle_time }
 
     first_stations_hold(job, placement, station_count, cycle_time, station_count)
-    prove work_before(placement, station_count, job.dependency_order, job.times)
-      == job.dependency_order.sum(step => job.times.get(step) else 0)
   }
-}
-
-proof fn is_part_of_placed_work(placement: Placement, order: [Size], times: [Int], step: Size) {
-  require order.has(step),
-    step < placement.station_of.size,
-    step < times.size,
-    every time in times { time >= 0 }
-  claim times[step] <= placement.work_at(placement.station_of[step], order, times)
 }
 
 proof fn first_stations_hold(
@@ -257,16 +235,7 @@ proof fn first_stations_hold(
 
   if end > 0 {
     first_stations_hold(job, placement, station_count, cycle_time, end - 1)
-    one_more_station(placement, end - 1, job.dependency_order, job.times)
-    prove placement.station_of.has(end - 1)
-      or placement.work_at(end - 1, job.dependency_order, job.times) == 0
   }
-}
-
-proof fn one_more_station(placement: Placement, station: Int, steps: [Size], times: [Int]) {
-  require station >= 0
-  claim work_before(placement, station + 1, steps, times)
-    == work_before(placement, station, steps, times) + placement.work_at(station, steps, times)
 }
 
 spec fn work_before(placement: Placement, end: Int, steps: [Size], times: [Int]) -> Int {

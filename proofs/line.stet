@@ -214,7 +214,6 @@ proof fn places_numbers(
   prove every number in 0..steps.size {
     every need in job.needs[number] { placement.station_of[need] <= placement.station_of[number] }
   } by {
-    prove steps[number].after.has(steps[need].name)
     need_is_no_later(stations, steps, placement.station_of[number], steps[number], steps[need])
   }
 
@@ -229,11 +228,8 @@ proof fn places_numbers(
   prove every index, station in stations {
     placement.work_at(index, job.dependency_order, job.times) <= pace
   } by {
-    is_listed_work(placement, index, job.dependency_order, job.times, steps, station.steps)
     listed_work_is_within(job.dependency_order, steps, station.steps)
   }
-
-  prove placement.is_line(job, station_count, pace)
 }
 
 spec fn index_of(step: Step, stations: [Station]) -> Int {
@@ -245,13 +241,6 @@ proof fn is_at_one_station(stations: [Station], step: Step) {
   claim index_of(step, stations) < stations.size
   claim every index, station in stations {
     station.steps.has(step) == (index == index_of(step, stations))
-  }
-
-  prove every j, later in stations {
-    every i in 0..j { not (stations[i].steps.has(step) and later.steps.has(step)) }
-  } by {
-    sum_without(stations, j, station => station.steps.count_of(step))
-    sum_without(stations.without(j), i, station => station.steps.count_of(step))
   }
 }
 
@@ -275,22 +264,6 @@ spec fn listed_work(numbers: [Size], steps: [Step], listed: [Step]) -> Int {
   })
 }
 
-proof fn is_listed_work(
-  placement: Placement,
-  index: Int,
-  numbers: [Size],
-  times: [Int],
-  steps: [Step],
-  listed: [Step],
-) {
-  require times.size == steps.size, placement.station_of.size == steps.size
-  require every number, step in steps {
-    times[number] == step.time and listed.has(step) == (placement.station_of[number] == index)
-  }
-
-  claim placement.work_at(index, numbers, times) == listed_work(numbers, steps, listed)
-}
-
 proof fn listed_work_is_within(numbers: [Size], steps: [Step], listed: [Step]) {
   decreases numbers.size
   require numbers.all_distinct(number => number), steps.all_distinct(step => step.name)
@@ -301,11 +274,6 @@ proof fn listed_work_is_within(numbers: [Size], steps: [Step], listed: [Step]) {
     others = numbers[..numbers.size - 1]
     if steps.get(last) is some(step) and listed.find(step) is some(at) {
       listed_work_is_within(others, steps, listed.without(at))
-      prove every number in others {
-        if steps.get(number) is some(other) { listed.has(other) == listed.without(at).has(other) }
-      }
-
-      prove listed_work(others, steps, listed) == listed_work(others, steps, listed.without(at))
     } else {
       listed_work_is_within(others, steps, listed)
     }

@@ -51,12 +51,6 @@ proof fn within_by_bits(part: Int, set: Int) {
   claim (part | set == set) == is_within(part, set)
 }
 
-proof fn disjoint_by_bits(one: Int, other: Int) {
-  require is_set(one), is_set(other)
-  claim (one & other == 0)
-    == every step in 0..max_steps { not (is_in(one, step) and is_in(other, step)) }
-}
-
 // That's why no load overflows.
 proof fn is_part_of_total(job: Job, set: Int, count: Int) {
   require 0 <= count <= job.dependency_order.size

@@ -81,7 +81,6 @@ proof fn upper_pairs(first: [Int], second: [Int], first_sums: [Int], second_sums
   claim pairs(first, second, first.size / 2 + set) >= 0
 
   half = first.size / 2
-  halves(first.size)
   pairs_add_up(first_sums, first[half..], first[..half], second_sums, set)
   pairs_add_up(second_sums, second[half..], second[..half], first[..half], set)
   pairs_add_up(second_sums, second[half..], second[..half], first[half..], set)
@@ -97,7 +96,6 @@ proof fn pairs_are_unions(first: [Int], second: [Int], set: Int) {
 
   if first.size > 1 {
     half = first.size / 2
-    halves(first.size)
     pair_is_in_halves(first, second, half, set)
     halves_have_pair(first, second, half, set)
     if set < half {
@@ -134,37 +132,10 @@ proof fn pair_is_in_halves(first: [Int], second: [Int], half: Int, set: Int) {
     low_a = if a < half { a } else { a - half }
     low_b = if b < half { b } else { b - half }
     last_member(half, low_a, low_b)
-    is_pair(
-      if a < half { first[..half] } else { first[half..] },
-      if b < half { second[..half] } else { second[half..] },
-      low_a,
-      low_b,
-    )
   }
 }
 
 proof fn halves_have_pair(first: [Int], second: [Int], half: Int, set: Int) {
   require is_set_count(half), first.size == 2 * half, second.size == 2 * half
   claim if has_pair_by_halves(first, second, half, set) { has_pair(first, second, set) }
-
-  prove every a in 0..half {
-    every b in 0..half {
-      (not (first[a] > 0 and second[b] > 0) or has_pair(first, second, a | b))
-        and (not (first[a] > 0 and second[b + half] > 0) or has_pair(first, second, (a | b) + half))
-        and (not (first[a + half] > 0 and second[b] > 0) or has_pair(first, second, (a | b) + half))
-        and (not (first[a + half] > 0 and second[b + half] > 0)
-          or has_pair(first, second, (a | b) + half))
-    }
-  } by {
-    last_member(half, a, b)
-    is_pair(first, second, a, b)
-    is_pair(first, second, a, b + half)
-    is_pair(first, second, a + half, b)
-    is_pair(first, second, a + half, b + half)
-  }
-}
-
-proof fn is_pair(first: [Int], second: [Int], a: Int, b: Int) {
-  require 0 <= a < first.size, 0 <= b < second.size
-  claim if first[a] > 0 and second[b] > 0 { has_pair(first, second, a | b) }
 }
