@@ -1,5 +1,5 @@
 # stations
-A Stet package that divides dependent steps among a line of stations, so that no station takes longer than the cycle time. It fills one station after another with the ready steps that have the most work depending on them (the ranked positional weight method), and then shifts steps to smooth the loads. That's a heuristic, so it also gives a lower bound: if the line has that many stations, none has fewer.
+A Stet package that divides dependent steps among a line of stations, so that no station takes longer than the cycle time. It fills one station after another with the ready steps that have the most work depending on them (the ranked positional weight method), and then shifts steps to smooth the loads. That's a heuristic, so it also gives a lower bound: if the line has that many stations, none has fewer. You can also give it a crew in place of a cycle time, and it finds a fast line for them.
 
 ## Using it
 Add it to your project with `stet add PATH/TO/THIS/FOLDER kitchen/stations`.
@@ -44,38 +44,96 @@ A step of time 0, such as a sign-off or a milestone, is a checkpoint. When smoot
 
 `balance` fails with a `Problem`, which prints as a message, if the cycle time isn't positive, a step's time is negative or longer than the cycle, two steps share a name, a name is unknown, a step is kept apart from itself, or steps depend on each other in a circle. Names have to match exactly.
 
-[demo/main.stet](demo/main.stet) draws a sandwich counter before and after smoothing. Build it with `stet build demo/main.stet -o tmp/demo`, and run `tmp/demo`.
+[demo/main.stet](demo/main.stet) draws a sandwich counter before and after smoothing, and then for a crew of five. Build it with `stet build demo/main.stet -o tmp/demo`, and run `tmp/demo`.
 
 There's no limit on the number of steps, but the time to rank them grows with its square. Balancing 100,000 steps, with or without checkpoints, took from 0.2 to 4 seconds in [test/large.stet](test/large.stet), which peaked at about 75 MB. It can take longer when linked short steps have to spread out among long ones: the slowest such mix that was tried took 20 seconds.
 
+## Asking by crew
+If you know how many people you have, give that as the most stations that the line may have. With the steps above:
+
+```stet
+staffed = stations.balance_for_crew(steps, crew: 4)
+for station in staffed.line.stations {
+  names = station.steps.map(step => step.name).join(", ")
+  Console.print("{names}: {station.idle_time} idle")
+}
+
+Console.print("pace {staffed.line.pace()}, floor {staffed.floor}, {staffed.spare_crew} spare")
+```
+```
+chop: 1 idle
+fry: 0 idle
+whip cream, plate: 2 idle
+pace 5, floor 5, 1 spare
+```
+
+| A `CrewLine` has | Which is |
+|-|-|
+| `line` | A smoothed `Line` whose cycle time is its own pace, so its idle times and `lower_bound` go by that. If no step takes time, the pace is 0 |
+| `spare_crew` | How many of the stations allowed aren't used |
+| `floor` | A pace that no line for this crew can beat. It's at least the longest step, and at least the total time over the crew, rounded up |
+
+**A job of up to 20 steps**, counting checkpoints, gets the fastest pace possible, and the fewest stations that can keep it. Its floor is its pace. The search goes through every set of steps, so each step doubles its time: 150 drawn jobs of 20 steps took 1.3 seconds on average and 4.5 at worst, in about 42 MB.
+
+**A larger job** gets a line that `balance` can't show up. A cycle time one less than its pace is refused or needs more stations than the crew, and its pace as the cycle time needs no fewer stations. 10,000 steps usually took under a second, and up to about 4 with a million links. The line may fall short of the best. Here is by how much, as measured by [slow/nearness.stet](slow/nearness.stet) on drawn jobs with up to two links for each step:
+
+| Steps | Crew | Jobs | Got the best pace | Slower on average | At worst |
+|-|-|-|-|-|-|
+| 21 | 3 to 7 | 200 | 3 | 2.7% | 9.9% |
+| 21, with 10 pairs kept apart | 3 to 7 | 200 | 5 | 5.2% | 19.9% |
+| 30 | 10 | 100 | 0 | 4.0% | 13.0% |
+| 100 | 10 | 100 | 0 | 0.3% | 0.6% |
+| 1,000 | 100 | 100 | 0 | 0.1% | 0.2% |
+| 10,000 | 10 | 100 | 100 | 0% | 0% |
+| 10,000 | 2,500 | 100 | 0 | 0.3% | 0.3% |
+
+A job of 21 is one of 20, whose best line is known, and a checkpoint. The larger ones were cut from lines whose stations were all full.
+
+`balance_for_crew` fails with a `Problem` for the same faults in the steps, except that no step is too long. It can also fail with a `CrewProblem`, which prints as a message too:
+
+| Case | When |
+|-|-|
+| `crew_not_positive` | The crew is less than 1 |
+| `total_time_too_long` | The steps' total time is more than the largest Int |
+| `no_line_exists(smallest)` | There are up to 20 steps, and those that are kept apart need more stations. It gives the smallest crew that has a line |
+| `no_line_found(larger)` | There are more steps, and `balance` wouldn't fit the crew even with the largest cycle time. There may still be a line. It gives a crew that gets one |
+
 ## What's proved
-The claims are in [stations.stet](stations.stet), and the terms that they use are at the ends of job.stet, line.stet and bound.stet. They hold for every input.
+The claims are in [stations.stet](stations.stet), and the terms that they use are at the ends of job.stet, line.stet, bound.stet and crew.stet. They hold for every input.
 
 Of every call of `balance`:
 - It's refused if the input has one of the faults above, and otherwise it returns a line.
 - A refusal is true: the steps that it names have that fault. For a circle, they're all different, each comes after the next, and the last comes after the first.
 - It ends, and doesn't panic, so no sum overflows and no index is out of range. How long it takes is only tested.
 
-Of every line:
+Of every line, taking a crew's line to have its pace as its cycle time:
 - Each step is at exactly one station, once, and nothing else is. No station is empty.
 - Everything that a step depends on is at an earlier station, or earlier at its own.
 - No station's steps take longer than the cycle time, and none holds two steps that are to be kept apart.
 - The loads, the idle times, the pace and the pace setter are those of the stations' steps.
 - No way of grouping the steps within the cycle time has fewer stations than the lower bound, and that bound is exactly the one that [NOTES.md](NOTES.md) gives.
 
-Of the number of stations:
+Of the number of stations that `balance` uses:
 - Before smoothing, no station could take a step from further down the line. Each such step wouldn't be ready, wouldn't fit or would clash.
 - If there are steps and none are kept apart, there are fewer stations than twice the lower bound.
 
-Of smoothing:
+Of smoothing, in `balance`:
 - It keeps the number of stations, and the pace is no slower.
 - Afterward, no step could move to another station, alone or taking any checkpoints there with it, and bring the two loads closer together. That's of the moves that keep the order, put no two steps together that are to be kept apart, and leave no station empty.
 - Steps that share a station are in the order that they had along the unsmoothed line.
 - A checkpoint that depends on nothing, and that nothing depends on, stays at its station.
 
+Of every call of `balance_for_crew`:
+- The line has no more stations than the crew, and the spare crew is the rest. No shift would help, in the sense above.
+- No line for that crew is faster than the floor. The floor is no more than the pace, and at least the longest step and the total time over the crew.
+- Up to 20 steps, the floor is the pace, and no line with fewer stations can keep that pace.
+- Input with a fault is refused, and every refusal is true. The two about steps that are kept apart come only for input with no other fault, and the larger crew that they give gets a line.
+- `no_line_exists` comes only up to 20 steps, and no smaller crew than the one that it gives has a line. `no_line_found` comes only above 20, and only if `balance` needs more stations than the crew with the largest cycle time.
+- It ends, and doesn't panic.
+
 ### Where the proofs stop
-- They take Stet's own library as given, and don't cover running out of memory, time or stack. Only the search tree recurses, and it halves its list at each level.
-- They don't say that a line has the fewest stations or the best pace, and it may not. Trading two steps, or moving several that take time together, may still even it out.
+- They take Stet's own library as given, and don't cover running out of memory, time or stack. Only the search tree and the search of a small job's sets recurse, and both halve a list at each level.
+- Except for a crew's line of up to 20 steps, they don't say that a line has the fewest stations or the best pace, and it may not. Trading two steps, or moving several that take time together, may still even it out.
 - They're about a `Line` as it's returned. If you change it, its figures don't follow, and `pace()` can panic.
 - If the input has several faults, they don't say which is reported.
 
@@ -84,6 +142,8 @@ Of smoothing:
 - Which shifts smoothing makes on the way, and that each takes along just the checkpoints in its way. Each one is compared with a plain version of the rule in NOTES.md, on drawn input.
 - That a job with no checkpoints gets the line that it got before checkpoints could move, on 300 drawn jobs.
 - That leveling gets the loads close to even, and only moves a checkpoint to make way. That's how smoothing moves many steps at once, on a large line where single shifts would take too long. The proofs above hold with it too.
-- The wording of a `Problem`'s message.
+- That `balance` doesn't show up a crew's line of more than 20 steps. That's compared with the plain version on drawn input, and with `balance` itself at 10,000 steps.
+- That a crew's line takes under 30 seconds at 20 steps and at 10,000, with huge times and crews, by [test/crew.stet](test/crew.stet).
+- The wording of the refusals' messages.
 - That 100,000 steps can be balanced, or refused for a circle through them all, by [test/large.stet](test/large.stet). Its shapes include chains with checkpoints, and a milestone between two halves of the job. Each line has to take under a minute.
 - That smoothing takes at most 50 times as long as filling, on the drawn mixes of short and long steps in [test/mixed.stet](test/mixed.stet), with and without checkpoints.
