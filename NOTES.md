@@ -1,7 +1,7 @@
 # Notes
 
 ## Open questions about the spec
-None.
+- **What should a card show if my list has a step ahead of one that it depends on, and they share a station?** The ticket for keeping my order asks for the order of my list, but rule 2 forbids that, and the ticket doesn't lift it. So rule 2 wins, at just those stations: the step waits until what it depends on is listed. Plate (after fry), wipe, fry is listed as wipe, fry, plate. Bringing fry forward, as in fry, plate, wipe, would keep the rule too.
 
 ## Rules that must always hold
 1. Each of my steps is done at exactly one station, and once.
@@ -16,6 +16,7 @@ None.
 10. After smoothing, no step could move to another station, taking along the checkpoints in its way, and bring the two loads closer. A checkpoint is a step of time 0, and rules 1 to 9 hold for it whether it moves or not.
 11. A crew's line never has more stations than the crew. Its cycle time is its own pace, it's always smoothed, and the rules above hold for it, apart from what they say of filling.
 12. No line for that crew is faster than the floor, and I'm never told that no line exists when one does.
+13. Keeping my order never moves a step to another station, and never changes a figure or a refusal.
 
 ## Other rules
 - Incompatible steps are pairs that the caller names.
@@ -27,7 +28,8 @@ None.
 - Smoothing doesn't trade one step for another. Steps of 5, 5, 3 and 3, with a cycle time of 10, get loads of 10 and 6.
 - Smoothing has no time limit, and goes on until no shift would help.
 - If single shifts haven't settled after 4 million tries, smoothing also levels whole stretches of the line at once, and soon stops making swaps.
-- When I give a cycle time, a station lists its steps in the order that filling placed them, even after smoothing. When I give a crew, it's any order that they can be done in, and the same input always gets the same line.
+- If I ask to keep my order, a station always lists next the first of its steps in my list that isn't waiting for another. So it follows my list exactly, checkpoints included, unless that would break rule 2 at that station. Links to steps at other stations make no difference.
+- Otherwise, when I give a cycle time, a station lists its steps in the order that filling placed them, even after smoothing. When I give a crew, it's any order that they can be done in, and the same input always gets the same line.
 - Given a crew, a job of up to 20 steps, counting checkpoints, gets the fastest pace possible, and the fewest stations that can keep it. Its floor is its pace.
 - Given a crew, a larger job gets a line that asking by cycle time doesn't show up. A cycle time one less than its pace is refused or needs more stations than the crew, and its pace as the cycle time needs no fewer stations than it has. Its floor is the longest step, or the total time over the crew, rounded up, if that's more.
 - If no step takes time, a crew's line has a pace of 0, and its lower bound is 1, or 0 with no steps.
