@@ -47,6 +47,14 @@ fn clash(a: Step, b: Step) -> Bool { a.apart_from.has(b.name) or b.apart_from.ha
 
 pub fn load(station: [Step]) -> Int { station.sum(step => step.time) }
 
+// A station's steps in the order of the caller's list, except that each waits for what it depends
+// on.
+pub fn in_given_order(station: [Step], steps: [Step]) -> List<Step> {
+  var left = steps.filter(step => station.has(step)), listed = List<Step>()
+  while left.find_where(step => is_ready(step, left)) is some(at) { listed.push(left.remove(at)) }
+  listed
+}
+
 // Whether these stations keep the spec's rules for the steps.
 pub fn is_valid(stations: [List<Step>], steps: [Step], cycle_time: Int) -> Bool {
   in_order = stations.flat_map(station => station)

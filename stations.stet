@@ -8,6 +8,7 @@ import ./crew as crews
 import ./filling
 import ./job { Job }
 import ./line
+import ./listing
 import ./smoothing
 
 pub type Step = job.Step
@@ -19,7 +20,14 @@ pub type CrewProblem = crews.CrewProblem
 
 // Fills stations with the steps that have the most work depending on them, and then shifts steps to
 // smooth the loads. The steps can be listed in any order, and that order only breaks ties.
-pub fn balance(steps: [Step], cycle_time: Int, should_smooth: Bool = true) -> Line fails Problem {
+// With `should_keep_order`, each station also lists its steps in that order, except that a step
+// waits for those that it depends on.
+pub fn balance(
+  steps: [Step],
+  cycle_time: Int,
+  should_smooth: Bool = true,
+  should_keep_order: Bool = false,
+) -> Line fails Problem {
   // Every call ends in a line or a refusal. Only the search tree recurses, by halving a list.
   claim never panics except ["deep recursion"]
   claim terminates
@@ -84,6 +92,7 @@ pub fn balance(steps: [Step], cycle_time: Int, should_smooth: Bool = true) -> Li
   numbered = Job.new(steps, cycle_time)
   var layout = filling.fill(numbered)
   if should_smooth { smoothing.smooth(numbered, edit layout) }
+  if should_keep_order { listing.keep_given_order(numbered, edit layout) }
   line.describe(steps, numbered, layout, cycle_time, bound.lower_bound(numbered.times, cycle_time))
 }
 
