@@ -6,6 +6,7 @@ import ./filling
 import ./job { Job, Problem, Step, has_circle, is_well_formed }
 import ./layout { Layout, has_no_line, holds_all_work, holds_each_step }
 import ./line { Line, can_keep, is_placement }
+import ./listing
 import ./pacing
 import ./smoothing
 import ./step_sets { StepSets }
@@ -40,7 +41,8 @@ pub CrewProblem is Shown {
   }
 }
 
-pub fn plan(steps: [Step], crew: Int) -> CrewLine fails Problem | CrewProblem {
+pub fn plan(steps: [Step], crew: Int, should_keep_order: Bool) -> CrewLine
+    fails Problem | CrewProblem {
   claim if succeeds { not can_keep(steps, crew, result.floor - 1) }
   claim if succeeds { has_no_fault(steps, crew) }
 
@@ -59,7 +61,8 @@ pub fn plan(steps: [Step], crew: Int) -> CrewLine fails Problem | CrewProblem {
   floor = bound.pace_floor(job.times, crew) else fail CrewProblem.total_time_too_long
   prove has_no_line(job, crew, floor - 1) by { holds_all_work(job, crew, floor - 1) }
   is_small = steps.size <= step_sets.max_steps
-  layout = if is_small { best_line(job, crew, floor) } else { good_line(job, crew, floor) }
+  var layout = if is_small { best_line(job, crew, floor) } else { good_line(job, crew, floor) }
+  if should_keep_order { listing.keep_given_order(job, edit layout) }
   CrewLine {
     line: describe(steps, job, layout),
     spare_crew: crew - layout.loads.size,

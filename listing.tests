@@ -1,9 +1,10 @@
 import random
-import ./job { Step }
+import ./crew { CrewLine, CrewProblem }
+import ./job { Problem, Step }
 import ./line { Line, Station }
 import ./model
 import ./samples { Flaw, sample }
-import ./stations { balance }
+import ./stations { balance, balance_for_crew }
 
 fn names(result: Line) -> List<Text> {
   result.stations.map(station => station.steps.map(step => step.name).join(", "))
@@ -128,4 +129,46 @@ test "flawed steps are refused for the same reason" (seed: u64, others: List<Fla
   }
 
   panic("the flaw wasn't refused")
+}
+
+test "a crew's line keeps my order" {
+  var steps = unlinked([("peel", 2), ("roll", 3), ("bake", 5)])
+  steps[2].after = ["roll", "peel"]
+  result = balance_for_crew(steps, 2, should_keep_order: true)
+  expect names(result.line) == ["peel, roll", "bake"]
+    and result.line.pace() == 5
+    and result.floor == 5
+}
+
+test "a crew's line of more than 20 steps keeps my order" {
+  steps = List.filled_by(21, at => Step { name: "s{at + 1}", time: at + 1 })
+  result = balance_for_crew(steps, 1, should_keep_order: true)
+  expect result.line.stations.map(station => station.steps) == [steps] and result.line.pace() == 231
+}
+
+type SmallCrew = Int where 0 <= it <= 12
+
+test "only the listing changes for a crew, and a refusal is the same" (seed: u64, crew: SmallCrew) {
+  steps = sample(seed, each(10, 50)).steps
+
+  // Up to 20 steps, each one doubles the search's time. A script in test/ tries 20.
+  if 10 < steps.size <= 20 { return }
+  usual = balance_for_crew(steps, crew) catch CrewProblem(problem) {
+    expect balance_for_crew(steps, crew, should_keep_order: true) fails CrewProblem(refusal)
+      and refusal == problem
+    return
+  }
+
+  result = balance_for_crew(steps, crew, should_keep_order: true)
+  expect result == CrewLine { ..usual, line: relisted(usual.line, steps) }
+  expect model.is_valid(
+    result.line.stations.map(station => station.steps),
+    steps,
+    result.line.pace(),
+  )
+}
+
+test "a fault in a crew's steps is still refused" {
+  steps = unlinked([("peel", 2), ("peel", 3)])
+  expect balance_for_crew(steps, 2, should_keep_order: true) fails Problem.duplicate_name("peel")
 }

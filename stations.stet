@@ -97,8 +97,10 @@ pub fn balance(
 }
 
 // Finds a fast line that has no more stations than the crew. For up to 20 steps it's the fastest
-// there is, with the fewest stations that can keep that pace.
-pub fn balance_for_crew(steps: [Step], crew: Int) -> CrewLine fails Problem | CrewProblem {
+// there is, with the fewest stations that can keep that pace. `should_keep_order` is as for
+// `balance`.
+pub fn balance_for_crew(steps: [Step], crew: Int, should_keep_order: Bool = false) -> CrewLine
+    fails Problem | CrewProblem {
   // Every call ends in a line or a refusal. What recurses does so by halving a list.
   claim never panics except ["deep recursion"]
   claim terminates
@@ -158,7 +160,7 @@ pub fn balance_for_crew(steps: [Step], crew: Int) -> CrewLine fails Problem | Cr
   claim if fails Problem(problem) { problem.is_true_of(steps, Int.max_value()) }
   claim if fails CrewProblem(problem) { problem.is_true_of(steps, crew) }
 
-  crews.plan(steps, crew)
+  crews.plan(steps, crew, should_keep_order)
 }
 
 // Smoothing never adds a station, and never makes the slowest one slower.
