@@ -245,6 +245,20 @@ pub spec fn Layout.goes_down_the_line(self) -> Bool {
   }
 }
 
+// Whether a step only follows a later-numbered one at its station if it was still waiting, for that
+// one or for another there.
+pub spec fn Layout.goes_by_number(self, job: Job) -> Bool {
+  @fits(job) and every j, later in @order {
+    every i in 0..j {
+      if @station_of[@order[i]] == @station_of[later] and later < @order[i] {
+        any k in i..j {
+          job.needs[later].has(@order[k]) and @station_of[@order[k]] == @station_of[later]
+        }
+      }
+    }
+  }
+}
+
 // Whether no further step could be done at the station, after those that are there.
 pub spec fn Layout.is_full(self, job: Job, station: Int) -> Bool {
   0 <= station < @loads.size and every step in 0..job.times.size {

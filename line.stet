@@ -62,6 +62,10 @@ pub fn describe(
     shows_no_helpful_shift(result.stations, steps, job, layout)
   }
 
+  claim if layout.goes_by_number(job) { keeps_given_order(result.stations, steps) } by {
+    shows_given_order(result.stations, steps, job, layout)
+  }
+
   stations = list_stations(steps, job, layout, cycle_time)
   var idle_time = i128(0)
   for station in stations { idle_time += station.idle_time }
@@ -191,6 +195,25 @@ pub spec fn keeps_order(stations: [Station]) -> Bool {
           or any earlier in 0..index { has_named(stations[earlier].steps, name) }
       }
     }
+  }
+}
+
+// A step is only listed behind one that the caller gave later if it was still waiting, for that one
+// or for another between them.
+pub spec fn keeps_given_order(stations: [Station], steps: [Step]) -> Bool {
+  every station in stations {
+    every j, later in station.steps {
+      every i in 0..j {
+        is_given_before(station.steps[i], later, steps)
+          or any k in i..j { later.after.has(station.steps[k].name) }
+      }
+    }
+  }
+}
+
+pub spec fn is_given_before(first: Step, second: Step, steps: [Step]) -> Bool {
+  any j in 0..steps.size {
+    any i in 0..j { steps[i] == first and steps[j] == second }
   }
 }
 

@@ -44,6 +44,9 @@ pub fn balance(
   // No step comes before one that it depends on.
   claim if succeeds { line.keeps_order(result.stations) }
 
+  // If asked, a station departs from the caller's order only where a step has to wait.
+  claim if succeeds and should_keep_order { line.keeps_given_order(result.stations, steps) }
+
   // No station's steps take longer than the cycle time.
   claim if succeeds { line.keeps_within(result.stations, cycle_time) }
 
@@ -118,6 +121,9 @@ pub fn balance_for_crew(steps: [Step], crew: Int, should_keep_order: Bool = fals
 
   claim if succeeds { line.has_no_empty_station(result.line.stations) }
   claim if succeeds { line.has_no_helpful_shift(result.line.stations) }
+
+  // If asked, a station departs from the caller's order only where a step has to wait.
+  claim if succeeds and should_keep_order { line.keeps_given_order(result.line.stations, steps) }
 
   // The figures are right, with the pace as the cycle time.
   claim if succeeds { result.line.has_true_figures(result.line.pace()) }

@@ -92,6 +92,53 @@ proof fn move_is_allowed(
   prove layout.is_shift(job, number, index, moved)
 }
 
+proof fn shows_given_order(stations: [Station], steps: [Step], job: Job, layout: Layout) {
+  require job.stands_for(steps), layout.places_all(job), layout.goes_by_number(job)
+  require shows(stations, steps, layout), follows_order(stations, steps, layout.order)
+  claim keeps_given_order(stations, steps)
+
+  prove every index, station in stations {
+    every j, later in station.steps {
+      every i in 0..j {
+        is_given_before(station.steps[i], later, steps)
+          or any k in i..j { later.after.has(station.steps[k].name) }
+      }
+    }
+  } by {
+    was_waiting(stations, steps, job, layout, index, i, j)
+  }
+}
+
+proof fn was_waiting(
+  stations: [Station],
+  steps: [Step],
+  job: Job,
+  layout: Layout,
+  index: Int,
+  i: Int,
+  j: Int,
+) {
+  require job.stands_for(steps), layout.places_all(job), layout.goes_by_number(job)
+  require shows(stations, steps, layout), follows_order(stations, steps, layout.order)
+  require 0 <= index < stations.size, 0 <= i < j < stations[index].steps.size
+
+  spec listed = stations[index].steps
+  claim is_given_before(listed[i], listed[j], steps)
+    or any k in i..j { listed[j].after.has(listed[k].name) }
+
+  prove every at, number in layout.order { place_of(steps[number], steps, layout.order) == at }
+  spec from = place_of(listed[i], steps, layout.order)
+  spec to = place_of(listed[j], steps, layout.order)
+  prove 0 <= from < to < layout.order.size
+  prove steps[layout.order[from]] == listed[i] and layout.station_of[layout.order[from]] == index
+  prove steps[layout.order[to]] == listed[j] and layout.station_of[layout.order[to]] == index
+  prove every at in from..to {
+    if layout.station_of[layout.order[at]] == index {
+      any k in i..j { listed[k] == steps[layout.order[at]] }
+    }
+  }
+}
+
 // The stations' times are a grouping of the steps' times, like those that the lower bound is about.
 pub proof fn line_is_a_packing(stations: [Station], steps: [Step], cycle_time: Int) {
   require has_each_once(stations, steps), keeps_within(stations, cycle_time)
