@@ -1,5 +1,7 @@
 // Plans a line for a crew, which is the most stations that it may have.
 
+part proofs/crew
+
 import ./bound
 import ./exact
 import ./filling
@@ -110,6 +112,7 @@ fn good_line(job: Job, crew: Int, floor: Int) -> Layout fails CrewProblem {
 // The line, with its pace as its cycle time.
 fn describe(steps: [Step], job: Job, layout: Layout) -> Line {
   proved require job.stands_for(steps) and layout.is_complete(job)
+  claim describes(result, steps, layout)
 
   pace = layout.pace()
   proof holds_each_step(job, layout)

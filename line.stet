@@ -217,6 +217,20 @@ pub spec fn is_given_before(first: Step, second: Step, steps: [Step]) -> Bool {
   }
 }
 
+// The stations have the same steps and figures, and the line's figures are the same too.
+pub spec fn Line.differs_only_in_listing(self, other: Line) -> Bool {
+  @idle_time == other.idle_time
+    and @pace_setter == other.pace_setter
+    and @lower_bound == other.lower_bound
+    and @stations.size == other.stations.size
+    and every index, station in @stations {
+      station.load == other.stations[index].load
+        and station.idle_time == other.stations[index].idle_time
+        and (every step in station.steps { other.stations[index].steps.has(step) })
+        and every step in other.stations[index].steps { station.steps.has(step) }
+    }
+}
+
 // Any two steps that share a station are in the order that they have along the other line.
 pub spec fn keeps_sequence_of(stations: [Station], other: [Station]) -> Bool {
   every station in stations {

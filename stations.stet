@@ -169,6 +169,69 @@ pub fn balance_for_crew(steps: [Step], crew: Int, should_keep_order: Bool = fals
   crews.plan(steps, crew, should_keep_order)
 }
 
+// Keeping the caller's order never moves a step to another station, and never changes a figure or a
+// refusal.
+pub proof fn keeping_order_only_relists(steps: [Step], cycle_time: Int, should_smooth: Bool) {
+  claim if balance(steps, cycle_time, should_smooth, false) returns usual {
+    balance(steps, cycle_time, should_smooth, true) returns kept
+      and kept.differs_only_in_listing(usual)
+  }
+
+  claim if balance(steps, cycle_time, should_smooth, false) fails problem {
+    balance(steps, cycle_time, should_smooth, true) fails refusal and refusal == problem
+  }
+
+  if balance(steps, cycle_time, should_smooth, false) returns usual
+      and balance(steps, cycle_time, should_smooth, true) returns kept {
+    prove kept.stations.size == usual.stations.size and kept.lower_bound == usual.lower_bound
+    prove every index, station in kept.stations { station.load == usual.stations[index].load }
+    prove every index, station in kept.stations {
+      every step in station.steps { usual.stations[index].steps.has(step) }
+    }
+
+    prove every index, station in usual.stations {
+      every step in station.steps { kept.stations[index].steps.has(step) }
+    }
+
+    line.same_loads_same_figures(kept, usual, cycle_time)
+  }
+}
+
+// The same holds for a crew.
+pub proof fn keeping_order_only_relists_for_crew(steps: [Step], crew: Int) {
+  claim if balance_for_crew(steps, crew, false) returns usual {
+    balance_for_crew(steps, crew, true) returns kept
+      and kept.line.differs_only_in_listing(usual.line)
+      and kept.floor == usual.floor
+      and kept.spare_crew == usual.spare_crew
+  }
+
+  claim if balance_for_crew(steps, crew, false) fails Problem(problem) {
+    balance_for_crew(steps, crew, true) fails Problem(refusal) and refusal == problem
+  }
+
+  claim if balance_for_crew(steps, crew, false) fails CrewProblem(problem) {
+    balance_for_crew(steps, crew, true) fails CrewProblem(refusal) and refusal == problem
+  }
+
+  crews.keeping_order_only_relists(steps, crew)
+}
+
+// A station whose steps can be done in the caller's order lists them in just that order.
+pub proof fn workable_order_is_kept_exactly(stations: [Station], steps: [Step], index: Size) {
+  require line.keeps_given_order(stations, steps), index < stations.size
+
+  spec listed = stations[index].steps
+
+  require every step in listed {
+    every need in listed {
+      if step.after.has(need.name) { line.is_given_before(need, step, steps) }
+    }
+  }
+
+  claim every at in 1..listed.size { line.is_given_before(listed[at - 1], listed[at], steps) }
+}
+
 // Smoothing never adds a station, and never makes the slowest one slower.
 pub proof fn smoothing_does_no_harm(steps: [Step], cycle_time: Int) {
   claim if balance(steps, cycle_time, false) returns filled
@@ -177,7 +240,8 @@ pub proof fn smoothing_does_no_harm(steps: [Step], cycle_time: Int) {
   }
 }
 
-// A station lists its steps in the order that filling placed them, even after smoothing.
+// Unless the caller's order is kept, a station lists its steps in the order that filling placed
+// them, even after smoothing.
 pub proof fn smoothing_keeps_the_sequence(steps: [Step], cycle_time: Int) {
   claim if balance(steps, cycle_time, false) returns filled
       and balance(steps, cycle_time, true) returns smoothed {
