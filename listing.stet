@@ -4,7 +4,7 @@
 part proofs/listing
 
 import ./job { Job }
-import ./layout { Layout, Placement, work_at }
+import ./layout { Layout, work_at }
 import ./min_tree { MinTree }
 
 // Changes only the layout's order. Each station in turn lists the first of its steps that isn't
@@ -21,20 +21,17 @@ pub fn keep_given_order(job: Job, edit layout: Layout) {
 
   claim every station in 0..layout.loads.size {
     if (old layout).is_full(job, station) { layout.is_full(job, station) }
-  } by {
-    stays_full(job, old layout, layout, station)
   }
 
   claim terminates
 
   var lister = Lister.new(job, layout)
   for station in 0..layout.loads.size {
+    // Earlier stations have no steps left, so the search below finds only this one's.
     invariant lister.is_sound(job, layout) and lister.offers_all(job)
     invariant lister.has_listed_before(layout, station)
 
     while lister.ready.find_at_most(station) is some(step) {
-      invariant lister.is_sound(job, layout) and lister.offers_all(job)
-      invariant lister.has_listed_before(layout, station)
       decreases job.step_count() - lister.order.size
 
       lister.list(job, layout, step)
@@ -71,13 +68,7 @@ fn Lister.new(job: Job, layout: Layout) -> Lister {
     ready: MinTree.new(count),
   }
 
-  for step in 0..count {
-    invariant lister.is_sound(job, layout)
-    invariant every done in 0..step { lister.offers(job, done) }
-
-    lister.offer(job, layout, step)
-  }
-
+  for step in 0..count { lister.offer(job, layout, step) }
   lister
 }
 

@@ -192,8 +192,6 @@ pub proof fn keeping_order_only_relists(steps: [Step], cycle_time: Int, should_s
     prove every index, station in usual.stations {
       every step in station.steps { kept.stations[index].steps.has(step) }
     }
-
-    line.same_loads_same_figures(kept, usual, cycle_time)
   }
 }
 

@@ -12,6 +12,8 @@ pub proof fn keeping_order_only_relists(steps: [Step], crew: Int) {
       and Job.new(steps, Int.max_value()) returns job
       and bound.pace_floor(job.times, crew) is some(floor) {
     holds_all_work(job, crew, floor - 1)
+
+    // At either size, the two lines show the layout that the same search found.
     if steps.size <= step_sets.max_steps {
       if best_line(job, crew, floor) returns layout {
         prove describes(usual.line, steps, layout)
@@ -37,6 +39,4 @@ proof fn describe_alike(one: Line, other: Line, steps: [Step], layout: Layout) {
     describes(other, steps, layout),
     one.lower_bound == other.lower_bound
   claim one.differs_only_in_listing(other)
-
-  line.same_loads_same_figures(one, other, layout.loads.max() else 0)
 }

@@ -139,16 +139,6 @@ proof fn was_waiting(
   }
 }
 
-pub proof fn same_loads_same_figures(one: Line, other: Line, cycle_time: Int) {
-  require one.has_true_figures(cycle_time), other.has_true_figures(cycle_time)
-  require one.stations.size == other.stations.size
-  require every index, station in one.stations { station.load == other.stations[index].load }
-  claim one.idle_time == other.idle_time and one.pace_setter == other.pace_setter
-
-  prove one.stations.map(station => station.idle_time)
-    == other.stations.map(station => station.idle_time)
-}
-
 // The stations' times are a grouping of the steps' times, like those that the lower bound is about.
 pub proof fn line_is_a_packing(stations: [Station], steps: [Step], cycle_time: Int) {
   require has_each_once(stations, steps), keeps_within(stations, cycle_time)

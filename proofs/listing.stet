@@ -12,7 +12,6 @@ proof fn station_is_done(lister: Lister, job: Job, layout: Layout, station: Int)
     step => layout.station_of[step] <= station and not lister.order.has(step)
   ) is some(step) {
     prove can_follow(step, lister.order, job)
-    prove lister.ready.has_at_most(step, station)
   }
 }
 
@@ -26,6 +25,7 @@ proof fn stays_complete(job: Job, before: Layout, now: Layout) {
   prove every step in now.order + before.order {
     now.order.count_of(step) == before.order.count_of(step)
   } by {
+    // Both orders have each step once, so they give each station the same load.
     counts_once(now.order, step)
     counts_once(before.order, step)
   }
@@ -53,16 +53,6 @@ proof fn counts_once(order: [Size], step: Size) {
 proof fn stays_settled(job: Job, before: Layout, now: Layout, step: Size) {
   require now.station_of == before.station_of, now.loads == before.loads
   claim if before.is_settled(job, step) { now.is_settled(job, step) }
-
-  prove every station in 0..now.loads.size {
-    if now.can_shift(job, step, station) { before.can_shift(job, step, station) }
-  }
-}
-
-proof fn stays_full(job: Job, before: Layout, now: Layout, station: Int) {
-  require now.station_of == before.station_of, now.loads == before.loads
-  require every step in 0..job.times.size { before.order.has(step) and now.order.has(step) }
-  claim if before.is_full(job, station) { now.is_full(job, station) }
 }
 
 proof fn first_choices_go_by_number(job: Job, layout: Layout) {
