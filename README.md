@@ -30,7 +30,7 @@ whip cream, plate: 7 idle
 pace 9, and at least 2 stations are needed
 ```
 
-Times are whole numbers in any one unit, and may be 0. `after` names the steps that have to come first, and `apart_from` those that can't share the station (one of a pair is enough). List the steps in any order: it only breaks ties, in favor of the earlier step. Pass `should_smooth: false` to get the line as it was first filled.
+Times are whole numbers in any one unit, and may be 0. `after` names the steps that have to come first, and `apart_from` those that can't share the station (one of a pair is enough). List the steps in any order: it only breaks ties, in favor of the earlier step, unless you [ask to keep it](#keeping-your-order). Pass `should_smooth: false` to get the line as it was first filled.
 
 A step of time 0, such as a sign-off or a milestone, is a checkpoint. When smoothing shifts a step, it takes along the checkpoints that are in its way. [NOTES.md](NOTES.md) has the rule.
 
@@ -98,6 +98,27 @@ A job of 21 is one of 20, whose best line is known, and a checkpoint. The larger
 | `no_line_exists(smallest)` | There are up to 20 steps, and those that are kept apart need more stations. It gives the smallest crew that has a line |
 | `no_line_found(larger)` | There are more steps, and `balance` wouldn't fit the crew even with the largest cycle time. There may still be a line. It gives a crew that gets one |
 
+## Keeping your order
+A station lists its steps in an order of its own. To have it follow your list, pass `should_keep_order: true` to `balance`, with or without smoothing, or to `balance_for_crew`.
+
+```stet
+steps = [
+  Step { name: "wipe", time: 1 },
+  Step { name: "mix", time: 3 },
+  Step { name: "pour", time: 2 },
+]
+
+line = stations.balance(steps, cycle_time: 6, should_keep_order: true)
+Console.print(line.stations[0].steps.map(step => step.name).join(", "))
+```
+```
+wipe, mix, pour
+```
+
+Without the option, that's `mix, pour, wipe`. Only the listing changes: each step is at the same station, and the figures and refusals are the same. 100,000 steps took from 0.1 to 1.2 seconds in [test/own_order.stet](test/own_order.stet), even at one station.
+
+**A step is still never listed ahead of one that it depends on.** If your list has it that way and the two share a station, the step waits: the station always lists next the first of its steps in your list that isn't waiting for another. So plate (after fry), wipe, fry is listed as wipe, fry, plate. Every other station follows your list exactly.
+
 ## What's proved
 The claims are in [stations.stet](stations.stet), and the terms that they use are at the ends of job.stet, line.stet, bound.stet and crew.stet. They hold for every input.
 
@@ -120,7 +141,7 @@ Of the number of stations that `balance` uses:
 Of smoothing, in `balance`:
 - It keeps the number of stations, and the pace is no slower.
 - Afterward, no step could move to another station, alone or taking any checkpoints there with it, and bring the two loads closer together. That's of the moves that keep the order, put no two steps together that are to be kept apart, and leave no station empty.
-- Steps that share a station are in the order that they had along the unsmoothed line.
+- Unless you keep your order, steps that share a station are in the order that they had along the unsmoothed line.
 - A checkpoint that depends on nothing, and that nothing depends on, stays at its station.
 
 Of every call of `balance_for_crew`:
@@ -130,6 +151,11 @@ Of every call of `balance_for_crew`:
 - Input with a fault is refused, and every refusal is true. The two about steps that are kept apart come only for input with no other fault, and the larger crew that they give gets a line.
 - `no_line_exists` comes only up to 20 steps, and no smaller crew than the one that it gives has a line. `no_line_found` comes only above 20, and only if `balance` needs more stations than the crew with the largest cycle time.
 - It ends, and doesn't panic.
+
+Of keeping your order, by cycle time or by crew:
+- Each step is at the station that it would be at without the option. The loads, the idle times, the pace setter, the lower bound, the floor and the spare crew are the same.
+- Input is refused just when it would be without the option, and with the same refusal.
+- A step is only listed behind one that you gave later if it depends on that one, or on one that's listed between them. So a station whose steps can be done in your order lists them in just that order.
 
 ### Where the proofs stop
 - They take Stet's own library as given, and don't cover running out of memory, time or stack. Only the search tree and the search of a small job's sets recurse, and both halve a list at each level.
@@ -144,6 +170,7 @@ Of every call of `balance_for_crew`:
 - That leveling gets the loads close to even, and only moves a checkpoint to make way. That's how smoothing moves many steps at once, on a large line where single shifts would take too long. The proofs above hold with it too.
 - That `balance` doesn't show up a crew's line of more than 20 steps. That's compared with the plain version on drawn input, and with `balance` itself at 10,000 steps.
 - That a crew's line takes under 30 seconds at 20 steps and at 10,000, with huge times and crews, by [test/crew.stet](test/crew.stet).
+- That keeping your order takes under 30 seconds at 100,000 steps, by [test/own_order.stet](test/own_order.stet).
 - The wording of the refusals' messages.
 - That 100,000 steps can be balanced, or refused for a circle through them all, by [test/large.stet](test/large.stet). Its shapes include chains with checkpoints, and a milestone between two halves of the job. Each line has to take under a minute.
 - That smoothing takes at most 50 times as long as filling, on the drawn mixes of short and long steps in [test/mixed.stet](test/mixed.stet), with and without checkpoints.
