@@ -14,3 +14,20 @@ Both are fixed, the first in the code and the second in NOTES.md.
 - **Smoothing doesn't trade steps.** Independent steps of 5, 5, 3 and 3, with a cycle time of 10, get loads of 10 and 6, where a trade would give 8 and 8.
 - **The lower bound ignores pairs that are kept apart.** For 2,000 steps of time 1 that all clash, with a cycle time of 10, it's 200, and every line needs 2,000.
 - **A caller can change a `Line`,** and its figures don't follow. If they remove the pace setter's station, `pace()` can panic. Read-only fields would stop that, but callers then couldn't build a `Line` of their own.
+
+## 2027-01-07, a second review, after checkpoints, crews and keeping my order
+I read the code and the claims, and called the package from a new project. I ran 5,000 drawn jobs, with ties, checkpoints, huge times and shuffled lists, by cycle time and by crew, with and without keeping my order. I compared them with my own versions of filling and listing, and the 2,585 of up to 8 steps with a search of every line for the crew. I also tried 20 steps cut from full stations, every cycle time against crews of 2 to 10 on 600 jobs of 21 to 30 steps, and 100,000 steps at one station. Last, I timed 4,000 drawn mixes of chains, milestones and pairs kept apart, and scaled up the slowest. No line broke a rule, and keeping my order changed only the listing.
+
+### Bugs
+All three are open. In each, smoothing takes minutes, though the line that it returns keeps the rules. It should take seconds: README.md gives 0.2 to 4 for 100,000 steps, with or without checkpoints, and 20 for the slowest mix. With `should_smooth: false`, each of these jobs took under half a second. Steps are listed in the order given, and numbered from 0.
+
+1. **A sign-off that's kept apart from the later work.** Give 15,000 prep steps of time 1, with no links. Then give one checkpoint, after them all. Then give 45,000 cooking steps, where number i takes 51 + i % 40, comes after prep step i / 3, and is kept apart from the checkpoint. A crew of 24,000 took **256 seconds**. With 10,000 and 30,000 steps, a crew of 16,000 took 123 seconds, and so did `balance` with a cycle time of 139. With nothing kept apart, that crew took 0.3 seconds, and got the same pace and number of stations.
+2. **Two chains, with each step of one kept apart from the step before it.** There are no checkpoints. Give two chains of 50,000 steps, where number i of each takes i + 1. In the first chain, keep each step apart from the one before it. With a cycle time of 30,000,000, `balance` took **133 seconds**, and 18 with chains of 15,000.
+3. **A row of sign-offs that each need their own station.** Give 2,000 steps of time 10, with no links, and then a milestone of time 0, after them all. Then give 2,000 checkpoints, each after the milestone. Each but the first is also after the one before it, and kept apart from it. With a cycle time of 100, `balance` took **339 seconds** for these 4,001 steps, and moved none. With 1,000 of each it took 40 seconds, or 36 for a crew of 1,099. With 100,000 steps and just 100 such checkpoints, it took 68.
+
+### For the owner to decide
+All of these follow NOTES.md. In the first two, add 17 checkpoints with no links, to make 21 steps.
+
+- **Above 20 steps, a crew can be refused though `balance` has a line for it.** Give a 1; b 6, apart from a; c 1, apart from a; d 4, apart from c. A crew of 2 gets `no_line_found(3)`, but a cycle time of 7 gets two stations. That was so for 3 of the 314 refusals on my drawn jobs.
+- **Above 20 steps, hunting for a cycle time can still beat asking by crew.** Give the chain a 1, b 3, c 5, and then d 6 with no links. A crew of 2 gets a pace of 9, but a cycle time of 10 gets two stations and a pace of 8. On my drawn jobs, some cycle time beat 7% of the crews' lines, which were up to 6% slower. With pairs kept apart, it beat 22%, which were up to 23% slower. README.md said that `balance` "can't show up" such a line, which holds only for the two cycle times that it names.
+- **A card can depart from my order with no warning.** With the option, plate (after fry), wipe, fry is listed as wipe, fry, plate. This is the open question in NOTES.md.
