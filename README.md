@@ -75,7 +75,7 @@ pace 5, floor 5, 1 spare
 
 **A job of up to 20 steps**, counting checkpoints, gets the fastest pace possible, and the fewest stations that can keep it. Its floor is its pace. The search goes through every set of steps, so each step doubles its time: 150 drawn jobs of 20 steps took 1.3 seconds on average and 4.5 at worst, in about 42 MB.
 
-**A larger job** gets a line that `balance` can't show up. A cycle time one less than its pace is refused or needs more stations than the crew, and its pace as the cycle time needs no fewer stations. 10,000 steps usually took under a second, and up to about 4 with a million links. The line may fall short of the best. Here is by how much, as measured by [slow/nearness.stet](slow/nearness.stet) on drawn jobs with up to two links for each step:
+**A larger job** gets a line that `balance` can't improve on at two cycle times. One less than the line's pace is refused or needs more stations than the crew, and the pace itself needs no fewer stations. Some other cycle time may still give the crew a faster line. 10,000 steps usually took under a second, and up to about 4 with a million links. The line may fall short of the best. Here is by how much, as measured by [slow/nearness.stet](slow/nearness.stet) on drawn jobs with up to two links for each step:
 
 | Steps | Crew | Jobs | Got the best pace | Slower on average | At worst |
 |-|-|-|-|-|-|
@@ -123,7 +123,7 @@ Without the option, that's `mix, pour, wipe`. Only the listing changes: each ste
 The claims are in [stations.stet](stations.stet), and the terms that they use are at the ends of job.stet, line.stet, bound.stet and crew.stet. They hold for every input.
 
 Of every call of `balance`:
-- It's refused if the input has one of the faults above, and otherwise it returns a line.
+- It's refused if the input has one of the faults under [Using it](#using-it), and otherwise it returns a line.
 - A refusal is true: the steps that it names have that fault. For a circle, they're all different, each comes after the next, and the last comes after the first.
 - It ends, and doesn't panic, so no sum overflows and no index is out of range. How long it takes is only tested.
 
@@ -140,7 +140,7 @@ Of the number of stations that `balance` uses:
 
 Of smoothing, in `balance`:
 - It keeps the number of stations, and the pace is no slower.
-- Afterward, no step could move to another station, alone or taking any checkpoints there with it, and bring the two loads closer together. That's of the moves that keep the order, put no two steps together that are to be kept apart, and leave no station empty.
+- Afterward, no shift would help: no step could move to another station, alone or with checkpoints, and bring the two loads closer together. A move doesn't count if it would put a step ahead of one that it depends on, put two steps together that are to be kept apart, or leave a station empty.
 - Unless you keep your order, steps that share a station are in the order that they had along the unsmoothed line.
 - A checkpoint that depends on nothing, and that nothing depends on, stays at its station.
 
@@ -148,18 +148,20 @@ Of every call of `balance_for_crew`:
 - The line has no more stations than the crew, and the spare crew is the rest. No shift would help, in the sense above.
 - No line for that crew is faster than the floor. The floor is no more than the pace, and at least the longest step and the total time over the crew.
 - Up to 20 steps, the floor is the pace, and no line with fewer stations can keep that pace.
-- Input with a fault is refused, and every refusal is true. The two about steps that are kept apart come only for input with no other fault, and the larger crew that they give gets a line.
-- `no_line_exists` comes only up to 20 steps, and no smaller crew than the one that it gives has a line. `no_line_found` comes only above 20, and only if `balance` needs more stations than the crew with the largest cycle time.
+- Input with a fault is refused, and every refusal is true.
+- With no fault and up to 20 steps, it's refused only if the crew has no line. That's `no_line_exists`, which gives the smallest crew that has one.
+- With no fault and more steps, it's refused only if `balance`, given the largest cycle time, needs more stations than the crew. That's `no_line_found`, and a shorter cycle time may still fit the crew.
+- The larger crew that either refusal gives gets a line.
 - It ends, and doesn't panic.
 
 Of keeping your order, by cycle time or by crew:
 - Each step is at the station that it would be at without the option. The loads, the idle times, the pace setter, the lower bound, the floor and the spare crew are the same.
 - Input is refused just when it would be without the option, and with the same refusal.
-- A step is only listed behind one that you gave later if it depends on that one, or on one that's listed between them. So a station whose steps can be done in your order lists them in just that order.
+- A station always lists next the first of its steps in your list that isn't waiting for another. So a station whose steps can be done in your order lists them in just that order.
 
 ### Where the proofs stop
 - They take Stet's own library as given, and don't cover running out of memory, time or stack. Only the search tree and the search of a small job's sets recurse, and both halve a list at each level.
-- Except for a crew's line of up to 20 steps, they don't say that a line has the fewest stations or the best pace, and it may not. Trading two steps, or moving several that take time together, may still even it out.
+- Except for a crew's line of up to 20 steps, they don't say that a line has the fewest stations or the best pace, and it may not. Trading two steps, or moving several that take time together, may still even it out. Above 20 steps, it's only tested that the crew is put to good use: one station that did all the work could meet the claims.
 - They're about a `Line` as it's returned. If you change it, its figures don't follow, and `pace()` can panic.
 - If the input has several faults, they don't say which is reported.
 
@@ -168,7 +170,7 @@ Of keeping your order, by cycle time or by crew:
 - Which shifts smoothing makes on the way, and that each takes along just the checkpoints in its way. Each one is compared with a plain version of the rule in NOTES.md, on drawn input.
 - That a job with no checkpoints gets the line that it got before checkpoints could move, on 300 drawn jobs.
 - That leveling gets the loads close to even, and only moves a checkpoint to make way. That's how smoothing moves many steps at once, on a large line where single shifts would take too long. The proofs above hold with it too.
-- That `balance` doesn't show up a crew's line of more than 20 steps. That's compared with the plain version on drawn input, and with `balance` itself at 10,000 steps.
+- That `balance` can't improve on a crew's line of more than 20 steps, given its pace or one less as the cycle time. That's compared with the plain version on drawn input, and with `balance` itself at 10,000 steps.
 - That a crew's line takes under 30 seconds at 20 steps and at 10,000, with huge times and crews, by [test/crew.stet](test/crew.stet).
 - That keeping your order takes under 30 seconds at 100,000 steps, by [test/own_order.stet](test/own_order.stet).
 - The wording of the refusals' messages.
