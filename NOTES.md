@@ -1,7 +1,7 @@
 # Notes
 
 ## Open questions about the spec
-- **What should a card show if my list has a step ahead of one that it depends on, and they share a station?** The ticket for keeping my order asks for the order of my list, but rule 2 forbids that, and the ticket doesn't lift it. So rule 2 wins, at just those stations: the step waits until what it depends on is listed. Plate (after fry), wipe, fry is listed as wipe, fry, plate. Bringing fry forward, as in fry, plate, wipe, would keep the rule too.
+None.
 
 ## Rules that must always hold
 1. Each of my steps is done at exactly one station, and once.
