@@ -85,6 +85,64 @@ test "a chain of 10,000 steps is shared among seven" {
   expect result.line.idle_time == 9 and result.floor == 4286
 }
 
+// Adds checkpoints with no links, to make a job of that many steps.
+fn padded(steps: [Step], count: Size = 21) -> List<Step> {
+  steps + unlinked(List.filled(count - steps.size, 0))
+}
+
+// The names of each station's steps, without its checkpoints.
+fn work_of(planned: Line) -> List<Text> {
+  work = planned.stations.map(station => station.steps.filter(step => step.time > 0))
+  work.map(steps => steps.map(step => step.name).sorted().join(" "))
+}
+
+test "a fourth person doesn't make a larger job's line slower" {
+  steps = padded([
+    Step { name: "a", time: 5 },
+    Step { name: "b", time: 3, after: ["a"] },
+    Step { name: "c", time: 15, after: ["a"], apart_from: ["b"] },
+    Step { name: "d", time: 1, after: ["b"], apart_from: ["b"] },
+    Step { name: "e", time: 18, apart_from: ["b"] },
+    Step { name: "f", time: 5, after: ["b"] },
+    Step { name: "g", time: 20 },
+  ])
+
+  four = balance_for_crew(steps, 4)
+  expect balance_for_crew(steps, 3).line.pace() == 23
+  expect four.line.pace() == 23 and four.line.stations.size == 3
+  expect four.spare_crew == 1 and four.floor == 20
+  expect balance_for_crew(steps, 5).line.pace() == 20
+}
+
+fn two_pairs_apart(times: [Int]) -> List<Step> {
+  [
+    Step { name: "a", time: times[0] },
+    Step { name: "b", time: times[1], after: ["a"] },
+    Step { name: "c", time: times[2], apart_from: ["b"] },
+    Step { name: "d", time: times[3], after: ["a"], apart_from: ["c"] },
+  ]
+}
+
+test "a larger job gets the same stations in minutes and in seconds" {
+  unit = each(1, 60)
+  result = balance_for_crew(padded(two_pairs_apart([9, 7, 2, 5].map(time => time * unit))), 2)
+  expect work_of(result.line) == ["a c", "b d"] and result.line.pace() == 12 * unit
+}
+
+test "times needn't have a common factor, up to 100 steps and a total of 100,000" {
+  expect loads_of(balance_for_crew(padded(two_pairs_apart([541, 420, 120, 300])), 2)) == [661, 720]
+
+  largest = padded(two_pairs_apart([39_131, 30_435, 8695, 21_739]), 100)
+  expect loads_of(balance_for_crew(largest, 2)) == [47_826, 52_174]
+}
+
+test "a crew gets the line of a longer cycle time, if that smooths to a faster pace" {
+  steps = padded(chain([("a", 1), ("b", 3), ("c", 5)]) + [Step { name: "d", time: 6 }])
+  result = balance_for_crew(steps, 2)
+  expect work_of(result.line) == ["a d", "b c"] and work_of(balance(steps, 10)) == ["a d", "b c"]
+  expect loads_of(result) == [7, 8] and result.floor == 8
+}
+
 test "the crew has to be at least 1" {
   steps = unlinked([3, 3, 2, 2, 2, 2])
   expect balance_for_crew(steps, each(0, -1, Int.min_value())) fails CrewProblem.crew_not_positive
