@@ -245,6 +245,35 @@ test "a larger job gets a sound line, or a crew that would" (
   expect_sound(result, steps, crew)
 }
 
+// The pace and the number of stations of the smoothed line that each cycle time gives.
+fn lines_by_cycle_time(steps: [Step]) -> List<(Int, Int)> {
+  longest = steps.map(step => step.time).max() else 0
+  var found = List<(Int, Int)>()
+  for cycle_time in max(longest, 1)..=model.load(steps) + 1 {
+    smoothed = balance(steps, cycle_time)
+    found.push((smoothed.pace(), smoothed.stations.size))
+  }
+
+  found
+}
+
+test "up to 100 steps, a crew gets the best line that any cycle time gives" (seed: u64) {
+  set_time_limit(120s)
+  given = drawn_steps(seed, [8, 25, 25, 100][seed % 4], each(:plain, :many_checkpoints))
+  steps = padded(given, max(given.size, 21))
+  offered = lines_by_cycle_time(steps)
+  smallest = balance(steps, Int.max_value()).stations.size
+  var last_pace = Int.max_value()
+  for crew in smallest..smallest + 8 {
+    planned = balance_for_crew(steps, crew).line
+    expect offered.filter(one => one.1 <= crew).min() == (planned.pace(), planned.stations.size)
+
+    // One more person never makes it slower.
+    expect planned.pace() <= last_pace
+    last_pace = planned.pace()
+  }
+}
+
 test "a small job gets the best line, or the smallest crew" (seed: u64, variety: Variety) {
   steps = drawn_steps(seed, 7, variety)
   best = model.best_paces(steps)
