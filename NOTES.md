@@ -17,6 +17,7 @@ None.
 11. A crew's line never has more stations than the crew. Its cycle time is its own pace, it's always smoothed, and the rules above hold for it, apart from what they say of filling.
 12. No line for that crew is faster than the floor, and I'm never told that no line exists when one does.
 13. Keeping my order never moves a step to another station, and never changes a figure or a refusal.
+14. For up to 100 steps whose times total at most 100,000, no cycle time gives my crew a faster line than the one I got, and one more person never makes it slower.
 
 ## Other rules
 - Incompatible steps are pairs that the caller names.
@@ -32,6 +33,7 @@ None.
 - Otherwise, when I give a cycle time, a station lists its steps in the order that filling placed them, even after smoothing. When I give a crew, it's any order that they can be done in, and the same input always gets the same line.
 - Given a crew, a job of up to 20 steps, counting checkpoints, gets the fastest pace possible, and the fewest stations that can keep it. Its floor is its pace.
 - Given a crew, a larger job gets a line that asking by cycle time doesn't show up. A cycle time one less than its pace is refused or needs more stations than the crew, and its pace as the cycle time needs no fewer stations than it has. Its floor is the longest step, or the total time over the crew, rounded up, if that's more.
+- If that job has up to 100 steps, and their times total at most 100,000, its line also has the fastest pace of all the smoothed lines that cycle times give and that fit the crew, and the fewest stations of those with that pace. It takes seconds at most.
 - If no step takes time, a crew's line has a pace of 0, and its lower bound is 1, or 0 with no steps.
 - A crew of less than 1 is refused, and so is a total time of more than the largest Int. No step is too long for a crew.
 - If there's no other fault, a crew is refused when steps that are kept apart need more stations. Up to 20 steps, that's when no line exists, and the refusal gives the smallest crew that has one. For a larger job, it's when the largest cycle time needs more stations than the crew, even if a shorter one wouldn't. That refusal says that no line was found, and gives that number of stations as a crew that gets one.

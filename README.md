@@ -75,7 +75,9 @@ pace 5, floor 5, 1 spare
 
 **A job of up to 20 steps**, counting checkpoints, gets the fastest pace possible, and the fewest stations that can keep it. Its floor is its pace. The search goes through every set of steps, so each step doubles its time: 150 drawn jobs of 20 steps took 1.3 seconds on average and 4.5 at worst, in about 42 MB.
 
-**A larger job** gets a line that `balance` can't improve on at two cycle times. One less than the line's pace is refused or needs more stations than the crew, and the pace itself needs no fewer stations. Some other cycle time may still give the crew a faster line. 10,000 steps usually took under a second, and up to about 4 with a million links. The line may fall short of the best. Here is by how much, as measured by [slow/nearness.stet](slow/nearness.stet) on drawn jobs with up to two links for each step:
+**A job of 21 to 100 steps, whose times total at most 100,000,** gets the fastest of all the smoothed lines that `balance` gives, at any cycle time, and that fit the crew. Of those with that pace, it has the fewest stations. So one more person never makes it slower.
+
+**Beyond either limit, another person or another unit of time can make the line slower.** Such a job gets a line that `balance` can't improve on at just two cycle times. One less than the line's pace is refused or needs more stations than the crew, and the pace itself needs no fewer stations. Some other cycle time may still give the crew a faster line. 10,000 steps usually took under a second, and up to about 4 with a million links. The line may fall short of the best. Here is by how much, as measured by [slow/nearness.stet](slow/nearness.stet) on drawn jobs with up to two links for each step:
 
 | Steps | Crew | Jobs | Got the best pace | Slower on average | At worst |
 |-|-|-|-|-|-|

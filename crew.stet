@@ -106,7 +106,14 @@ fn good_line(job: Job, crew: Int, floor: Int) -> Layout fails CrewProblem {
 
   start = filling.fill(job)
   if start.loads.size > crew { fail :no_line_found(start.loads.size) }
-  pacing.speed_up(job, start, crew, floor)
+  fast = pacing.speed_up(job, start, crew, floor)
+
+  // For a small job, this line is only the search's first guess.
+  if job.step_count() <= step_sets.max_steps or not pacing.can_try_every_cycle_time(job) {
+    return fast
+  }
+
+  pacing.try_every_cycle_time(job, fast, crew, floor)
 }
 
 // The line, with its pace as its cycle time.

@@ -1,10 +1,55 @@
 // Finds a fast line for a crew by filling stations under one cycle time after another.
 
+import ./bound
 import ./filling
 import ./job { Job }
 import ./layout { Layout }
 import ./smoothing
 import ./weights
+
+// Within these limits, it takes seconds at most to try every cycle time.
+const max_steps = 100
+const max_total_time = 100_000
+
+pub fn can_try_every_cycle_time(job: Job) -> Bool {
+  job.step_count() <= max_steps and job.times.sum(time => i128(time)) <= max_total_time
+}
+
+// Returns the fastest smoothed line that any cycle time gives the crew, and the shortest of those
+// that tie. A good start spares it from smoothing most of them, and stays unless it's beaten.
+pub fn try_every_cycle_time(job: Job, take start: Layout, crew: Int, floor: Int) -> Layout {
+  proved require start.is_complete(job) and start.loads.size <= crew and floor >= 0
+  proved require every step in 0..job.times.size { start.is_settled(job, step) }
+  claim result.is_complete(job) and result.loads.size <= crew
+  claim every step in 0..job.times.size { result.is_settled(job, step) }
+  claim terminates
+
+  by_rank = weights.heaviest_first(job)
+  var best = start, cycle_time = job.cycle_time
+  while cycle_time >= floor {
+    invariant best.is_complete(job) and best.loads.size <= crew and cycle_time <= job.cycle_time
+    invariant every step in 0..job.times.size { best.is_settled(job, step) }
+    decreases cycle_time + 1
+
+    var layout = fill_within(job, by_rank, cycle_time, job.step_count()) else break
+
+    // Each cycle time from here down to the pace fills the same line, since every step that was
+    // placed still fits, and none that was passed over does.
+    cycle_time = layout.pace() - 1
+    if layout.loads.size > crew or not could_beat(job, layout.loads.size, best) { continue }
+    smoothing.smooth(job, edit layout)
+    if (layout.pace(), layout.loads.size) < (best.pace(), best.loads.size) { best = layout }
+  }
+
+  best
+}
+
+// Whether that many stations would do better, if their work could be shared out evenly.
+fn could_beat(job: Job, station_count: Size, best: Layout) -> Bool {
+  station_count > 0
+    and bound.pace_floor(job.times, station_count) is some(pace)
+    and (pace, station_count) < (best.pace(), best.loads.size)
+}
 
 // Speeds up a line that fits the crew, and smooths it. In the end, filling doesn't fit the crew at
 // one less than its pace, and at its pace needs no fewer stations. No line can beat the floor.
