@@ -34,6 +34,19 @@ pub fn Sample.with_checkpoints(self, seed: u64) -> Sample {
   Sample { steps, cycle_time: @cycle_time }
 }
 
+// The same steps, with up to half of all their pairs kept apart as well.
+pub fn Sample.with_clashes(self, seed: u64) -> Sample {
+  var rng = random.new(seed), steps = copy @steps
+  rarity = 2 << rng.below(5)
+  for at, step in @steps {
+    for other in 0..at {
+      if rng.below(rarity) == 0 { steps[other].apart_from.push(step.name) }
+    }
+  }
+
+  Sample { steps, cycle_time: @cycle_time }
+}
+
 // The same steps in a much finer unit of time, so that two times can overflow an Int.
 pub fn Sample.scaled_up(self) -> Sample {
   factor = Int.max_value() / @cycle_time

@@ -91,6 +91,10 @@ test "each shift follows the plain rule among many checkpoints" (seed: u64) {
   expect_plain_shifts(sample(seed, 25).with_checkpoints(seed))
 }
 
+test "each shift follows the plain rule among many clashes" (seed: u64) {
+  expect_plain_shifts(sample(seed, 25).with_checkpoints(seed).with_clashes(seed))
+}
+
 test "each sweep keeps the fences exact" (seed: u64) {
   given = sample(seed, 40).with_checkpoints(seed)
   job = Job.new(given.steps, given.cycle_time)
@@ -213,4 +217,20 @@ test "jobs with no checkpoints get the lines that they always did" {
   }
 
   expect fingerprint == 480_670_791_345_198_691
+}
+
+// The number came from the package as it was before smoothing kept track of clashes.
+test "jobs of up to 100 steps get the lines that they always did" {
+  var fingerprint = u64(0)
+  for seed in u64(0)..1000 {
+    given = sample(seed, 100)
+    marked = given.with_checkpoints(seed)
+    for variant in [given, marked, given.with_clashes(seed), marked.with_clashes(seed)] {
+      for station in smoothed(variant.steps, variant.cycle_time).station_of {
+        fingerprint = fingerprint *% 1_000_003 +% u64(station)
+      }
+    }
+  }
+
+  expect fingerprint == 17_171_384_026_081_674_732
 }
