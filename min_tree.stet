@@ -2,6 +2,11 @@
 
 part proofs/min_tree
 
+import bitset { BitSet }
+
+// Reading this many values in a row is quicker than going down the tree to each.
+const short_span = 64
+
 // This is a segment tree. Each span of two or more values is split at its middle, and no two spans
 // have the same middle, so that's where `minimums` keeps the span's least value.
 pub type MinTree { pub readonly values: List<Int?>, minimums: List<Int?> }
@@ -61,6 +66,13 @@ pub fn MinTree.find_least(self, from: Size, to: Size) -> Size? {
   @search(Query { limit: least, from, to, wants_last: true }, 0, @values.size)
 }
 
+// The same, among the values at these positions.
+pub fn MinTree.find_least_among(self, among: BitSet) -> Size? {
+  claim @is_least_among(result, among, 0, @values.size)
+
+  @least_among(among, 0, @values.size)
+}
+
 // Each function below works on one span of the tree, low..high.
 
 fn minimum(values: [Int?], minimums: [Int?], low: Size, high: Size) -> Int? {
@@ -111,6 +123,55 @@ fn MinTree.least_in(self, from: Size, to: Size, low: Size, high: Size) -> Int? {
   lesser(@least_in(from, to, low, middle), @least_in(from, to, middle, high))
 }
 
+fn MinTree.least_among(self, among: BitSet, low: Size, high: Size) -> Size? {
+  decreases high - low
+  require low <= high <= @values.size
+  proved require has_minimums(@values, @minimums, low, high)
+  claim @is_least_among(result, among, low, high)
+
+  first = try among.first_from(low)
+  if first >= high { return none }
+  if high - low <= short_span { return @scan(among, low, high) }
+
+  // The half with the lesser minimum goes first, and usually leaves no need to search the other.
+  middle = (low + high) / 2
+  left_least = minimum(@values, @minimums, low, middle)
+  right_least = minimum(@values, @minimums, middle, high)
+  if is_less(left_least, right_least) {
+    left = @least_among(among, low, middle)
+    if is_less(@value_at(left), right_least) { return left }
+    @better(left, @least_among(among, middle, high))
+  } else {
+    right = @least_among(among, middle, high)
+    if not is_less(left_least, @value_at(right)) { return right }
+    @better(@least_among(among, low, middle), right)
+  }
+}
+
+fn MinTree.scan(self, among: BitSet, low: Size, high: Size) -> Size? {
+  require low <= high <= @values.size
+  claim @is_least_among(result, among, low, high)
+
+  var best: Size? = none, least = Int.max_value()
+  for at in low..high {
+    invariant @is_least_among(best, among, low, at)
+    invariant least == (@value_at(best) else Int.max_value())
+
+    if among.has(at) and @values[at] is some(value) and value <= least {
+      best = at
+      least = value
+    }
+  }
+
+  best
+}
+
+fn MinTree.better(self, left: Size?, right: Size?) -> Size? {
+  if is_less(@value_at(left), @value_at(right)) { left } else { right }
+}
+
+fn MinTree.value_at(self, at: Size?) -> Int? { @values[try at] }
+
 fn MinTree.search(self, query: Query, low: Size, high: Size) -> Size? {
   decreases high - low
   require high <= @values.size
@@ -141,6 +202,27 @@ fn lesser(a: Int?, b: Int?) -> Int? {
   first = a else return b
   second = b else return a
   min(first, second)
+}
+
+// Any number is less than none.
+fn is_less(a: Int?, b: Int?) -> Bool {
+  first = a else return false
+  second = b else return true
+  first < second
+}
+
+// Whether it's the last of those positions in low..high with the least value, if any has a value.
+pub spec fn MinTree.is_least_among(self, best: Size?, among: BitSet, low: Int, high: Int) -> Bool {
+  0 <= low
+    and high <= @values.size
+    and (if best is some(at) {
+      low <= at < high and among.has(at) and @values[at] is not none
+    })
+    and every at in low..high {
+      if among.has(at) and @values[at] is some(value) {
+        best is some(found) and @has_at_most(found, if at > found { value - 1 } else { value })
+      }
+    }
 }
 
 pub spec fn MinTree.has_at_most(self, at: Int, limit: Int) -> Bool {

@@ -1,3 +1,5 @@
+import random
+
 test "an empty tree finds nothing" {
   tree = MinTree.new(each(0, 1, 5))
   expect tree.find_at_most(Int.max_value()) is none
@@ -33,4 +35,21 @@ test "searches agree with a plain list" (size: Length, writes: List<(u8, Value?)
 fn last_least(values: [Int?], from: Size, to: Size) -> Size? {
   least = try values[from..to].filter_map(value => value).min()
   from + try values[from..to].find_last_where(value => value == least)
+}
+
+test "a search among some positions agrees with a plain list" (seed: u64) {
+  var rng = random.new(seed)
+  size = rng.below(600)
+  largest = 1 << rng.below(12)
+  rarity = 1 << rng.below(9)
+  var tree = MinTree.new(size), plain = List<Int?>.filled(size, none), among = BitSet.new()
+  for at in 0..size {
+    if rng.below(10) > 0 { tree.set(at, rng.below(largest)) }
+    if rng.below(rarity) == 0 {
+      among.add(at)
+      plain[at] = tree.values[at]
+    }
+  }
+
+  expect tree.find_least_among(among) == last_least(plain, 0, size)
 }
