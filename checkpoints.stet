@@ -5,23 +5,12 @@ part of smoothing
 
 // The stations that haven't been ruled out for a step: those from earliest to latest, other than
 // the avoided ones. Its own is always among them.
-type Choices { earliest: Size, latest: Size, avoided: List<Size> }
+type Choices { earliest: Size, latest: Size, avoided: BitSet = BitSet.new() }
 
-// The stations in a step's window where it would clash with nothing. Its checkpoints may yet rule
-// out more.
-fn Choices.new(job: Job, layout: Layout, step: Size, earliest: Size, latest: Size) -> Choices {
-  proved require layout.places_all(job) and step < job.times.size
-  proved require earliest <= layout.station_of[step] <= latest < layout.loads.size
-  claim result.fits(layout) and result.has(layout.station_of[step])
-  claim every station in earliest..latest + 1 {
-    if layout.can_shift(job, step, station) { result.has(station) }
-  }
-
-  prove every other in job.clashes[step] {
-    layout.order.has(other) and layout.station_of[other] < layout.loads.size
-  }
-
-  Choices { earliest, latest, avoided: job.clashes[step].map(other => layout.station_of[other]) }
+fn Choices.stations(self) -> BitSet {
+  var stations = stations_in(@earliest, @latest + 1)
+  stations.remove_all(@avoided)
+  stations
 }
 
 // Rules out the stations beyond this one.
@@ -39,12 +28,12 @@ fn gather_checkpoints(
   target: Size,
   edit choices: Choices,
 ) -> Set<Size>? {
-  proved require layout.places_all(job) and fences.is_sound(job) and step < job.times.size
+  proved require layout.places_all(job) and fences.is_sound(job, layout) and step < job.times.size
   proved require target < layout.loads.size
     and target != layout.station_of[step]
     and choices.fits(layout)
     and choices.has(target)
-  claim fences.is_sound(job)
+  claim fences.is_sound(job, layout)
   claim if result is some(checkpoints) {
     choices == old choices
       and layout.allows(job, step, checkpoints, target)
@@ -63,7 +52,7 @@ fn gather_checkpoints(
   var found = Set<Size>(), pending = List<Size>(), mover = step
   proof cannot_pass_itself(job, step, goes_down)
   loop {
-    invariant fences.is_sound(job) and choices == old choices
+    invariant fences.is_sound(job, layout) and choices == old choices
     invariant every checkpoint in found { is_in_the_way(job, layout, step, target, checkpoint) }
     invariant is_moving(mover, step, found) and every waiting in pending { found.has(waiting) }
     invariant every other in 0..job.times.size {
@@ -82,14 +71,9 @@ fn gather_checkpoints(
       clash_is_waiting(job, layout, step, mover, other, goes_down)
     }
 
-    // A milestone can have a great many links and clashes, so the quick refusals come first.
-    if fences.recalls_clash(job, layout, mover, target) {
-      choices.avoided.push(target)
-      return none
-    }
-
-    if fences.finds_clash(job, layout, mover, target) {
-      avoid_clashes(job, layout, mover, goes_down, edit choices)
+    // A milestone can have a great many links, so the quick refusal comes first.
+    if fences.bars.is_barred(job, layout, mover, target) {
+      fences.bars.add_those_ahead(job, layout, mover, goes_down, edit choices.avoided)
       return none
     }
 
@@ -162,35 +146,6 @@ fn add_links(
   }
 
   none
-}
-
-// Rules out the stations that a checkpoint would have to go along to, and would clash at.
-fn avoid_clashes(
-  job: Job,
-  layout: Layout,
-  checkpoint: Size,
-  goes_down: Bool,
-  edit choices: Choices,
-) {
-  proved require layout.places_all(job) and checkpoint < job.times.size and choices.fits(layout)
-  claim choices.fits(layout)
-  claim every station in 0..layout.loads.size {
-    choices.has(station)
-      == ((old choices).has(station)
-        and not (is_beyond(station, layout.station_of[checkpoint], goes_down)
-          and any other in job.clashes[checkpoint] { layout.station_of[other] == station }))
-  }
-
-  prove every other in job.clashes[checkpoint] {
-    layout.order.has(other) and layout.station_of[other] < layout.loads.size
-  }
-
-  for other in job.clashes[checkpoint] {
-    station = layout.station_of[other]
-    if is_beyond(station, layout.station_of[checkpoint], goes_down) {
-      choices.avoided.push(station)
-    }
-  }
 }
 
 // Returns a station that has no steps but these checkpoints, if there is one.
@@ -280,12 +235,10 @@ spec fn is_clear(
 }
 
 spec fn Choices.has(self, station: Int) -> Bool {
-  @earliest <= station <= @latest and every avoided in @avoided { avoided != station }
+  @earliest <= station <= @latest and not @avoided.has(station)
 }
 
-spec fn Choices.fits(self, layout: Layout) -> Bool {
-  @latest < layout.loads.size and every station in @avoided { station < layout.loads.size }
-}
+spec fn Choices.fits(self, layout: Layout) -> Bool { @latest < layout.loads.size }
 
 // Whether the target has been ruled out, but not the step's own station or any that could take it.
 spec fn Choices.narrows(

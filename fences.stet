@@ -1,6 +1,7 @@
 // Keeps track of how far each checkpoint could be taken along the line. Without this, each step
 // before a milestone would have to look at all the steps after it.
 
+import ./bars { Bars }
 import ./job { Job }
 import ./layout {
   Layout, cannot_pass, cannot_pass_further, cannot_pass_itself, cannot_pass_link, is_beyond,
@@ -12,19 +13,14 @@ import ./layout {
 //
 // When steps move, a fence may stop being the nearest, until it's refreshed. It's still a step that
 // can't be passed, so a window can be too wide but never too narrow.
-pub type Fences {
-  earlier: List<Size?>,
-  later: List<Size?>,
-  // The step that each checkpoint was last found to clash with.
-  last_clash: List<Size?>,
-}
+pub type Fences { earlier: List<Size?>, later: List<Size?>, pub bars: Bars }
 
 pub fn Fences.new(job: Job, layout: Layout) -> Fences {
   proved require layout.places_all(job)
-  claim result.is_sound(job)
+  claim result.is_sound(job, layout)
 
   blank = List<Size?>.filled(job.step_count(), none)
-  var fences = Fences { earlier: blank, later: blank, last_clash: blank }
+  var fences = Fences { earlier: blank, later: blank, bars: Bars.new(job) }
   for step in layout.order { fences.refresh(job, layout, step) }
   for step in reverse layout.order { fences.refresh(job, layout, step) }
   fences
@@ -34,8 +30,8 @@ pub fn Fences.new(job: Job, layout: Layout) -> Fences {
 // through the steps in order, either way, keeps them exact by calling this at each one's turn: the
 // steps behind the checkpoint have finished moving, and those ahead of it haven't started.
 pub fn Fences.refresh(edit self, job: Job, layout: Layout, step: Size) {
-  proved require @is_sound(job) and layout.places_all(job) and step < job.times.size
-  claim @is_sound(job)
+  proved require @is_sound(job, layout) and layout.places_all(job) and step < job.times.size
+  claim @is_sound(job, layout)
 
   if job.times[step] > 0 { return }
   @earlier[step] = nearest(job, layout, @earlier, step, goes_down: false)
@@ -44,7 +40,7 @@ pub fn Fences.refresh(edit self, job: Job, layout: Layout, step: Size) {
 
 // Returns the first and the last station that a step could reach without passing a fence.
 pub fn Fences.window(self, job: Job, layout: Layout, step: Size) -> (Size, Size) {
-  proved require @is_sound(job) and layout.places_all(job) and step < job.times.size
+  proved require @is_sound(job, layout) and layout.places_all(job) and step < job.times.size
   claim result.0 <= layout.station_of[step] <= result.1 < layout.loads.size
   claim every station in 0..layout.loads.size {
     if layout.can_shift(job, step, station) { result.0 <= station <= result.1 }
@@ -56,33 +52,6 @@ pub fn Fences.window(self, job: Job, layout: Layout, step: Size) -> (Size, Size)
     if earlier is some(fence) { layout.station_of[fence] } else { 0 },
     if later is some(fence) { layout.station_of[fence] } else { layout.loads.size - 1 },
   )
-}
-
-// Whether the step that this one last clashed with is at the station. It often is, since all the
-// steps before a milestone try to take it to the same place.
-pub fn Fences.recalls_clash(self, job: Job, layout: Layout, step: Size, station: Size) -> Bool {
-  proved require @is_sound(job)
-    and layout.station_of.size == job.times.size
-    and step < job.times.size
-  claim if result {
-    any other in job.clashes[step] { layout.station_of[other] == station }
-  }
-
-  @last_clash[step] is some(other) and layout.station_of[other] == station
-}
-
-// Whether a step clashes with any at the station. If so, it remembers which.
-pub fn Fences.finds_clash(edit self, job: Job, layout: Layout, step: Size, station: Size) -> Bool {
-  proved require @is_sound(job)
-    and layout.station_of.size == job.times.size
-    and step < job.times.size
-  claim @is_sound(job)
-  claim result == any other in job.clashes[step] { layout.station_of[other] == station }
-
-  other =
-    job.clashes[step].first_where(each => layout.station_of[each] == station) else return false
-  @last_clash[step] = other
-  true
 }
 
 // Returns the first step that takes time that this one would meet on its way down or up the line,
@@ -121,13 +90,10 @@ fn nearest(job: Job, layout: Layout, fences: [Size?], step: Size, goes_down: Boo
   best
 }
 
-pub spec fn Fences.is_sound(self, job: Job) -> Bool {
+pub spec fn Fences.is_sound(self, job: Job, layout: Layout) -> Bool {
   are_fences(@earlier, job, goes_down: false)
     and are_fences(@later, job, goes_down: true)
-    and @last_clash.size == job.times.size
-    and every step, last in @last_clash {
-      if last is some(other) { job.clashes[step].has(other) }
-    }
+    and @bars.is_current(job, layout.station_of)
 }
 
 spec fn are_fences(fences: [Size?], job: Job, goes_down: Bool) -> Bool {

@@ -24,7 +24,7 @@ fn level(job: Job, edit layout: Layout, edit loads: MinTree, longest: Int, round
       var first = 0
       while first < count {
         invariant is_smoothed_from(job, old layout, layout) and mirrors(loads, layout)
-        invariant fences.is_sound(job)
+        invariant fences.is_sound(job, layout)
         invariant every station in first..count {
           are_movable_in(steps_at[station], job, layout, station, station + 1)
         }
@@ -88,9 +88,9 @@ fn level_stretch(
   proved require layout.is_complete(job) and mirrors(loads, layout)
   proved require stretch.first < stretch.end <= layout.loads.size
   proved require are_movable_in(steps, job, layout, stretch.first, stretch.end)
-  proved require has_checkpoints_of(steps, job, layout, stretch) and fences.is_sound(job)
+  proved require has_checkpoints_of(steps, job, layout, stretch) and fences.is_sound(job, layout)
   claim is_smoothed_from(job, old layout, layout) and mirrors(loads, layout)
-  claim only_differ_in(old layout, layout, stretch, steps) and fences.is_sound(job)
+  claim only_differ_in(old layout, layout, stretch, steps) and fences.is_sound(job, layout)
   claim are_movable_in(steps, job, layout, stretch.first, stretch.end)
 
   before = copy layout.loads[stretch.first..stretch.end]
@@ -108,6 +108,7 @@ fn level_stretch(
   }
 
   for at, step in steps { layout.station_of[step] = homes[at] }
+  fences.bars.forget(job, steps)
   for at, load in before {
     layout.loads[stretch.first + at] = load
     loads.set(stretch.first + at, load)
@@ -130,9 +131,9 @@ fn pour(
   proved require layout.places_all(job) and mirrors(loads, layout)
   proved require stretch.first < stretch.end <= layout.loads.size
   proved require are_movable_in(steps, job, layout, stretch.first, stretch.end)
-  proved require has_checkpoints_of(steps, job, layout, stretch) and fences.is_sound(job)
+  proved require has_checkpoints_of(steps, job, layout, stretch) and fences.is_sound(job, layout)
   claim layout.places_all(job) and mirrors(loads, layout)
-  claim only_differ_in(old layout, layout, stretch, steps) and fences.is_sound(job)
+  claim only_differ_in(old layout, layout, stretch, steps) and fences.is_sound(job, layout)
   claim are_movable_in(steps, job, layout, stretch.first, stretch.end)
   claim is_no_slower(layout.loads, old layout.loads)
     and keeps_loose_checkpoints(job, old layout, layout)
@@ -202,9 +203,9 @@ fn carry(
   proved require stretch.first <= aim < stretch.end <= layout.loads.size
   proved require are_movable_in([step], job, layout, stretch.first, stretch.end)
   proved require max_load + job.times[step] <= job.cycle_time
-    and fences.is_sound(job)
+    and fences.is_sound(job, layout)
     and job.times[step] > 0
-  claim layout.places_all(job) and mirrors(loads, layout) and fences.is_sound(job)
+  claim layout.places_all(job) and mirrors(loads, layout) and fences.is_sound(job, layout)
   claim is_alike_outside(old layout, layout, stretch)
   claim every other, station in layout.station_of {
     station == (old layout.station_of)[other]
@@ -219,9 +220,9 @@ fn carry(
 
   source = layout.station_of[step]
   (earliest, latest) = fences.window(job, layout, step)
-  var choices = Choices.new(job, layout, step, earliest, latest)
+  var choices = Choices { earliest, latest }
   loop {
-    invariant layout == old layout and mirrors(loads, layout) and fences.is_sound(job)
+    invariant layout == old layout and mirrors(loads, layout) and fences.is_sound(job, layout)
     invariant choices.fits(layout)
     decreases choices.count(layout)
 
@@ -229,16 +230,41 @@ fn carry(
     to = if stretch.goes_down { min(choices.latest, aim) + 1 } else { source }
     if from >= to { return }
 
-    hide(layout, edit loads, choices.avoided)
-    farthest = loads.find(Query { limit: max_load, from, to, wants_last: stretch.goes_down })
-    restore(layout, edit loads, choices.avoided)
-    target = farthest else return
+    query = Query { limit: max_load, from, to, wants_last: stretch.goes_down }
+    target = find_unless_avoided(loads, query, choices.avoided) else return
     checkpoints =
       gather_checkpoints(job, layout, edit fences, step, target, edit choices) else continue
     layout.reassign(job, step, checkpoints, target)
+    fences.bars.forget(job, checkpoints.keys() + [step])
     loads.set(source, layout.loads[source])
     loads.set(target, layout.loads[target])
     return
+  }
+}
+
+fn find_unless_avoided(loads: MinTree, query: Query, avoided: BitSet) -> Size? {
+  claim if result is some(station) {
+    query.from <= station < query.to
+      and loads.has_at_most(station, query.limit)
+      and not avoided.has(station)
+  }
+
+  var from = query.from, to = query.to
+  loop {
+    invariant query.from <= from and to <= query.to
+    decreases max(to - from, 0)
+
+    station = try loads.find(Query { ..query, from, to })
+    if not avoided.has(station) { return station }
+
+    // Avoided stations tend to come in long runs, which are quicker to walk past than to search.
+    if query.wants_last {
+      to = station
+      while to > from and avoided.has(to - 1) { to -= 1 }
+    } else {
+      from = station + 1
+      while from < to and avoided.has(from) { from += 1 }
+    }
   }
 }
 

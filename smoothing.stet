@@ -3,6 +3,8 @@
 
 part checkpoints, leveling, proofs/smoothing
 
+import bitset { BitSet }
+import ./bars { stations_in }
 import ./fences { Fences }
 import ./job { Job }
 import ./layout {
@@ -73,9 +75,9 @@ fn sweep(
   may_swap: Bool,
 ) -> Int {
   proved require layout.is_complete(job) and mirrors(loads, layout)
-  proved require is_permutation(turns, layout.order) and fences.is_sound(job)
+  proved require is_permutation(turns, layout.order) and fences.is_sound(job, layout)
   claim is_smoothed_from(job, old layout, layout) and mirrors(loads, layout)
-  claim is_permutation(turns, layout.order) and fences.is_sound(job)
+  claim is_permutation(turns, layout.order) and fences.is_sound(job, layout)
   claim result >= 0
   claim if result == 0 {
     every step in 0..job.times.size { layout.is_settled(job, step) }
@@ -111,10 +113,10 @@ fn try_shift(
   may_swap: Bool,
 ) -> Bool {
   proved require layout.is_complete(job) and mirrors(loads, layout) and step < job.times.size
-  proved require fences.is_sound(job)
+  proved require fences.is_sound(job, layout)
   claim is_smoothed_from(job, old layout, layout)
     and mirrors(loads, layout)
-    and fences.is_sound(job)
+    and fences.is_sound(job, layout)
   claim if result {
     is_progress(old layout, layout) and job.times[step] > 0
   } else {
@@ -129,9 +131,9 @@ fn try_shift(
   (earliest, latest) = fences.window(job, layout, step)
   if earliest == latest { return false }
 
-  // If the quietest of the choices doesn't help then none does, so checkpoints are only gathered
-  // for a shift that's worth making.
-  var choices = Choices.new(job, layout, step, earliest, latest)
+  // If the quietest of the choices doesn't help then none does, so clashes and checkpoints are only
+  // looked at for a shift that's worth making.
+  var choices = Choices { earliest, latest }
   loop {
     invariant choices.fits(layout) and choices.has(source)
     invariant every station in 0..layout.loads.size {
@@ -140,7 +142,7 @@ fn try_shift(
 
     decreases choices.count(layout)
 
-    target = find_quietest(layout, edit loads, choices)
+    target = find_quietest(layout, loads, choices)
     goes_down = target > source
     if not helps(
       time,
@@ -163,6 +165,7 @@ fn try_shift(
 
     proof can_be_spared(job, layout, checkpoints)
     make_shift(job, edit layout, edit loads, step, checkpoints, target)
+    fences.bars.forget(job, checkpoints.keys() + [step])
     return true
   }
 }
@@ -209,11 +212,10 @@ fn helps(time: Int, source_load: Int, target_load: Int, takes_swap: Bool) -> Boo
 
 // Returns the choice with the least load, which may be the step's own station. A tie goes to the
 // last, since a step that went to the first would creep down a long line, a sweep at a time.
-fn find_quietest(layout: Layout, edit loads: MinTree, choices: Choices) -> Size {
+fn find_quietest(layout: Layout, loads: MinTree, choices: Choices) -> Size {
   proved require mirrors(loads, layout) and choices.fits(layout)
   proved require any station in 0..layout.loads.size { choices.has(station) }
   claim never panics except ["deep recursion"]
-  claim mirrors(loads, layout)
   claim choices.has(result)
   claim every station, load in layout.loads {
     if choices.has(station) {
@@ -221,50 +223,14 @@ fn find_quietest(layout: Layout, edit loads: MinTree, choices: Choices) -> Size 
     }
   }
 
-  hide(layout, edit loads, choices.avoided)
   quietest = loads.find_least(choices.earliest, choices.latest + 1)
-    else panic("a step's own station is allowed")
-  restore(layout, edit loads, choices.avoided)
-  quietest
-}
-
-// Hides these stations from searches.
-fn hide(layout: Layout, edit loads: MinTree, stations: [Size]) {
-  proved require mirrors(loads, layout)
-    and every station in stations { station < layout.loads.size }
-  claim mirrors_without(loads, layout, stations)
-
-  for station in stations { loads.set(station, none) }
-}
-
-fn restore(layout: Layout, edit loads: MinTree, stations: [Size]) {
-  proved require every station in stations { station < layout.loads.size }
-  proved require mirrors_without(loads, layout, stations)
-  claim mirrors(loads, layout)
-
-  for at, station in stations {
-    invariant loads.values.size == layout.loads.size and every other, load in layout.loads {
-      loads.values[other] == load or stations[at..].has(other)
-    }
-
-    loads.set(station, layout.loads[station])
-  }
+  if quietest is some(station) and not choices.avoided.has(station) { return station }
+  loads.find_least_among(choices.stations()) else panic("a step's own station is allowed")
 }
 
 spec fn mirrors(loads: MinTree, layout: Layout) -> Bool {
   loads.values.size == layout.loads.size
     and every station, load in layout.loads { loads.values[station] == load }
-}
-
-// Whether it has the layout's loads, but none for these stations.
-spec fn mirrors_without(loads: MinTree, layout: Layout, stations: [Size]) -> Bool {
-  loads.values.size == layout.loads.size and every station, load in layout.loads {
-    if stations.has(station) {
-      loads.values[station] is none
-    } else {
-      loads.values[station] == load
-    }
-  }
 }
 
 // Whether it's a line of the same stations and order, and no slower.
