@@ -18,6 +18,13 @@ fn Choices.stop_at(edit self, station: Size, goes_down: Bool) {
   if goes_down { @latest = min(@latest, station) } else { @earliest = max(@earliest, station) }
 }
 
+// Rules out this station too.
+fn Choices.stop_before(edit self, station: Size, goes_down: Bool) {
+  @stop_at(if goes_down { station - 1 } else { station + 1 }, goes_down)
+}
+
+fn Choices.spans(self, station: Size) -> Bool { @earliest <= station <= @latest }
+
 // Returns the checkpoints in a step's way to the target. If they can't all go there in order and
 // without a clash, it returns none, and rules out the target and others that fail for that reason.
 fn gather_checkpoints(
@@ -71,12 +78,8 @@ fn gather_checkpoints(
       clash_is_waiting(job, layout, step, mover, other, goes_down)
     }
 
-    // A milestone can have a great many links, so the quick refusal comes first.
-    if fences.bars.is_barred(job, layout, mover, target) {
-      fences.bars.add_those_ahead(job, layout, mover, goes_down, edit choices.avoided)
-      return none
-    }
-
+    // A milestone can have a great many links, so the quick refusals come first.
+    if is_stopped(job, layout, edit fences, step, mover, target, edit choices) { return none }
     if add_links(job, layout, step, target, mover, edit found, edit pending) is some(station) {
       choices.stop_at(station, goes_down)
       return none
@@ -85,9 +88,9 @@ fn gather_checkpoints(
     // If two that would move are to be kept apart, the step can't pass them both.
     if job.clashes[mover].first_where(other => other == step or found.has(other)) is some(other) {
       proof movers_clash(job, layout, step, mover, other, goes_down)
-      one = layout.station_of[mover]
-      another = layout.station_of[other]
-      choices.stop_at(if is_beyond(one, another, goes_down) { one } else { another }, goes_down)
+      barrier = Barrier { one: mover, other }
+      choices.stop_at(barrier.station(layout, goes_down), goes_down)
+      survey(job, layout, edit fences, step, goes_down, barrier, edit choices)
       return none
     }
 
@@ -98,6 +101,36 @@ fn gather_checkpoints(
 
     mover = pending.pop() else return found
   }
+}
+
+// Whether a mover would meet a barrier that it remembers, or clash at the target. If so, it rules
+// out the target and others.
+fn is_stopped(
+  job: Job,
+  layout: Layout,
+  edit fences: Fences,
+  step: Size,
+  mover: Size,
+  target: Size,
+  edit choices: Choices,
+) -> Bool {
+  goes_down = target > layout.station_of[step]
+  if fences.barriers.ahead_of(mover, goes_down) is some(barrier)
+      and not is_beyond(barrier.station(layout, goes_down), target, goes_down) {
+    choices.stop_before(barrier.station(layout, goes_down), goes_down)
+    return true
+  }
+
+  if not fences.bars.is_barred(job, layout, mover, target) { return false }
+
+  // One clash is common, but a second may be one of thousands.
+  is_first_clash = choices.avoided.is_empty()
+  fences.bars.add_those_ahead(job, layout, mover, goes_down, edit choices.avoided)
+  if not is_first_clash {
+    survey(job, layout, edit fences, step, goes_down, none, edit choices)
+  }
+
+  true
 }
 
 // Adds the checkpoints that a mover would pass on its way to the target. If it would pass a step

@@ -1,6 +1,7 @@
 // Keeps track of how far each checkpoint could be taken along the line. Without this, each step
 // before a milestone would have to look at all the steps after it.
 
+import ./barriers { Barriers }
 import ./bars { Bars }
 import ./job { Job }
 import ./layout {
@@ -13,14 +14,26 @@ import ./layout {
 //
 // When steps move, a fence may stop being the nearest, until it's refreshed. It's still a step that
 // can't be passed, so a window can be too wide but never too narrow.
-pub type Fences { earlier: List<Size?>, later: List<Size?>, pub bars: Bars }
+pub type Fences {
+  earlier: List<Size?>,
+  later: List<Size?>,
+  // Within its window, these are what can still stop a step.
+  pub bars: Bars,
+  pub barriers: Barriers,
+}
 
 pub fn Fences.new(job: Job, layout: Layout) -> Fences {
   proved require layout.places_all(job)
   claim result.is_sound(job, layout)
 
   blank = List<Size?>.filled(job.step_count(), none)
-  var fences = Fences { earlier: blank, later: blank, bars: Bars.new(job) }
+  var fences = Fences {
+    earlier: blank,
+    later: blank,
+    bars: Bars.new(job),
+    barriers: Barriers.new(job),
+  }
+
   for step in layout.order { fences.refresh(job, layout, step) }
   for step in reverse layout.order { fences.refresh(job, layout, step) }
   fences
@@ -94,6 +107,7 @@ pub spec fn Fences.is_sound(self, job: Job, layout: Layout) -> Bool {
   are_fences(@earlier, job, goes_down: false)
     and are_fences(@later, job, goes_down: true)
     and @bars.is_current(job, layout.station_of)
+    and @barriers.is_sound(job)
 }
 
 spec fn are_fences(fences: [Size?], job: Job, goes_down: Bool) -> Bool {

@@ -1,9 +1,10 @@
 // Evens out the loads by shifting steps, one at a time, from busier stations to quieter ones. Each
 // takes along the checkpoints that are in its way.
 
-part checkpoints, leveling, proofs/smoothing
+part checkpoints, surveying, leveling, proofs/smoothing
 
 import bitset { BitSet }
+import ./barriers { Barrier }
 import ./bars { stations_in }
 import ./fences { Fences }
 import ./job { Job }

@@ -95,6 +95,25 @@ test "each shift follows the plain rule among many clashes" (seed: u64) {
   expect_plain_shifts(sample(seed, 25).with_checkpoints(seed).with_clashes(seed))
 }
 
+test "one step's try shows a milestone the nearest barrier in a row of sign-offs" {
+  var steps = chain(List.filled(10, 0))
+  for at in 2..steps.size {
+    steps[at].after.push("0")
+    steps[at].apart_from = ["{at - 1}"]
+  }
+
+  steps[0].after = ["mix", "bake"]
+  if each(true, false) { steps.reverse() }
+  job = Job.new(steps + [Step { name: "mix", time: 5 }, Step { name: "bake", time: 5 }], 10)
+  var layout = filling.fill(job), loads = MinTree.new(layout.loads.size)
+  for station, load in layout.loads { loads.set(station, load) }
+
+  var fences = Fences.new(job, layout)
+  expect not try_shift(job, edit layout, edit loads, edit fences, 10, may_swap: true)
+  expect fences.barriers.ahead_of(job.followers[10][0], goes_down: true) is some(barrier)
+    and barrier.station(layout, goes_down: true) == 1
+}
+
 test "each sweep keeps the fences exact" (seed: u64) {
   given = sample(seed, 40).with_checkpoints(seed)
   job = Job.new(given.steps, given.cycle_time)
