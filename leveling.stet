@@ -7,21 +7,30 @@ part of smoothing
 // The stations first..end, and the end of them that steps are carried toward.
 type Stretch { first: Size, end: Size, goes_down: Bool }
 
-// Levels the whole line, and then ever shorter stretches of it. Only steps that take no more than
-// `longest` move. Each round cuts the line in other places than the last.
+// Levels the whole line, and then ever shorter stretches of it. Only steps that take about
+// `longest` or less move. Each round cuts the line in other places than the last.
+//
+// The rounds take turns at pouring and packing, since each settles lines that the other is slow to.
 fn level(job: Job, edit layout: Layout, edit loads: MinTree, longest: Int, round: Size) {
   proved require layout.is_complete(job) and mirrors(loads, layout) and longest >= 0
   claim is_smoothed_from(job, old layout, layout) and mirrors(loads, layout)
 
   count = layout.loads.size
+  should_pack = round % 2 == 1
+
+  // One step that's a little longer than the rest would hold its whole chain in place. Packing
+  // finds out for itself which steps can move, so it's offered more.
+  limit = if should_pack { longest.saturating_add(longest) } else { longest }
   var fences = Fences.new(job, layout), width = 2 * count
   while width >= 4 {
     decreases width
 
     offset = width / 8 * (round * 3 % 5)
     for goes_down in [true, false] {
-      steps_at = movable_by_station(job, layout, longest)
-      var first = 0
+      // Packing moves steps both ways in one pass.
+      if should_pack and goes_down { continue }
+      steps_at = movable_by_station(job, layout, limit)
+      var packer = Packer.new(layout), first = 0
       while first < count {
         invariant is_smoothed_from(job, old layout, layout) and mirrors(loads, layout)
         invariant fences.is_sound(job, layout)
@@ -40,6 +49,7 @@ fn level(job: Job, edit layout: Layout, edit loads: MinTree, longest: Int, round
         // The steps that lead the way come first.
         var steps = steps_at[first..end].flat_map(at_one => at_one)
         if goes_down { steps.reverse() }
+        if should_pack { packer.plan(job, layout, first, end, steps) }
         level_stretch(
           job,
           edit layout,
@@ -47,12 +57,14 @@ fn level(job: Job, edit layout: Layout, edit loads: MinTree, longest: Int, round
           edit fences,
           Stretch { first, end, goes_down },
           steps,
+          aims: if should_pack { packer.aims[..] } else { none },
         )
         first = end
       }
     }
 
-    width /= 2
+    // Packing costs more, so it skips every other width.
+    width /= if should_pack { 4 } else { 2 }
   }
 }
 
@@ -75,8 +87,8 @@ fn movable_by_station(job: Job, layout: Layout, longest: Int) -> List<List<Size>
   steps_at
 }
 
-// Pours these steps over the rest of the stretch's work, and puts them all back unless that leaves
-// it more even, with no station empty.
+// Carries these steps toward their aims, or with none, pours them over the rest of the stretch's
+// work. It puts them all back unless that leaves it more even, with no station empty.
 fn level_stretch(
   job: Job,
   edit layout: Layout,
@@ -84,6 +96,7 @@ fn level_stretch(
   edit fences: Fences,
   stretch: Stretch,
   steps: [Size],
+  aims: [Size]? = none,
 ) {
   proved require layout.is_complete(job) and mirrors(loads, layout)
   proved require stretch.first < stretch.end <= layout.loads.size
@@ -97,7 +110,15 @@ fn level_stretch(
   var homes = List<Size>()
   for step in steps { homes.push(layout.station_of[step]) }
 
-  pour(job, edit layout, edit loads, edit fences, stretch, steps)
+  if aims is some(planned) {
+    down = Stretch { ..stretch, goes_down: true }
+    up = Stretch { ..stretch, goes_down: false }
+    follow(job, edit layout, edit loads, edit fences, down, steps.reversed(), planned)
+    follow(job, edit layout, edit loads, edit fences, up, steps, planned)
+  } else {
+    pour(job, edit layout, edit loads, edit fences, stretch, steps)
+  }
+
   if is_more_even(layout.loads[stretch.first..stretch.end], before)
       and is_all_in_use(layout, stretch, steps) {
     prove every station in 0..layout.loads.size { layout.is_in_use(station) } by {
@@ -183,6 +204,37 @@ fn pour(
       step,
       aim,
       max_load: min(below_water, slowest - time),
+    )
+  }
+}
+
+// Carries each step toward its aim, if that lies the stretch's way. That may leave a station empty.
+fn follow(
+  job: Job,
+  edit layout: Layout,
+  edit loads: MinTree,
+  edit fences: Fences,
+  stretch: Stretch,
+  steps: [Size],
+  aims: [Size],
+) {
+  slowest = layout.loads[stretch.first..stretch.end].max() else panic("a stretch has a station")
+  for step in steps {
+    fences.refresh(job, layout, step)
+    time = job.times[step]
+    if time == 0 or not is_beyond(aims[step], layout.station_of[step], stretch.goes_down) {
+      continue
+    }
+
+    carry(
+      job,
+      edit layout,
+      edit loads,
+      edit fences,
+      stretch,
+      step,
+      aims[step],
+      max_load: slowest - time,
     )
   }
 }

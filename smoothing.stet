@@ -13,6 +13,7 @@ import ./layout {
   is_beyond, is_moving, is_not_past, movers_clash, station_would_be_empty,
 }
 import ./min_tree { MinTree, Query }
+import ./packing { Packer }
 
 // How many shifts are tried before leveling starts, which is about a second's work.
 const default_patience = 4_000_000

@@ -156,6 +156,48 @@ test "leveling spreads a long chain that has checkpoints" {
   expect layout.loads.size == 570 and layout.loads.all(load => 7 <= load <= 8)
 }
 
+test "a round of packing spreads a chain along neighbors that are kept apart" {
+  times = List.filled_by(1000, at => at + 1)
+  held = List.filled_by(1000, at => Step { name: "held {at}", time: 1000 - at })
+  var steps = chain(times) + held
+  for at in 1001..2000 {
+    steps[at].after = [steps[at - 1].name]
+    steps[at].apart_from = steps[at].after
+  }
+
+  job = Job.new(steps, 1_000_000)
+  var layout = filling.fill(job), loads = MinTree.new(layout.loads.size)
+  for station, load in layout.loads { loads.set(station, load) }
+
+  level(job, edit layout, edit loads, longest: 1000, round: 1)
+  expect layout.loads == List.filled(1000, 1001)
+}
+
+test "a round of packing keeps the rules, and only moves a checkpoint to make way" (seed: u64) {
+  marked = sample(seed, 40).with_checkpoints(seed)
+  given = each(sample(seed, 40).scaled_up(), marked, marked.with_clashes(seed))
+  job = Job.new(given.steps, given.cycle_time)
+  filled = filling.fill(job)
+  if filled.loads.is_empty() { return }
+  var layout = copy filled, loads = MinTree.new(layout.loads.size)
+  for station, load in layout.loads { loads.set(station, load) }
+
+  stretch = Stretch { first: 0, end: layout.loads.size, goes_down: false }
+  var fences = Fences.new(job, layout), packer = Packer.new(layout)
+  packer.plan(job, layout, 0, stretch.end, filled.order)
+  level_stretch(job, edit layout, edit loads, edit fences, stretch, filled.order, packer.aims[..])
+
+  var stations = List.filled(filled.loads.size, List<Step>())
+  for step in layout.order { stations[layout.station_of[step]].push(given.steps[step]) }
+  expect model.is_valid(stations, given.steps, filled.pace())
+  expect stations.all(station => not station.is_empty())
+  for step, station in layout.station_of {
+    if job.times[step] > 0 or station == filled.station_of[step] { continue }
+    behind = job.links_ahead(step, goes_down: station < filled.station_of[step])
+    expect behind.any(other => layout.station_of[other] != filled.station_of[other])
+  }
+}
+
 fn expect_sound_leveling(given: Sample, patience: Size) {
   filled = filling.fill(Job.new(given.steps, given.cycle_time))
   layout = smoothed(given.steps, given.cycle_time, patience)

@@ -1,0 +1,110 @@
+// Plans where leveling should take a stretch's steps, by packing them in order under the lowest
+// ceiling that holds them all. Pouring treats work as a liquid, which goes wrong when a station
+// only has room for a few steps, or when steps that are kept apart hold each other in place.
+//
+// A plan only guides the steps, so it can't break a rule.
+
+import ./job { Job }
+import ./layout { Layout, is_beyond }
+
+// A step that's to be packed, and the first and the last station that it could reach.
+type Item { step: Size, earliest: Size, latest: Size }
+
+// Works on the stations first..end. A step of any other stretch has an aim outside them.
+pub type Packer { pub readonly aims: List<Size>, first: Size = 0, end: Size = 0 }
+
+pub fn Packer.new(layout: Layout) -> Packer { Packer { aims: layout.station_of } }
+
+// Sets the aims of these steps, which are at the stations first..end, in order.
+pub fn Packer.plan(edit self, job: Job, layout: Layout, first: Size, end: Size, steps: [Size]) {
+  @first = first
+  @end = end
+  earliest = @push_all(job, layout, steps, goes_down: false)
+  latest = @push_all(job, layout, steps.reversed(), goes_down: true).reversed()
+
+  // A step that can't cross half the stretch stays as it is, and is left for a shorter one.
+  var items = List<Item>(), fixed = layout.loads[first..end].map(load => i128(load))
+  for at, step in steps {
+    if job.times[step] == 0 or 2 * (latest[at] - earliest[at]) < end - first { continue }
+    items.push(Item { step, earliest: earliest[at], latest: latest[at] })
+    fixed[layout.station_of[step] - first] -= job.times[step]
+  }
+
+  if items.is_empty() { return }
+
+  slowest = layout.loads[first..end].max() else panic("a stretch has a station")
+  var too_little = i128(0), enough = i128(slowest) * fixed.size
+  while enough - too_little > 1 {
+    decreases enough - too_little
+
+    room = (too_little + enough) / 2
+    if @pack(job, items, fixed, room) { enough = room } else { too_little = room }
+  }
+
+  if not @pack(job, items, fixed, enough) { @put_back(layout, steps) }
+}
+
+// Returns how far each step would get if all went one way in turn, whatever that did to the loads.
+fn Packer.push_all(
+  edit self,
+  job: Job,
+  layout: Layout,
+  steps: [Size],
+  goes_down: Bool,
+) -> List<Size> {
+  var barred = List<Size?>.filled(@end - @first, none)
+  for step in steps {
+    var station = if goes_down { @end - 1 } else { @first }
+    for next in job.links_ahead(step, goes_down) {
+      if is_beyond(station, @aims[next], goes_down) { station = @aims[next] }
+    }
+
+    @mark_clashes(job, step, edit barred)
+    while is_beyond(station, layout.station_of[step], goes_down)
+        and barred[station - @first] == step {
+      station += if goes_down { -1 } else { 1 }
+    }
+
+    @aims[step] = station
+  }
+
+  reached = steps.map(step => @aims[step])
+  @put_back(layout, steps)
+  reached
+}
+
+// Packs the items from the last station back, and returns whether they all fit. The room is shared
+// out evenly, and the last stations get what's left over, since that's where swaps would take it.
+fn Packer.pack(edit self, job: Job, items: [Item], fixed: [i128], room: i128) -> Bool {
+  for item in items { @aims[item.step] = @end }
+
+  ceiling = room / fixed.size
+  first_higher = fixed.size - room % fixed.size
+  var barred = List<Size?>.filled(fixed.size, none), at = fixed.size, spare = i128(0)
+  for item in reverse items {
+    time = job.times[item.step]
+    @mark_clashes(job, item.step, edit barred)
+    while @first + at > item.latest or time > spare or barred[at] == item.step {
+      if at == 0 { return false }
+      at -= 1
+      spare = ceiling + Int(at >= first_higher) - fixed[at]
+    }
+
+    if @first + at < item.earliest { return false }
+    @aims[item.step] = @first + at
+    spare -= time
+  }
+
+  true
+}
+
+// Writes the step at each of the stretch's stations where it would clash.
+fn Packer.mark_clashes(self, job: Job, step: Size, edit barred: [Size?]) {
+  for other in job.clashes[step] {
+    if @first <= @aims[other] < @end { barred[@aims[other] - @first] = step }
+  }
+}
+
+fn Packer.put_back(edit self, layout: Layout, steps: [Size]) {
+  for step in steps { @aims[step] = layout.station_of[step] }
+}
