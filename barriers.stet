@@ -17,7 +17,7 @@ pub fn Barrier.station(self, layout: Layout, goes_down: Bool) -> Size {
 
 // A step's barriers follow from the links alone. So they hold wherever the steps move, though they
 // may stop being the nearest.
-pub type Barriers { earlier: List<Barrier?>, later: List<Barrier?> }
+pub type Barriers { earlier: List<Barrier?>, later: List<Barrier?>, last_found: Barrier? = none }
 
 pub fn Barriers.new(job: Job) -> Barriers {
   claim result.is_sound(job)
@@ -32,6 +32,17 @@ pub fn Barriers.ahead_of(self, step: Size, goes_down: Bool) -> Barrier? {
 
 pub fn Barriers.remember(edit self, step: Size, goes_down: Bool, barrier: Barrier) {
   if goes_down { @later[step] = barrier } else { @earlier[step] = barrier }
+  @last_found = barrier
+}
+
+// Gives a step the last barrier that was found, if it has none and is linked to both of its steps.
+// That's how steps share one when there's no milestone between them and it.
+pub fn Barriers.adopt_last(edit self, job: Job, step: Size, goes_down: Bool) {
+  barrier = @last_found else return
+  links = job.links_ahead(step, goes_down)
+  if @ahead_of(step, goes_down) is none and links.has(barrier.one) and links.has(barrier.other) {
+    @remember(step, goes_down, barrier)
+  }
 }
 
 pub spec fn Barriers.is_sound(self, job: Job) -> Bool {

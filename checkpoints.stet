@@ -56,6 +56,7 @@ fn gather_checkpoints(
   claim terminates
 
   goes_down = target > layout.station_of[step]
+  fences.barriers.adopt_last(job, step, goes_down)
   var found = Set<Size>(), pending = List<Size>(), mover = step
   proof cannot_pass_itself(job, step, goes_down)
   loop {
@@ -79,7 +80,11 @@ fn gather_checkpoints(
     }
 
     // A milestone can have a great many links, so the quick refusals come first.
-    if is_stopped(job, layout, edit fences, step, mover, target, edit choices) { return none }
+    if meets_barrier(job, layout, fences, step, mover, target, edit choices)
+        or meets_clash(job, layout, edit fences, step, mover, target, edit choices) {
+      return none
+    }
+
     if add_links(job, layout, step, target, mover, edit found, edit pending) is some(station) {
       choices.stop_at(station, goes_down)
       return none
@@ -103,9 +108,29 @@ fn gather_checkpoints(
   }
 }
 
-// Whether a mover would meet a barrier that it remembers, or clash at the target. If so, it rules
-// out the target and others.
-fn is_stopped(
+// Whether the target is at or past a barrier that a mover remembers. If so, it rules out all such
+// stations.
+fn meets_barrier(
+  job: Job,
+  layout: Layout,
+  fences: Fences,
+  step: Size,
+  mover: Size,
+  target: Size,
+  edit choices: Choices,
+) -> Bool {
+  proved require fences.is_sound(job, layout)
+
+  goes_down = target > layout.station_of[step]
+  barrier = fences.barriers.ahead_of(mover, goes_down) else return false
+  station = barrier.station(layout, goes_down)
+  if is_beyond(station, target, goes_down) { return false }
+  choices.stop_before(station, goes_down)
+  true
+}
+
+// Whether a mover would clash at the target. If so, it rules out the target and others.
+fn meets_clash(
   job: Job,
   layout: Layout,
   edit fences: Fences,
@@ -115,12 +140,6 @@ fn is_stopped(
   edit choices: Choices,
 ) -> Bool {
   goes_down = target > layout.station_of[step]
-  if fences.barriers.ahead_of(mover, goes_down) is some(barrier)
-      and not is_beyond(barrier.station(layout, goes_down), target, goes_down) {
-    choices.stop_before(barrier.station(layout, goes_down), goes_down)
-    return true
-  }
-
   if not fences.bars.is_barred(job, layout, mover, target) { return false }
 
   // One clash is common, but a second may be one of thousands.
