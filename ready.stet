@@ -1,9 +1,23 @@
 // The steps that may be placed next, kept so that the best one that fits is quick to find.
 
+import bitset { BitSet }
 import ./min_tree { MinTree }
 
-// `times` is in order of rank, and has none for a step that isn't ready.
-pub type ReadySteps { by_rank: List<Size>, rank_of: List<Size>, times: MinTree }
+pub type ReadySteps {
+  by_rank: List<Size>,
+  rank_of: List<Size>,
+  // The ranks of the steps that are ready, and a rank that none of them is below.
+  ranks: BitSet = BitSet.new(),
+  lowest: Size = 0,
+  // In order of rank. A step's time stays until a search trips over it, since one that clashes is
+  // taken out and put back at station after station.
+  times: MinTree,
+}
+  claim every rank: Int {
+    if @ranks.has(rank) {
+      @lowest <= rank < @times.values.size and @times.values[rank] is not none
+    }
+  }
   claim @rank_of.size == @by_rank.size and @times.values.size == @by_rank.size
   claim every step, rank in @rank_of { rank < @by_rank.size and @by_rank[rank] == step }
   claim every rank, time in @times.values {
@@ -32,7 +46,10 @@ pub fn ReadySteps.add(edit self, step: Size, time: Int) {
     @time_of(other) == if other == step { some(time) } else { (old self).time_of(other) }
   }
 
-  @times.set(@rank_of[step], time)
+  rank = @rank_of[step]
+  if @times.values[rank] != time { @times.set(rank, time) }
+  @ranks.add(rank)
+  @lowest = min(@lowest, rank)
 }
 
 // Removes and returns the best step that takes no longer than `room`.
@@ -50,9 +67,17 @@ pub fn ReadySteps.pop_fitting(edit self, room: Int) -> Size? {
     @time_of(step) == if result == step { none } else { (old self).time_of(step) }
   }
 
-  rank = try @times.find_at_most(room)
-  @times.set(rank, none)
-  @by_rank[rank]
+  @lowest = try @ranks.first_from(@lowest)
+  loop {
+    rank = if @times.values[@lowest] is some(time) and time <= room {
+      @lowest
+    } else {
+      try @times.find_at_most(room)
+    }
+
+    if @ranks.remove(rank) { return @by_rank[rank] }
+    @times.set(rank, none)
+  }
 }
 
 // The time that a step was added with, or none if it isn't ready.
