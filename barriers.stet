@@ -2,7 +2,7 @@
 // sign-offs would have to go through them all, to find that it can't pass the first two.
 
 import ./job { Job }
-import ./layout { Layout, cannot_pass, is_beyond }
+import ./layout { Layout, cannot_pass, cannot_pass_link, is_beyond }
 
 // Two steps that are kept apart. A step that can pass neither can't reach the farther of them,
 // since it would bring the nearer one along.
@@ -38,15 +38,22 @@ pub fn Barriers.remember(edit self, step: Size, goes_down: Bool, barrier: Barrie
 // Gives a step the last barrier that was found, if it has none and is linked to both of its steps.
 // That's how steps share one when there's no milestone between them and it.
 pub fn Barriers.adopt_last(edit self, job: Job, step: Size, goes_down: Bool) {
+  proved require @is_sound(job) and step < job.times.size
+  claim @is_sound(job)
+
   barrier = @last_found else return
   links = job.links_ahead(step, goes_down)
   if @ahead_of(step, goes_down) is none and links.has(barrier.one) and links.has(barrier.other) {
+    proof cannot_pass_link(job, step, barrier.one, goes_down)
+    proof cannot_pass_link(job, step, barrier.other, goes_down)
     @remember(step, goes_down, barrier)
   }
 }
 
 pub spec fn Barriers.is_sound(self, job: Job) -> Bool {
-  are_barriers(@earlier, job, goes_down: false) and are_barriers(@later, job, goes_down: true)
+  are_barriers(@earlier, job, goes_down: false)
+    and are_barriers(@later, job, goes_down: true)
+    and if @last_found is some(barrier) { barrier.is_clash(job) }
 }
 
 spec fn are_barriers(barriers: [Barrier?], job: Job, goes_down: Bool) -> Bool {
@@ -56,9 +63,11 @@ spec fn are_barriers(barriers: [Barrier?], job: Job, goes_down: Bool) -> Bool {
 }
 
 pub spec fn Barrier.stops(self, job: Job, step: Size, goes_down: Bool) -> Bool {
-  @one < job.times.size
-    and @other < job.times.size
-    and job.clashes[@one].has(@other)
+  @is_clash(job)
     and cannot_pass(job, step, @one, goes_down)
     and cannot_pass(job, step, @other, goes_down)
+}
+
+pub spec fn Barrier.is_clash(self, job: Job) -> Bool {
+  @one < job.times.size and @other < job.times.size and job.clashes[@one].has(@other)
 }

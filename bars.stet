@@ -1,9 +1,11 @@
 // Finds the stations that a step is barred from, which hold a step that it clashes with. It
 // remembers them for a step with many clashes, so that each try needn't go through those again.
 
+part proofs/bars
+
 import bitset { BitSet }
 import ./job { Job }
-import ./layout { Layout, is_beyond }
+import ./layout { Layout, is_beyond, is_moving }
 
 // It's quicker to go through this many clashes than to keep track of their stations.
 const few_clashes = 8
@@ -11,7 +13,13 @@ const few_clashes = 8
 // A step has none until they're needed, and again after a step that it clashes with has moved.
 pub type Bars { kept: List<BitSet?> }
 
-pub fn Bars.new(job: Job) -> Bars { Bars { kept: List<BitSet?>.filled(job.step_count(), none) } }
+pub fn Bars.new(job: Job) -> Bars {
+  claim every station_of: List<Size> {
+    if station_of.size == job.times.size { result.is_current(job, station_of) }
+  }
+
+  Bars { kept: List<BitSet?>.filled(job.step_count(), none) }
+}
 
 pub fn Bars.is_barred(edit self, job: Job, layout: Layout, step: Size, station: Size) -> Bool {
   proved require @is_current(job, layout.station_of) and step < job.times.size
@@ -33,7 +41,7 @@ pub fn Bars.add_those_ahead(
   edit stations: BitSet,
 ) {
   proved require @is_current(job, layout.station_of) and step < job.times.size
-  proved require layout.station_of[step] < layout.loads.size
+  proved require every station in layout.station_of { station < layout.loads.size }
   claim @is_current(job, layout.station_of)
   claim every station: Size {
     stations.has(station)
@@ -69,6 +77,32 @@ pub fn Bars.forget(edit self, job: Job, moved: [Size]) {
 
   for step in moved {
     for other in job.clashes[step] { @kept[other] = none }
+  }
+}
+
+pub fn Bars.forget_shift(edit self, job: Job, step: Size, checkpoints: Set<Size>) {
+  proved require @fits(job) and step < job.times.size
+  proved require every checkpoint in checkpoints { checkpoint < job.times.size }
+  claim every homes: List<Size> {
+    every station_of: List<Size> {
+      if (old self).is_current(job, homes) and only_moves(homes, station_of, step, checkpoints) {
+        @is_current(job, station_of)
+      }
+    }
+  }
+
+  var moved = checkpoints.keys()
+  moved.push(step)
+  prove every checkpoint in checkpoints { moved.has(checkpoint) }
+  @forget(job, moved)
+  prove every homes: List<Size> {
+    every station_of: List<Size> {
+      if (old self).is_current(job, homes) and only_moves(homes, station_of, step, checkpoints) {
+        @is_current(job, station_of)
+      }
+    }
+  } by {
+    stays_current(job, old self, self, moved, homes, station_of)
   }
 }
 
@@ -117,4 +151,15 @@ pub spec fn Bars.has_forgotten(self, before: Bars, job: Job, moved: [Size]) -> B
     and every step in moved {
       step < job.times.size and every other in job.clashes[step] { @kept[other] is none }
     }
+}
+
+pub spec fn only_moves(
+  homes: [Size],
+  station_of: [Size],
+  step: Size,
+  checkpoints: Set<Size>,
+) -> Bool {
+  station_of.size == homes.size and every other, station in station_of {
+    station == homes[other] or is_moving(other, step, checkpoints)
+  }
 }

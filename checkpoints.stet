@@ -42,7 +42,7 @@ fn gather_checkpoints(
     and choices.has(target)
   claim fences.is_sound(job, layout)
   claim if result is some(checkpoints) {
-    choices == old choices
+    identical(choices, old choices)
       and layout.allows(job, step, checkpoints, target)
       and every checkpoint in checkpoints { is_in_the_way(job, layout, step, target, checkpoint) }
   } else {
@@ -60,7 +60,7 @@ fn gather_checkpoints(
   var found = Set<Size>(), pending = List<Size>(), mover = step
   proof cannot_pass_itself(job, step, goes_down)
   loop {
-    invariant fences.is_sound(job, layout) and choices == old choices
+    invariant fences.is_sound(job, layout) and identical(choices, old choices)
     invariant every checkpoint in found { is_in_the_way(job, layout, step, target, checkpoint) }
     invariant is_moving(mover, step, found) and every waiting in pending { found.has(waiting) }
     invariant every other in 0..job.times.size {
@@ -70,14 +70,6 @@ fn gather_checkpoints(
     }
 
     decreases job.times.size - found.size + pending.size
-
-    prove every other in job.clashes[mover] {
-      if is_beyond(layout.station_of[other], layout.station_of[mover], goes_down) {
-        not layout.can_shift(job, step, layout.station_of[other])
-      }
-    } by {
-      clash_is_waiting(job, layout, step, mover, other, goes_down)
-    }
 
     // A milestone can have a great many links, so the quick refusals come first.
     if meets_barrier(job, layout, fences, step, mover, target, edit choices)
@@ -119,12 +111,24 @@ fn meets_barrier(
   target: Size,
   edit choices: Choices,
 ) -> Bool {
-  proved require fences.is_sound(job, layout)
+  proved require layout.places_all(job) and fences.is_sound(job, layout)
+  proved require step < job.times.size and mover < job.times.size
+  proved require cannot_pass(job, step, mover, target > layout.station_of[step])
+  proved require is_on_the_way(layout.station_of[step], target, layout.station_of[mover])
+  proved require choices.fits(layout)
+  claim if result {
+    choices.narrows(old choices, job, layout, step, target)
+  } else {
+    identical(choices, old choices)
+  }
 
   goes_down = target > layout.station_of[step]
   barrier = fences.barriers.ahead_of(mover, goes_down) else return false
   station = barrier.station(layout, goes_down)
   if is_beyond(station, target, goes_down) { return false }
+  proof cannot_pass_further(job, step, mover, barrier.one, goes_down)
+  proof cannot_pass_further(job, step, mover, barrier.other, goes_down)
+  proof is_out_of_reach(job, layout, step, barrier, goes_down)
   choices.stop_before(station, goes_down)
   true
 }
@@ -139,17 +143,65 @@ fn meets_clash(
   target: Size,
   edit choices: Choices,
 ) -> Bool {
+  proved require layout.places_all(job) and fences.is_sound(job, layout)
+  proved require step < job.times.size and mover < job.times.size
+  proved require cannot_pass(job, step, mover, target > layout.station_of[step])
+  proved require is_on_the_way(layout.station_of[step], target, layout.station_of[mover])
+  proved require choices.fits(layout)
+  claim fences.is_sound(job, layout)
+  claim if result {
+    choices.narrows(old choices, job, layout, step, target)
+  } else {
+    identical(choices, old choices)
+      and every other in job.clashes[mover] { layout.station_of[other] != target }
+  }
+
   goes_down = target > layout.station_of[step]
   if not fences.bars.is_barred(job, layout, mover, target) { return false }
 
   // One clash is common, but a second may be one of thousands.
   is_first_clash = choices.avoided.is_empty()
-  fences.bars.add_those_ahead(job, layout, mover, goes_down, edit choices.avoided)
+  avoid_clashes(job, layout, edit fences, step, mover, goes_down, edit choices)
   if not is_first_clash {
     survey(job, layout, edit fences, step, goes_down, none, edit choices)
   }
 
   true
+}
+
+// Rules out the stations that a mover would have to go along to, and would clash at.
+fn avoid_clashes(
+  job: Job,
+  layout: Layout,
+  edit fences: Fences,
+  step: Size,
+  mover: Size,
+  goes_down: Bool,
+  edit choices: Choices,
+) {
+  proved require layout.places_all(job) and fences.is_sound(job, layout) and choices.fits(layout)
+  proved require mover < job.times.size and cannot_pass(job, step, mover, goes_down)
+  claim fences.is_sound(job, layout) and choices.keeps_shifts_of(old choices, job, layout, step)
+  claim every other in job.clashes[mover] {
+    if is_beyond(layout.station_of[other], layout.station_of[mover], goes_down) {
+      not choices.has(layout.station_of[other])
+    }
+  }
+
+  proof is_not_past(job, layout, step, mover, goes_down)
+  prove every other, station in layout.station_of {
+    layout.order.has(other) and station < layout.loads.size
+  }
+
+  prove every other in job.clashes[mover] {
+    if is_beyond(layout.station_of[other], layout.station_of[mover], goes_down) {
+      not layout.can_shift(job, step, layout.station_of[other])
+    }
+  } by {
+    clash_is_waiting(job, layout, step, mover, other, goes_down)
+  }
+
+  fences.bars.add_those_ahead(job, layout, mover, goes_down, edit choices.avoided)
 }
 
 // Adds the checkpoints that a mover would pass on its way to the target. If it would pass a step
@@ -301,7 +353,18 @@ spec fn Choices.narrows(
   step: Size,
   target: Size,
 ) -> Bool {
-  @fits(layout) and not @has(target) and every station in 0..layout.loads.size {
+  not @has(target) and @keeps_shifts_of(before, job, layout, step)
+}
+
+// Whether it has no new station, and has kept the step's own and any that could take it.
+spec fn Choices.keeps_shifts_of(
+  self,
+  before: Choices,
+  job: Job,
+  layout: Layout,
+  step: Size,
+) -> Bool {
+  @fits(layout) and every station in 0..layout.loads.size {
     if @has(station) {
       before.has(station)
     } else {

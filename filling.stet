@@ -96,6 +96,7 @@ fn Filler.fill_station(edit self, job: Job) {
     decreases (job.times.size - @layout.order.size, @ready.size())
 
     if @barred_from[step] == station {
+      prove @layout.has_clash_at(job, step, station) and @layout.is_in_use(station)
       set_aside.push(step)
     } else {
       @place(job, step, station)
@@ -113,6 +114,10 @@ fn Filler.place(edit self, job: Job, step: Size, station: Size) {
   proved require @barred_from[step] != station
     and @layout.loads[station] + job.times[step] <= job.cycle_time
   claim @is_sound(job) and @layout.loads.size == station + 1
+  claim @layout.order.size == old @layout.order.size + 1 and @layout.is_in_use(station)
+  claim every other, latest in old @barred_from {
+    latest != station or @barred_from[other] == station
+  }
 
   @layout.order.push(step)
   @layout.station_of[step] = station

@@ -33,6 +33,15 @@ pub fn Layout.reassign(edit self, job: Job, step: Size, checkpoints: Set<Size>, 
   proved require @places_all(job) and @allows(job, step, checkpoints, target)
   proved require target != @station_of[step] and @loads[target] + job.times[step] <= job.cycle_time
   claim @places_all(job) and @has_moved(old self, step, checkpoints, target)
+  claim @loads.size == old @loads.size and every station, load in @loads {
+    if station == target {
+      load == (old @loads)[station] + job.times[step]
+    } else if station == (old @station_of)[step] {
+      load == (old @loads)[station] - job.times[step]
+    } else {
+      load == (old @loads)[station]
+    }
+  }
 
   source = @station_of[step]
   @station_of[step] = target

@@ -33,7 +33,7 @@ fn level(job: Job, edit layout: Layout, edit loads: MinTree, longest: Int, round
       var packer = Packer.new(layout), first = 0
       while first < count {
         invariant is_smoothed_from(job, old layout, layout) and mirrors(loads, layout)
-        invariant fences.is_sound(job, layout)
+        invariant fences.is_sound(job, layout) and packer.aims.size == job.times.size
         invariant every station in first..count {
           are_movable_in(steps_at[station], job, layout, station, station + 1)
         }
@@ -102,6 +102,7 @@ fn level_stretch(
   proved require stretch.first < stretch.end <= layout.loads.size
   proved require are_movable_in(steps, job, layout, stretch.first, stretch.end)
   proved require has_checkpoints_of(steps, job, layout, stretch) and fences.is_sound(job, layout)
+  proved require if aims is some(planned) { are_aimed_in(steps, planned, stretch) }
   claim is_smoothed_from(job, old layout, layout) and mirrors(loads, layout)
   claim only_differ_in(old layout, layout, stretch, steps) and fences.is_sound(job, layout)
   claim are_movable_in(steps, job, layout, stretch.first, stretch.end)
@@ -128,6 +129,8 @@ fn level_stretch(
     return
   }
 
+  spec known = fences.bars
+  spec leveled = layout.station_of
   for at, step in steps { layout.station_of[step] = homes[at] }
   fences.bars.forget(job, steps)
   for at, load in before {
@@ -137,6 +140,7 @@ fn level_stretch(
 
   // Nothing else changed, so the line is as it was.
   prove layout == old layout
+  proof stays_current(job, known, fences.bars, steps, leveled, layout.station_of)
 }
 
 // Carries each step toward the station where it would be if the loads were level. That may leave a
@@ -218,8 +222,22 @@ fn follow(
   steps: [Size],
   aims: [Size],
 ) {
+  proved require layout.places_all(job) and mirrors(loads, layout)
+  proved require stretch.first < stretch.end <= layout.loads.size
+  proved require are_movable_in(steps, job, layout, stretch.first, stretch.end)
+  proved require has_checkpoints_of(steps, job, layout, stretch) and fences.is_sound(job, layout)
+  proved require are_aimed_in(steps, aims, stretch)
+  claim layout.places_all(job) and mirrors(loads, layout)
+  claim only_differ_in(old layout, layout, stretch, steps) and fences.is_sound(job, layout)
+  claim are_movable_in(steps, job, layout, stretch.first, stretch.end)
+  claim is_no_slower(layout.loads, old layout.loads)
+    and keeps_loose_checkpoints(job, old layout, layout)
+
   slowest = layout.loads[stretch.first..stretch.end].max() else panic("a stretch has a station")
   for step in steps {
+    invariant layout.places_all(job) and mirrors(loads, layout) and fences.is_sound(job, layout)
+    invariant only_differ_in(old layout, layout, stretch, steps)
+
     fences.refresh(job, layout, step)
     time = job.times[step]
     if time == 0 or not is_beyond(aims[step], layout.station_of[step], stretch.goes_down) {
@@ -275,7 +293,7 @@ fn carry(
   var choices = Choices { earliest, latest }
   loop {
     invariant layout == old layout and mirrors(loads, layout) and fences.is_sound(job, layout)
-    invariant choices.fits(layout)
+    invariant choices.fits(layout) and choices.has(source)
     decreases choices.count(layout)
 
     from = if stretch.goes_down { source + 1 } else { max(choices.earliest, aim) }
@@ -286,10 +304,12 @@ fn carry(
     target = find_unless_avoided(loads, query, choices.avoided) else return
     checkpoints =
       gather_checkpoints(job, layout, edit fences, step, target, edit choices) else continue
+    prove layout.loads[target] <= max_load
     layout.reassign(job, step, checkpoints, target)
-    fences.bars.forget(job, checkpoints.keys() + [step])
     loads.set(source, layout.loads[source])
     loads.set(target, layout.loads[target])
+    prove mirrors(loads, layout)
+    fences.bars.forget_shift(job, step, checkpoints)
     return
   }
 }
@@ -386,6 +406,10 @@ spec fn are_movable_in(steps: [Size], job: Job, layout: Layout, first: Int, end:
       and step < layout.station_of.size
       and first <= layout.station_of[step] < end
   }
+}
+
+spec fn are_aimed_in(steps: [Size], aims: [Size], stretch: Stretch) -> Bool {
+  every step in steps { step < aims.size and stretch.has(aims[step]) }
 }
 
 // Whether these steps include all the stretch's checkpoints.

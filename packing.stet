@@ -17,6 +17,11 @@ pub fn Packer.new(layout: Layout) -> Packer { Packer { aims: layout.station_of }
 
 // Sets the aims of these steps, which are at the stations first..end, in order.
 pub fn Packer.plan(edit self, job: Job, layout: Layout, first: Size, end: Size, steps: [Size]) {
+  proved require @aims.size == job.times.size and layout.station_of.size == job.times.size
+  proved require first < end <= layout.loads.size and are_in(steps, layout.station_of, first, end)
+  proved require every load in layout.loads { load >= 0 }
+  claim @aims.size == job.times.size and are_in(steps, @aims, first, end)
+
   @first = first
   @end = end
   earliest = @push_all(job, layout, steps, goes_down: false)
@@ -25,6 +30,9 @@ pub fn Packer.plan(edit self, job: Job, layout: Layout, first: Size, end: Size, 
   // A step that can't cross half the stretch stays as it is, and is left for a shorter one.
   var items = List<Item>(), fixed = layout.loads[first..end].map(load => i128(load))
   for at, step in steps {
+    invariant fixed.size == end - first and every item in items { steps.has(item.step) }
+    invariant every load in fixed { -at * Int.max_value() <= load <= Int.max_value() }
+
     if job.times[step] == 0 or 2 * (latest[at] - earliest[at]) < end - first { continue }
     items.push(Item { step, earliest: earliest[at], latest: latest[at] })
     fixed[layout.station_of[step] - first] -= job.times[step]
@@ -35,6 +43,12 @@ pub fn Packer.plan(edit self, job: Job, layout: Layout, first: Size, end: Size, 
   slowest = layout.loads[first..end].max() else panic("a stretch has a station")
   var too_little = i128(0), enough = i128(slowest) * fixed.size
   while enough - too_little > 1 {
+    invariant @fits(job) and @first == first and @end == end
+    invariant 0 <= too_little <= enough <= i128(slowest) * fixed.size
+    invariant every step in steps {
+      first <= @aims[step] < end or any item in items { item.step == step }
+    }
+
     decreases enough - too_little
 
     room = (too_little + enough) / 2
@@ -52,6 +66,10 @@ fn Packer.push_all(
   steps: [Size],
   goes_down: Bool,
 ) -> List<Size> {
+  proved require @fits(job) and layout.station_of.size == job.times.size
+  proved require are_in(steps, layout.station_of, @first, @end)
+  claim @fits(job) and are_in(steps, @aims, @first, @end) and result.size == steps.size
+
   var barred = List<Size?>.filled(@end - @first, none)
   for step in steps {
     var station = if goes_down { @end - 1 } else { @first }
@@ -62,6 +80,8 @@ fn Packer.push_all(
     @mark_clashes(job, step, edit barred)
     while is_beyond(station, layout.station_of[step], goes_down)
         and barred[station - @first] == step {
+      decreases (station - layout.station_of[step]).abs()
+
       station += if goes_down { -1 } else { 1 }
     }
 
@@ -76,6 +96,18 @@ fn Packer.push_all(
 // Packs the items from the last station back, and returns whether they all fit. The room is shared
 // out evenly, and the last stations get what's left over, since that's where swaps would take it.
 fn Packer.pack(edit self, job: Job, items: [Item], fixed: [i128], room: i128) -> Bool {
+  proved require @fits(job) and every item in items { item.step < job.times.size }
+  proved require fixed.size == @end - @first and 0 <= room <= 1 << 120
+  proved require every load in fixed { -(1 << 120) <= load <= 1 << 120 }
+  claim @fits(job)
+  claim every step, aim in @aims {
+    if any item in items { item.step == step } {
+      not result or @first <= aim < @end
+    } else {
+      aim == (old @aims)[step]
+    }
+  }
+
   for item in items { @aims[item.step] = @end }
 
   ceiling = room / fixed.size
@@ -84,7 +116,7 @@ fn Packer.pack(edit self, job: Job, items: [Item], fixed: [i128], room: i128) ->
   for item in reverse items {
     time = job.times[item.step]
     @mark_clashes(job, item.step, edit barred)
-    while @first + at > item.latest or time > spare or barred[at] == item.step {
+    while at == fixed.size or @first + at > item.latest or time > spare or barred[at] == item.step {
       if at == 0 { return false }
       at -= 1
       spare = ceiling + Int(at >= first_higher) - fixed[at]
@@ -107,4 +139,11 @@ fn Packer.mark_clashes(self, job: Job, step: Size, edit barred: [Size?]) {
 
 fn Packer.put_back(edit self, layout: Layout, steps: [Size]) {
   for step in steps { @aims[step] = layout.station_of[step] }
+}
+
+spec fn Packer.fits(self, job: Job) -> Bool { @aims.size == job.times.size and @first < @end }
+
+// Whether these steps are given stations in first..end.
+pub spec fn are_in(steps: [Size], station_of: [Size], first: Int, end: Int) -> Bool {
+  every step in steps { step < station_of.size and first <= station_of[step] < end }
 }

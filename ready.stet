@@ -1,5 +1,7 @@
 // The steps that may be placed next, kept so that the best one that fits is quick to find.
 
+part proofs/ready
+
 import bitset { BitSet }
 import ./min_tree { MinTree }
 
@@ -69,20 +71,34 @@ pub fn ReadySteps.pop_fitting(edit self, room: Int) -> Size? {
 
   @lowest = try @ranks.first_from(@lowest)
   loop {
+    invariant every rank: Int { @ranks.has(rank) == (old @ranks).has(rank) }
+    invariant @times.values.size == @by_rank.size
+    invariant every rank, time in @times.values {
+      time == (old @times.values)[rank] or (time is none and not @ranks.has(rank))
+    }
+
+    decreases @times.values.count(time => time is not none)
+
     rank = if @times.values[@lowest] is some(time) and time <= room {
       @lowest
     } else {
       try @times.find_at_most(room)
     }
 
-    if @ranks.remove(rank) { return @by_rank[rank] }
+    if @ranks.remove(rank) {
+      proof fewer_ranks(@ranks, old @ranks, rank, @by_rank.size)
+      return @by_rank[rank]
+    }
+
     @times.set(rank, none)
   }
 }
 
 // The time that a step was added with, or none if it isn't ready.
 pub spec fn ReadySteps.time_of(self, step: Size) -> Int? {
-  if @rank_of.get(step) is some(rank) and rank < @times.values.size {
+  opaque
+
+  if @rank_of.get(step) is some(rank) and rank < @times.values.size and @ranks.has(rank) {
     @times.values[rank]
   } else {
     none
@@ -93,7 +109,13 @@ pub spec fn ReadySteps.time_of(self, step: Size) -> Int? {
 pub spec fn ReadySteps.size(self) -> Int {
   claim result >= 0
 
-  @times.values.count(time => time is not none)
+  count_below(@ranks, @by_rank.size)
+}
+
+spec fn count_below(ranks: BitSet, end: Size) -> Int {
+  claim result >= 0
+
+  if end == 0 { 0 } else { count_below(ranks, end - 1) + Int(ranks.has(end - 1)) }
 }
 
 // The number of steps, ready or not.

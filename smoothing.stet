@@ -5,7 +5,7 @@ part checkpoints, surveying, leveling, proofs/smoothing
 
 import bitset { BitSet }
 import ./barriers { Barrier }
-import ./bars { stations_in }
+import ./bars { stations_in, stays_current }
 import ./fences { Fences }
 import ./job { Job }
 import ./layout {
@@ -167,7 +167,7 @@ fn try_shift(
 
     proof can_be_spared(job, layout, checkpoints)
     make_shift(job, edit layout, edit loads, step, checkpoints, target)
-    fences.bars.forget(job, checkpoints.keys() + [step])
+    fences.bars.forget_shift(job, step, checkpoints)
     return true
   }
 }

@@ -17,50 +17,163 @@ fn survey(
   known: Barrier?,
   edit choices: Choices,
 ) {
+  proved require layout.places_all(job) and fences.is_sound(job, layout) and choices.fits(layout)
+  proved require step < job.times.size
+  proved require if known is some(barrier) { barrier.stops(job, step, goes_down) }
+  claim fences.is_sound(job, layout) and choices.keeps_shifts_of(old choices, job, layout, step)
+  claim terminates
+
+  proof cannot_pass_itself(job, step, goes_down)
   var nearest = known, trail = Trail(), pending: List<Size> = [step]
   trail[step] = []
   while pending.pop() is some(mover) {
+    invariant fences.is_sound(job, layout)
+      and choices.keeps_shifts_of(old choices, job, layout, step)
+    invariant is_trail(trail, job, step, goes_down)
+      and every waiting in pending { trail.has(waiting) }
+    invariant if nearest is some(barrier) { barrier.stops(job, step, goes_down) }
+    invariant trail.size <= job.times.size
+    decreases job.times.size - trail.size + pending.size
+
     // The known barrier's own station is only surveyed until the trail has reached it.
     if known is some(barrier) and trail.has(barrier.one) and trail.has(barrier.other) {
+      proof is_out_of_reach(job, layout, step, barrier, goes_down)
       choices.stop_before(barrier.station(layout, goes_down), goes_down)
     }
 
     if not choices.spans(layout.station_of[mover]) { continue }
-    fences.bars.add_those_ahead(job, layout, mover, goes_down, edit choices.avoided)
-
-    // A great many clashes would take longer than the rest of the survey. Missing a barrier here
-    // does no harm, since gathering still finds it.
-    if job.clashes[mover].size <= trail.size {
-      for other in job.clashes[mover] {
-        if choices.spans(layout.station_of[other]) and trail.has(other) {
-          barrier = Barrier { one: mover, other }
-          choices.stop_before(barrier.station(layout, goes_down), goes_down)
-          nearest = barrier
-        }
-      }
-    }
-
-    for next in job.links_ahead(mover, goes_down) {
-      if job.times[next] > 0 or not choices.spans(layout.station_of[next]) { continue }
-      if not trail.has(next) { pending.push(next) }
-      trail.get_or_insert(next, []).push(mover)
-    }
+    avoid_clashes(job, layout, edit fences, step, mover, goes_down, edit choices)
+    nearest = find_nearer(job, layout, trail, step, mover, goes_down, edit choices) else nearest
+    extend_trail(job, layout, choices, step, mover, goes_down, edit trail, edit pending)
   }
 
   barrier = nearest else return
-  for behind in leading_to(barrier.one, trail).intersection(leading_to(barrier.other, trail)) {
-    fences.barriers.remember(behind, goes_down, barrier)
+  before_other = leading_to(job, trail, barrier.other, goes_down)
+  for behind in leading_to(job, trail, barrier.one, goes_down) {
+    invariant fences.is_sound(job, layout)
+
+    if before_other.has(behind) { fences.barriers.remember(behind, goes_down, barrier) }
+  }
+}
+
+// Returns the nearest barrier among the choices that a mover makes with a step on the trail, and
+// stops the choices before it.
+fn find_nearer(
+  job: Job,
+  layout: Layout,
+  trail: Trail,
+  step: Size,
+  mover: Size,
+  goes_down: Bool,
+  edit choices: Choices,
+) -> Barrier? {
+  proved require layout.places_all(job) and choices.fits(layout) and step < job.times.size
+  proved require is_trail(trail, job, step, goes_down) and trail.has(mover)
+  claim choices.keeps_shifts_of(old choices, job, layout, step)
+  claim if result is some(barrier) { barrier.stops(job, step, goes_down) }
+
+  // A great many clashes would take longer than the rest of the survey. Missing a barrier does no
+  // harm, since gathering still finds it.
+  if job.clashes[mover].size > trail.size { return none }
+
+  var nearest: Barrier? = none
+  for other in job.clashes[mover] {
+    invariant choices.keeps_shifts_of(old choices, job, layout, step)
+    invariant if nearest is some(barrier) { barrier.stops(job, step, goes_down) }
+
+    if not (choices.spans(layout.station_of[other]) and trail.has(other)) { continue }
+    barrier = Barrier { one: mover, other }
+    proof is_out_of_reach(job, layout, step, barrier, goes_down)
+    choices.stop_before(barrier.station(layout, goes_down), goes_down)
+    nearest = barrier
+  }
+
+  nearest
+}
+
+// Follows a mover's links to the checkpoints that are among the choices.
+fn extend_trail(
+  job: Job,
+  layout: Layout,
+  choices: Choices,
+  step: Size,
+  mover: Size,
+  goes_down: Bool,
+  edit trail: Trail,
+  edit pending: List<Size>,
+) {
+  proved require layout.station_of.size == job.times.size
+  proved require is_trail(trail, job, step, goes_down) and trail.has(mover)
+  proved require every waiting in pending { trail.has(waiting) }
+  claim is_trail(trail, job, step, goes_down) and every waiting in pending { trail.has(waiting) }
+  claim trail.size - pending.size == old trail.size - old pending.size
+  claim trail.size <= job.times.size by {
+    pigeonhole_in_range(trail.keys(), each => each, 0, job.times.size)
+  }
+
+  for next in job.links_ahead(mover, goes_down) {
+    invariant is_trail(trail, job, step, goes_down)
+      and every waiting in pending { trail.has(waiting) }
+    invariant trail.size - pending.size == old trail.size - old pending.size
+
+    if job.times[next] > 0 or not choices.spans(layout.station_of[next]) { continue }
+    proof cannot_pass_link(job, mover, next, goes_down)
+    proof cannot_pass_further(job, step, mover, next, goes_down)
+    if not trail.has(next) { pending.push(next) }
+    trail.get_or_insert(next, []).push(mover)
   }
 }
 
 // The step, and all that it was reached through.
-fn leading_to(step: Size, trail: Trail) -> Set<Size> {
+fn leading_to(job: Job, trail: Trail, step: Size, goes_down: Bool) -> Set<Size> {
+  proved require follows_links(trail, job, goes_down) and step < job.times.size
+  claim every behind in result {
+    behind < job.times.size and cannot_pass(job, behind, step, goes_down)
+  }
+
+  claim terminates
+
+  proof cannot_pass_itself(job, step, goes_down)
   var found = Set.of([step]), pending: List<Size> = [step]
   while pending.pop() is some(later) {
+    invariant every behind in found {
+      behind < job.times.size and cannot_pass(job, behind, step, goes_down)
+    }
+
+    invariant every waiting in pending { found.has(waiting) }
+    invariant found.size <= job.times.size
+    decreases job.times.size - found.size + pending.size
+
+    spec gap = found.size - pending.size
     for earlier in trail.get(later) else continue {
+      invariant every behind in found {
+        behind < job.times.size and cannot_pass(job, behind, step, goes_down)
+      }
+
+      invariant every waiting in pending { found.has(waiting) }
+      invariant found.size - pending.size == gap
+
+      proof cannot_pass_further(job, earlier, later, step, goes_down)
       if found.add(earlier) { pending.push(earlier) }
     }
+
+    proof pigeonhole_in_range(found.keys(), each => each, 0, job.times.size)
   }
 
   found
+}
+
+// Whether the step can pass none of those on the trail.
+spec fn is_trail(trail: Trail, job: Job, step: Size, goes_down: Bool) -> Bool {
+  follows_links(trail, job, goes_down) and every reached, _ in trail {
+    reached < job.times.size and cannot_pass(job, step, reached, goes_down)
+  }
+}
+
+spec fn follows_links(trail: Trail, job: Job, goes_down: Bool) -> Bool {
+  every reached, sources in trail {
+    every source in sources {
+      source < job.times.size and cannot_pass(job, source, reached, goes_down)
+    }
+  }
 }

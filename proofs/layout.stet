@@ -134,8 +134,8 @@ pub proof fn movers_clash(
     job.clashes[one].has(other)
   require cannot_pass(job, step, one, goes_down), cannot_pass(job, step, other, goes_down)
   claim every target in 0..layout.loads.size {
-    if is_beyond(target, layout.station_of[one], goes_down)
-        and is_beyond(target, layout.station_of[other], goes_down) {
+    if not is_beyond(layout.station_of[one], target, goes_down)
+        and not is_beyond(layout.station_of[other], target, goes_down) {
       not layout.can_shift(job, step, target)
     }
   }

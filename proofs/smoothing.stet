@@ -94,3 +94,20 @@ proof fn still_in_use(
     prove every step in steps { now.order.has(step) }
   }
 }
+
+// A barrier lies ahead of the step, which can't be shifted to its station or past it.
+proof fn is_out_of_reach(job: Job, layout: Layout, step: Size, barrier: Barrier, goes_down: Bool) {
+  require layout.places_all(job), step < job.times.size, barrier.stops(job, step, goes_down)
+  claim is_beyond(barrier.station(layout, goes_down), layout.station_of[step], goes_down)
+  claim barrier.station(layout, goes_down) < layout.loads.size
+  claim every target in 0..layout.loads.size {
+    if layout.can_shift(job, step, target) {
+      is_beyond(barrier.station(layout, goes_down), target, goes_down)
+    }
+  }
+
+  is_not_past(job, layout, step, barrier.one, goes_down)
+  is_not_past(job, layout, step, barrier.other, goes_down)
+  movers_clash(job, layout, step, barrier.one, barrier.other, goes_down)
+  prove layout.order.has(barrier.one) and layout.order.has(barrier.other)
+}

@@ -1,0 +1,23 @@
+// Why what's remembered stays true.
+
+part of bars
+
+pub proof fn stays_current(
+  job: Job,
+  before: Bars,
+  now: Bars,
+  moved: [Size],
+  homes: [Size],
+  station_of: [Size],
+) {
+  require before.is_current(job, homes), now.has_forgotten(before, job, moved)
+  require station_of.size == homes.size
+  require every step, station in station_of { station == homes[step] or moved.has(step) }
+  claim now.is_current(job, station_of)
+
+  prove every step, known in now.kept {
+    if known is not none {
+      every other in job.clashes[step] { station_of[other] == homes[other] }
+    }
+  }
+}
