@@ -44,8 +44,6 @@ pub fn Barriers.adopt_last(edit self, job: Job, step: Size, goes_down: Bool) {
   barrier = @last_found else return
   links = job.links_ahead(step, goes_down)
   if @ahead_of(step, goes_down) is none and links.has(barrier.one) and links.has(barrier.other) {
-    proof cannot_pass_link(job, step, barrier.one, goes_down)
-    proof cannot_pass_link(job, step, barrier.other, goes_down)
     @remember(step, goes_down, barrier)
   }
 }

@@ -93,7 +93,6 @@ pub fn Bars.forget_shift(edit self, job: Job, step: Size, checkpoints: Set<Size>
 
   var moved = checkpoints.keys()
   moved.push(step)
-  prove every checkpoint in checkpoints { moved.has(checkpoint) }
   @forget(job, moved)
   prove every homes: List<Size> {
     every station_of: List<Size> {

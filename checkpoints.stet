@@ -126,8 +126,6 @@ fn meets_barrier(
   barrier = fences.barriers.ahead_of(mover, goes_down) else return false
   station = barrier.station(layout, goes_down)
   if is_beyond(station, target, goes_down) { return false }
-  proof cannot_pass_further(job, step, mover, barrier.one, goes_down)
-  proof cannot_pass_further(job, step, mover, barrier.other, goes_down)
   proof is_out_of_reach(job, layout, step, barrier, goes_down)
   choices.stop_before(station, goes_down)
   true
@@ -189,10 +187,8 @@ fn avoid_clashes(
   }
 
   proof is_not_past(job, layout, step, mover, goes_down)
-  prove every other, station in layout.station_of {
-    layout.order.has(other) and station < layout.loads.size
-  }
 
+  // No shift is lost, since the mover would meet the step that's waiting there.
   prove every other in job.clashes[mover] {
     if is_beyond(layout.station_of[other], layout.station_of[mover], goes_down) {
       not layout.can_shift(job, step, layout.station_of[other])

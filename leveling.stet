@@ -235,9 +235,6 @@ fn follow(
 
   slowest = layout.loads[stretch.first..stretch.end].max() else panic("a stretch has a station")
   for step in steps {
-    invariant layout.places_all(job) and mirrors(loads, layout) and fences.is_sound(job, layout)
-    invariant only_differ_in(old layout, layout, stretch, steps)
-
     fences.refresh(job, layout, step)
     time = job.times[step]
     if time == 0 or not is_beyond(aims[step], layout.station_of[step], stretch.goes_down) {

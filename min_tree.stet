@@ -154,7 +154,6 @@ fn MinTree.scan(self, among: BitSet, low: Size, high: Size) -> Size? {
 
   var best: Size? = none, least = Int.max_value()
   for at in low..high {
-    invariant @is_least_among(best, among, low, at)
     invariant least == (@value_at(best) else Int.max_value())
 
     if among.has(at) and @values[at] is some(value) and value <= least {

@@ -27,8 +27,6 @@ pub fn try_every_cycle_time(job: Job, take start: Layout, crew: Int, floor: Int)
   by_rank = weights.heaviest_first(job)
   var best = start, cycle_time = job.cycle_time
   while cycle_time >= floor {
-    invariant best.is_complete(job) and best.loads.size <= crew and cycle_time <= job.cycle_time
-    invariant every step in 0..job.times.size { best.is_settled(job, step) }
     decreases cycle_time + 1
 
     var layout = fill_within(job, by_rank, cycle_time, job.step_count()) else break

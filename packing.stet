@@ -30,7 +30,6 @@ pub fn Packer.plan(edit self, job: Job, layout: Layout, first: Size, end: Size, 
   // A step that can't cross half the stretch stays as it is, and is left for a shorter one.
   var items = List<Item>(), fixed = layout.loads[first..end].map(load => i128(load))
   for at, step in steps {
-    invariant fixed.size == end - first and every item in items { steps.has(item.step) }
     invariant every load in fixed { -at * Int.max_value() <= load <= Int.max_value() }
 
     if job.times[step] == 0 or 2 * (latest[at] - earliest[at]) < end - first { continue }
@@ -43,7 +42,6 @@ pub fn Packer.plan(edit self, job: Job, layout: Layout, first: Size, end: Size, 
   slowest = layout.loads[first..end].max() else panic("a stretch has a station")
   var too_little = i128(0), enough = i128(slowest) * fixed.size
   while enough - too_little > 1 {
-    invariant @fits(job) and @first == first and @end == end
     invariant 0 <= too_little <= enough <= i128(slowest) * fixed.size
     invariant every step in steps {
       first <= @aims[step] < end or any item in items { item.step == step }

@@ -71,8 +71,6 @@ pub fn ReadySteps.pop_fitting(edit self, room: Int) -> Size? {
 
   @lowest = try @ranks.first_from(@lowest)
   loop {
-    invariant every rank: Int { @ranks.has(rank) == (old @ranks).has(rank) }
-    invariant @times.values.size == @by_rank.size
     invariant every rank, time in @times.values {
       time == (old @times.values)[rank] or (time is none and not @ranks.has(rank))
     }

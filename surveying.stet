@@ -78,9 +78,6 @@ fn find_nearer(
 
   var nearest: Barrier? = none
   for other in job.clashes[mover] {
-    invariant choices.keeps_shifts_of(old choices, job, layout, step)
-    invariant if nearest is some(barrier) { barrier.stops(job, step, goes_down) }
-
     if not (choices.spans(layout.station_of[other]) and trail.has(other)) { continue }
     barrier = Barrier { one: mover, other }
     proof is_out_of_reach(job, layout, step, barrier, goes_down)

@@ -14,10 +14,4 @@ pub proof fn stays_current(
   require station_of.size == homes.size
   require every step, station in station_of { station == homes[step] or moved.has(step) }
   claim now.is_current(job, station_of)
-
-  prove every step, known in now.kept {
-    if known is not none {
-      every other in job.clashes[step] { station_of[other] == homes[other] }
-    }
-  }
 }

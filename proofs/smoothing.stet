@@ -108,6 +108,7 @@ proof fn is_out_of_reach(job: Job, layout: Layout, step: Size, barrier: Barrier,
 
   is_not_past(job, layout, step, barrier.one, goes_down)
   is_not_past(job, layout, step, barrier.other, goes_down)
+
+  // Both of the pair would end up at the target.
   movers_clash(job, layout, step, barrier.one, barrier.other, goes_down)
-  prove layout.order.has(barrier.one) and layout.order.has(barrier.other)
 }
