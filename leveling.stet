@@ -4,6 +4,9 @@
 
 part of smoothing
 
+// A job of up to this many steps has to keep getting the line that it always did.
+const max_steps_unpacked = 100
+
 // The stations first..end, and the end of them that steps are carried toward.
 type Stretch { first: Size, end: Size, goes_down: Bool }
 
@@ -16,7 +19,7 @@ fn level(job: Job, edit layout: Layout, edit loads: MinTree, longest: Int, round
   claim is_smoothed_from(job, old layout, layout) and mirrors(loads, layout)
 
   count = layout.loads.size
-  should_pack = round % 2 == 1
+  should_pack = round % 2 == 1 and job.step_count() > max_steps_unpacked
 
   // One step that's a little longer than the rest would hold its whole chain in place. Packing
   // finds out for itself which steps can move, so it's offered more.

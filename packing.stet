@@ -39,6 +39,7 @@ pub fn Packer.plan(edit self, job: Job, layout: Layout, first: Size, end: Size, 
 
   if items.is_empty() { return }
 
+  // This looks for the least room, in all the stations together, that holds the items.
   slowest = layout.loads[first..end].max() else panic("a stretch has a station")
   var too_little = i128(0), enough = i128(slowest) * fixed.size
   while enough - too_little > 1 {
@@ -106,6 +107,7 @@ fn Packer.pack(edit self, job: Job, items: [Item], fixed: [i128], room: i128) ->
     }
   }
 
+  // Until it's packed, an item is outside the stretch, where it clashes with nothing.
   for item in items { @aims[item.step] = @end }
 
   ceiling = room / fixed.size
