@@ -178,6 +178,23 @@ test "a job of 21 steps is only told that no line was found" {
   ) fails CrewProblem.no_line_found(3)
 }
 
+test "a larger job's refusal goes by the largest cycle time, even if a shorter one fits" {
+  steps = padded([
+    Step { name: "a", time: 1 },
+    Step { name: "b", time: 6, apart_from: ["a"] },
+    Step { name: "c", time: 1, apart_from: ["a"] },
+    Step { name: "d", time: 4, apart_from: ["c"] },
+  ])
+
+  expect balance(steps, 7).stations.size == 2
+  expect balance_for_crew(steps, 2) fails CrewProblem.no_line_found(3)
+}
+
+test "a larger job of only checkpoints has a pace of 0" {
+  result = balance_for_crew(padded([], each(21, 100)), 2)
+  expect loads_of(result) == [0] and result.floor == 0
+}
+
 test "a circle is reported ahead of a crew that's too small" {
   var steps = salad()
   steps[0].after = ["plate"]
