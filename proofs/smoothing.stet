@@ -16,6 +16,10 @@ proof fn fewer_choices(
   claim now.count(layout) < before.count(layout)
 
   fewer_of(range_list(0, layout.loads.size), now, before, target)
+
+  // The target is among those that are counted. Saying where spares the prover a long search.
+  prove range_list(0, layout.loads.size)[target] == target
+  prove range_list(0, layout.loads.size).has(target)
 }
 
 proof fn fewer_of(stations: [Int], now: Choices, before: Choices, target: Int) {
