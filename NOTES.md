@@ -18,6 +18,7 @@ None.
 12. No line for that crew is faster than the floor, and I'm never told that no line exists when one does.
 13. Keeping my order never moves a step to another station, and never changes a figure or a refusal.
 14. For up to 100 steps whose times total at most 100,000, no cycle time gives my crew a faster line than the one I got, and one more person never makes it slower.
+15. A large job takes seconds when it keeps one group apart from another, a sign-off from the later work, a row of sign-offs from each other, or a chain's neighbors apart. Rule 10 still holds for it.
 
 ## Other rules
 - Incompatible steps are pairs that the caller names.

@@ -46,7 +46,20 @@ A step of time 0, such as a sign-off or a milestone, is a checkpoint. When smoot
 
 [demo/main.stet](demo/main.stet) draws a sandwich counter before and after smoothing, and then for a crew of five. Build it with `stet build demo/main.stet -o tmp/demo`, and run `tmp/demo`.
 
-There's no limit on the number of steps, but the time to rank them grows with its square. Balancing 100,000 steps, with or without checkpoints, took from 0.2 to 4 seconds in [test/large.stet](test/large.stet), which peaked at about 75 MB. It can take longer when linked short steps have to spread out among long ones: the slowest such mix that was tried took 20 seconds.
+### How long it takes
+There's no limit on the number of steps, but the time to rank them grows with its square, and smoothing has no time limit. These were measured on a machine where one job's time can vary twofold:
+
+| Job | Seconds |
+|-|-|
+| 100,000 steps, with or without checkpoints, in [test/large.stet](test/large.stet), which peaked at about 75 MB | 0.2 to 2.5 |
+| A group, a sign-off, a row of sign-offs or neighbors kept apart, with up to 100,000 steps or 2.6 million pairs, in [test/kept_apart.stet](test/kept_apart.stet), which peaked at about 250 MB | Up to 2 |
+| 240 jobs of those four kinds, drawn as in [test/kept_apart_drawn.stet](test/kept_apart_drawn.stet) | Under 3 for nine in ten, and 12 at worst |
+| 400 drawn mixes of chains, trees, milestones and pairs kept apart, with 100,000 steps | 2.6 on average. All but one took about 20 or less |
+
+These shapes are known to be slower:
+- **Many chains of short steps that have to spread out among linked long ones.** The slowest of those 400 mixes took 75 to 85 seconds. It had 75,000 short steps in 54 chains, and a tree of 25,000 long ones that were kept apart from a milestone. The next slowest, at 13 to 20 seconds, had several chains or trees along a chain of neighbors kept apart.
+- **Thousands of checkpoints that each of thousands of steps would take along.** The time grows with the two numbers multiplied. 33,333 steps before a milestone, with 33,333 checkpoints after it and a separate chain of long steps, took 21 to 36 seconds. 15,000 steps before 1,000 sign-offs, each kept apart from its own share of 45,000 later steps, took 12.
+- **A tree of ever longer steps.** 100,000 of them, with the longest as the cycle time, took about 10 seconds.
 
 ## Asking by crew
 If you know how many people you have, give that as the most stations that the line may have. With the steps above:
@@ -73,17 +86,19 @@ pace 5, floor 5, 1 spare
 | `spare_crew` | How many of the stations allowed aren't used |
 | `floor` | A pace that no line for this crew can beat. It's at least the longest step, and at least the total time over the crew, rounded up |
 
-**A job of up to 20 steps**, counting checkpoints, gets the fastest pace possible, and the fewest stations that can keep it. Its floor is its pace. The search goes through every set of steps, so each step doubles its time: 150 drawn jobs of 20 steps took 1.3 seconds on average and 4.5 at worst, in about 42 MB.
+**A job of up to 20 steps**, counting checkpoints, gets the fastest pace possible, and the fewest stations that can keep it. Its floor is its pace. The search goes through every set of steps, so each step doubles its time: 150 drawn jobs of 20 steps took 1 second on average and 3 at worst, in about 42 MB.
 
-**A job of 21 to 100 steps, whose times total at most 100,000,** gets the fastest of all the smoothed lines that `balance` gives, at any cycle time, and that fit the crew. Of those with that pace, it has the fewest stations. So one more person never makes it slower.
+**A job of 21 to 100 steps, whose times total at most 100,000,** gets the fastest of all the smoothed lines that `balance` gives, at any cycle time, and that fit the crew. Of those with that pace, it has the fewest stations. So one more person never makes it slower. That usually takes under a second, and up to 5 in [test/every_cycle_time.stet](test/every_cycle_time.stet). It's slowest when the times are very varied and dozens of checkpoints are linked and kept apart: the worst of 500 drawn jobs took 15 to 19 seconds, and the next took 9. A name that's repeated in `after` or `apart_from` costs as much as another link.
 
-**Beyond either limit, another person or another unit of time can make the line slower.** Such a job gets a line that `balance` can't improve on at just two cycle times. One less than the line's pace is refused or needs more stations than the crew, and the pace itself needs no fewer stations. Some other cycle time may still give the crew a faster line. 10,000 steps usually took under a second, and up to about 4 with a million links. The line may fall short of the best. Here is by how much, as measured by [slow/nearness.stet](slow/nearness.stet) on drawn jobs with up to two links for each step:
+**Beyond either limit, another person or another unit of time can make the line slower.** Such a job gets a line that `balance` can't improve on at just two cycle times. One less than the line's pace is refused or needs more stations than the crew, and the pace itself needs no fewer stations. Some other cycle time may still give the crew a faster line. 10,000 steps usually took under a second, and up to about 2 with a million links.
+
+**Above 20 steps, the line may fall short of the best,** since no cycle time need give that one. Here is by how much, as measured by [slow/nearness.stet](slow/nearness.stet) on drawn jobs with up to two links for each step:
 
 | Steps | Crew | Jobs | Got the best pace | Slower on average | At worst |
 |-|-|-|-|-|-|
-| 21 | 3 to 7 | 200 | 3 | 2.7% | 9.9% |
-| 21, with 10 pairs kept apart | 3 to 7 | 200 | 5 | 5.2% | 19.9% |
-| 30 | 10 | 100 | 0 | 4.0% | 13.0% |
+| 21 | 3 to 7 | 200 | 7 | 2.5% | 9.1% |
+| 21, with 10 pairs kept apart | 3 to 7 | 200 | 9 | 3.6% | 15.2% |
+| 30 | 10 | 100 | 0 | 3.9% | 13.0% |
 | 100 | 10 | 100 | 0 | 0.3% | 0.6% |
 | 1,000 | 100 | 100 | 0 | 0.1% | 0.2% |
 | 10,000 | 10 | 100 | 100 | 0% | 0% |
@@ -171,9 +186,12 @@ Of keeping your order, by cycle time or by crew:
 - That the weights are right, and that the heaviest step that can go in is the one chosen, or the first listed of those that tie. Both are compared with a plain version in [model.tests](model.tests), on drawn input.
 - Which shifts smoothing makes on the way, and that each takes along just the checkpoints in its way. Each one is compared with a plain version of the rule in NOTES.md, on drawn input.
 - That a job with no checkpoints gets the line that it got before checkpoints could move, on 300 drawn jobs.
+- That a job of up to 100 steps gets the line that it got before smoothing kept track of clashes, on 4,000 drawn jobs.
 - That leveling gets the loads close to even, and only moves a checkpoint to make way. That's how smoothing moves many steps at once, on a large line where single shifts would take too long. The proofs above hold with it too.
+- That a crew's job of 21 to 100 steps, whose times total at most 100,000, gets the best line that any cycle time gives, and that one more person never makes it slower. That's compared with `balance` at every cycle time, on drawn input.
 - That `balance` can't improve on a crew's line of more than 20 steps, given its pace or one less as the cycle time. That's compared with the plain version on drawn input, and with `balance` itself at 10,000 steps.
-- That a crew's line takes under 30 seconds at 20 steps and at 10,000, with huge times and crews, by [test/crew.stet](test/crew.stet).
+- That a crew's line takes under 30 seconds at 20 steps and at 10,000, with huge times and crews, by [test/crew.stet](test/crew.stet), and at 100 steps by [test/every_cycle_time.stet](test/every_cycle_time.stet).
+- That the large jobs with steps kept apart in [test/kept_apart.stet](test/kept_apart.stet) and [test/kept_apart_drawn.stet](test/kept_apart_drawn.stet) take under 20 seconds each.
 - That keeping your order takes under 30 seconds at 100,000 steps, by [test/own_order.stet](test/own_order.stet).
 - The wording of the refusals' messages.
 - That 100,000 steps can be balanced, or refused for a circle through them all, by [test/large.stet](test/large.stet). Its shapes include chains with checkpoints, and a milestone between two halves of the job. Each line has to take under a minute.

@@ -19,7 +19,7 @@ Both are fixed, the first in the code and the second in NOTES.md.
 I read the code and the claims, and called the package from a new project. I ran 5,000 drawn jobs, with ties, checkpoints, huge times and shuffled lists, by cycle time and by crew, with and without keeping my order. I compared them with my own versions of filling and listing, and the 2,585 of up to 8 steps with a search of every line for the crew. I also tried 20 steps cut from full stations, every cycle time against crews of 2 to 10 on 600 jobs of 21 to 30 steps, and 100,000 steps at one station. Last, I timed 4,000 drawn mixes of chains, milestones and pairs kept apart, and scaled up the slowest. No line broke a rule, and keeping my order changed only the listing.
 
 ### Bugs
-All three are open. In each, smoothing takes minutes, though the line that it returns keeps the rules. It should take seconds: README.md gives 0.2 to 4 for 100,000 steps, with or without checkpoints, and 20 for the slowest mix. With `should_smooth: false`, each of these jobs took under half a second. Steps are listed in the order given, and numbered from 0.
+All three have since been fixed. In each, smoothing takes minutes, though the line that it returns keeps the rules. It should take seconds: README.md gives 0.2 to 4 for 100,000 steps, with or without checkpoints, and 20 for the slowest mix. With `should_smooth: false`, each of these jobs took under half a second. Steps are listed in the order given, and numbered from 0.
 
 1. **A sign-off that's kept apart from the later work.** Give 15,000 prep steps of time 1, with no links. Then give one checkpoint, after them all. Then give 45,000 cooking steps, where number i takes 51 + i % 40, comes after prep step i / 3, and is kept apart from the checkpoint. A crew of 24,000 took **256 seconds**. With 10,000 and 30,000 steps, a crew of 16,000 took 123 seconds, and so did `balance` with a cycle time of 139. With nothing kept apart, that crew took 0.3 seconds, and got the same pace and number of stations.
 2. **Two chains, with each step of one kept apart from the step before it.** There are no checkpoints. Give two chains of 50,000 steps, where number i of each takes i + 1. In the first chain, keep each step apart from the one before it. With a cycle time of 30,000,000, `balance` took **133 seconds**, and 18 with chains of 15,000.
@@ -36,7 +36,7 @@ All of these follow NOTES.md. In the first two, add 17 checkpoints with no links
 I read the code and the claims, and called the package from a new project. The second review's slow jobs all had a few pairs kept apart for each step, so I timed jobs with none, and jobs with a great many. For the first kind, I drew 6,000 mixes of chains, trees, grids and milestones, with times up to 10^13, searched near the slowest for worse ones, and scaled those up to 100,000 steps. I also changed one thing at a time in 3,000 drawn jobs. Repeating a link, adding one that's implied or naming a pair from both sides never moved a step. A finer unit of time or a larger crew had a surprising effect only on a crew's line above 20 steps, so I tried those on 400,000 more jobs. README.md's examples print what it says, the demo runs, odd names and extreme Ints did no harm, and 60 crews' jobs of 20 steps with huge times took under 2 seconds each. I timed up to four runs at once, on four cores. I didn't retry the second review's three bugs, and the code hasn't changed since.
 
 ### Bugs
-One more is open. Steps are listed in the order given.
+There was one more, which has since been fixed. Steps are listed in the order given.
 
 1. **Smoothing takes minutes on a few thousand steps when one group is kept apart from another,** as raw meat is from salad. There are no checkpoints. It should take seconds: the ticket for crews asks that of 10,000 steps, and README.md gives under 30 for them, and "up to about 4 with a million links".
    - Give a chain of 3,000 steps of time 1. Then give 1,000 steps of time 60, with no dependencies, and keep each of the last 700 apart from every step of the chain. With a cycle time of 100, `balance` took **180 seconds** for these 4,000 steps. It took 0.2 with `should_smooth: false`, and 0.2 with nothing kept apart.
