@@ -106,14 +106,14 @@ pace 5, floor 5, 1 spare
 
 A job of 21 is one of 20, whose best line is known, and a checkpoint. The larger ones were cut from lines whose stations were all full.
 
-`balance_for_crew` fails with a `Problem` for the same faults in the steps, except that no step is too long. It can also fail with a `CrewProblem`, which prints as a message too:
+`balance_for_crew` fails with a `Problem` for the same faults in the steps, except that no step is too long. It can also fail with a `CrewProblem`, which prints as a message too. The last two cases only arise if the input has no other fault:
 
 | Case | When |
 |-|-|
 | `crew_not_positive` | The crew is less than 1 |
 | `total_time_too_long` | The steps' total time is more than the largest Int |
 | `no_line_exists(smallest)` | There are up to 20 steps, and those that are kept apart need more stations. It gives the smallest crew that has a line |
-| `no_line_found(larger)` | There are more steps, and `balance` wouldn't fit the crew even with the largest cycle time. There may still be a line. It gives a crew that gets one |
+| `no_line_found(larger)` | There are more steps, and `balance` wouldn't fit the crew even with the largest cycle time. There may still be a line. It gives the number of stations that `balance` would need, which is a crew that gets a line |
 
 ## Keeping your order
 A station lists its steps in an order of its own. To have it follow your list, pass `should_keep_order: true` to `balance`, with or without smoothing, or to `balance_for_crew`.
@@ -179,7 +179,7 @@ Of keeping your order, by cycle time or by crew:
 ### Where the proofs stop
 - They take Stet's own library as given, and don't cover running out of memory, time or stack. Only the search tree and the search of a small job's sets recurse, and both halve a list at each level.
 - Except for a crew's line of up to 20 steps, they don't say that a line has the fewest stations or the best pace, and it may not. Trading two steps, or moving several that take time together, may still even it out. Above 20 steps, it's only tested that the crew is put to good use: one station that did all the work could meet the claims.
-- They're about a `Line` as it's returned. If you change it, its figures don't follow, and `pace()` can panic.
+- They're about a `Line` as it's returned. You may build or change one, but then its figures don't follow, and `pace()` can panic.
 - If the input has several faults, they don't say which is reported.
 
 ## What's only tested
