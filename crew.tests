@@ -1,31 +1,12 @@
 import random
+import ./helpers { chain, loads_of, names, numbered, unlinked }
 import ./model
 import ./samples { Flaw, sample }
 import ./stations { balance, balance_for_crew }
 
-fn names(result: CrewLine) -> List<Text> {
-  result.line.stations.map(station => station.steps.map(step => step.name).join(" "))
-}
-
-// Steps that each come after the one before.
-fn chain(timed: [(Text, Int)]) -> List<Step> {
-  var steps = List<Step>()
-  for (name, time) in timed {
-    steps.push(Step { name, time, after: steps.last_items(1).map(step => step.name) })
-  }
-
-  steps
-}
-
-fn loads_of(result: CrewLine) -> List<Int> { result.line.stations.map(station => station.load) }
-
-fn unlinked(times: [Int]) -> List<Step> {
-  List.filled_by(times.size, number => Step { name: "{number}", time: times[number] })
-}
-
 test "a small job gets a pace that no cycle time would give it" {
-  result = balance_for_crew(unlinked([3, 3, 2, 2, 2, 2]), 2)
-  expect loads_of(result) == [7, 7] and result.floor == 7
+  result = balance_for_crew(numbered([3, 3, 2, 2, 2, 2]), 2)
+  expect loads_of(result.line) == [7, 7] and result.floor == 7
   expect result.spare_crew == 0 and result.line.idle_time == 0
 }
 
@@ -38,28 +19,30 @@ test "a small job fits a crew that filling never would" {
   ]
 
   result = balance_for_crew(steps, 2)
-  expect names(result).sorted() == ["a d", "b c"] and result.line.pace() == 4
+  expect names(result.line).sorted() == ["a, d", "b, c"] and result.line.pace() == 4
 }
 
 test "a checkpoint that's kept apart can decide the pace" {
-  var steps = chain([("cut", 5), ("sew", 5), ("check", 0), ("pack", 1)])
+  var steps = chain(unlinked([("cut", 5), ("sew", 5), ("check", 0), ("pack", 1)]))
   steps[2].apart_from = ["sew"]
   two = balance_for_crew(steps, 2)
-  expect names(two) == ["cut sew", "check pack"] and two.line.pace() == 10 and two.floor == 10
+  expect names(two.line) == ["cut, sew", "check, pack"]
+    and two.line.pace() == 10
+    and two.floor == 10
 
   three = balance_for_crew(steps, 3)
-  expect names(three) == ["cut", "sew", "check pack"] and three.line.pace() == 5
+  expect names(three.line) == ["cut", "sew", "check, pack"] and three.line.pace() == 5
 }
 
 test "a chain gets faster with more crew, until its longest step sets the pace" {
-  steps = chain([("prep", 2), ("bake", 9), ("box", 3), ("label", 1)])
+  steps = chain(unlinked([("prep", 2), ("bake", 9), ("box", 3), ("label", 1)]))
   expect balance_for_crew(steps, 1).line.pace() == 15
 
   two = balance_for_crew(steps, 2)
-  expect names(two) == ["prep bake", "box label"] and two.line.pace() == 11
+  expect names(two.line) == ["prep, bake", "box, label"] and two.line.pace() == 11
 
   five = balance_for_crew(steps, 5)
-  expect names(five) == ["prep", "bake", "box label"]
+  expect names(five.line) == ["prep", "bake", "box, label"]
   expect five.line.pace() == 9 and five.floor == 9 and five.spare_crew == 2
   expect five.line.stations.map(station => station.idle_time) == [7, 0, 5]
   expect five.line.idle_time == 12 and five.line.pace_setter == 1 and five.line.lower_bound == 2
@@ -80,14 +63,14 @@ test "no steps leave the whole crew spare" {
 }
 
 test "a chain of 10,000 steps is shared among seven" {
-  result = balance_for_crew(chain(List.filled_by(10_000, number => ("{number}", 3))), 7)
+  result = balance_for_crew(chain(numbered(List.filled(10_000, 3))), 7)
   expect result.line.stations.size == 7 and result.line.pace() == 4287
   expect result.line.idle_time == 9 and result.floor == 4286
 }
 
 // Adds checkpoints with no links, to make a job of that many steps.
 fn padded(steps: [Step], count: Size = 21) -> List<Step> {
-  steps + unlinked(List.filled(count - steps.size, 0))
+  steps + numbered(List.filled(count - steps.size, 0))
 }
 
 // The names of each station's steps, without its checkpoints.
@@ -130,21 +113,22 @@ test "a larger job gets the same stations in minutes and in seconds" {
 }
 
 test "times needn't have a common factor, up to 100 steps and a total of 100,000" {
-  expect loads_of(balance_for_crew(padded(two_pairs_apart([541, 420, 120, 300])), 2)) == [661, 720]
+  expect loads_of(balance_for_crew(padded(two_pairs_apart([541, 420, 120, 300])), 2).line)
+    == [661, 720]
 
   largest = padded(two_pairs_apart([39_131, 30_435, 8695, 21_739]), 100)
-  expect loads_of(balance_for_crew(largest, 2)) == [47_826, 52_174]
+  expect loads_of(balance_for_crew(largest, 2).line) == [47_826, 52_174]
 }
 
 test "a crew gets the line of a longer cycle time, if that smooths to a faster pace" {
-  steps = padded(chain([("a", 1), ("b", 3), ("c", 5)]) + [Step { name: "d", time: 6 }])
+  steps = padded(chain(unlinked([("a", 1), ("b", 3), ("c", 5)])) + [Step { name: "d", time: 6 }])
   result = balance_for_crew(steps, 2)
   expect work_of(result.line) == ["a d", "b c"] and work_of(balance(steps, 10)) == ["a d", "b c"]
-  expect loads_of(result) == [7, 8] and result.floor == 8
+  expect loads_of(result.line) == [7, 8] and result.floor == 8
 }
 
 test "the crew has to be at least 1" {
-  steps = unlinked([3, 3, 2, 2, 2, 2])
+  steps = numbered([3, 3, 2, 2, 2, 2])
   expect balance_for_crew(steps, each(0, -1, Int.min_value())) fails CrewProblem.crew_not_positive
   expect balance_for_crew(steps, Int.max_value()).spare_crew == Int.max_value() - 6
 }
@@ -161,19 +145,19 @@ test "the total time can be as long as the largest cycle time, and no longer" {
 
 // A chain whose middle step is kept apart from both others.
 fn salad() -> List<Step> {
-  var steps = chain([("trim", 1), ("wash", 1), ("plate", 1)])
+  var steps = chain(unlinked([("trim", 1), ("wash", 1), ("plate", 1)]))
   steps[1].apart_from = ["trim", "plate"]
   steps
 }
 
 test "a small job with no line is told the smallest crew" {
   expect balance_for_crew(salad(), each(1, 2)) fails CrewProblem.no_line_exists(3)
-  expect names(balance_for_crew(salad(), 3)) == ["trim", "wash", "plate"]
+  expect names(balance_for_crew(salad(), 3).line) == ["trim", "wash", "plate"]
 }
 
 test "a job of 21 steps is only told that no line was found" {
   expect balance_for_crew(
-    salad() + unlinked(List.filled(18, 0)),
+    salad() + numbered(List.filled(18, 0)),
     2,
   ) fails CrewProblem.no_line_found(3)
 }
@@ -192,7 +176,7 @@ test "a larger job's refusal goes by the largest cycle time, even if a shorter o
 
 test "a larger job of only checkpoints has a pace of 0" {
   result = balance_for_crew(padded([], each(21, 100)), 2)
-  expect loads_of(result) == [0] and result.floor == 0
+  expect loads_of(result.line) == [0] and result.floor == 0
 }
 
 test "a circle is reported ahead of a crew that's too small" {

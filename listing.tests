@@ -1,18 +1,11 @@
 import random
 import ./crew { CrewLine, CrewProblem }
+import ./helpers { loads_of, names, unlinked }
 import ./job { Problem, Step }
 import ./line { Line, Station }
 import ./model
 import ./samples { Flaw, sample }
 import ./stations { balance, balance_for_crew }
-
-fn names(result: Line) -> List<Text> {
-  result.stations.map(station => station.steps.map(step => step.name).join(", "))
-}
-
-fn loads_of(result: Line) -> List<Int> { result.stations.map(station => station.load) }
-
-fn unlinked(timed: [(Text, Int)]) -> List<Step> { timed.map(((name, time)) => Step { name, time }) }
 
 test "my order is kept only if I ask" {
   steps = unlinked([("wipe", 1), ("mix", 3), ("pour", 2)])

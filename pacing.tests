@@ -1,11 +1,9 @@
-import ./job { Step }
+import ./helpers { numbered }
 import ./model
 import ./samples { sample }
 
 test "six steps get the pace that filling can reach with two stations" {
-  steps =
-    List.filled_by(6, number => Step { name: "{number}", time: if number < 2 { 3 } else { 2 } })
-  job = Job.new(steps, Int.max_value())
+  job = Job.new(numbered([3, 3, 2, 2, 2, 2]), Int.max_value())
   expect speed_up(job, filling.fill(job), 2, 7).pace() == 8
 }
 

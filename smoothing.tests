@@ -1,4 +1,5 @@
 import ./filling
+import ./helpers { chain, numbered }
 import ./job { Step }
 import ./model
 import ./samples { Sample, sample }
@@ -10,21 +11,14 @@ fn smoothed(steps: [Step], cycle_time: Int, patience: Size = default_patience) -
   layout
 }
 
-// Steps named 0, 1, 2 and so on, each after the one before it.
-fn chain(times: [Int]) -> List<Step> {
-  var steps = List.filled_by(times.size, at => Step { name: "{at}", time: times[at] })
-  for at in 1..steps.size { steps[at].after.push("{at - 1}") }
-  steps
-}
-
 test "spare time at the end of a chain spreads back along it" {
-  layout = smoothed(chain([2, 2, 2, 2, 2, 2, 2, 2, 2]), 8)
+  layout = smoothed(chain(numbered([2, 2, 2, 2, 2, 2, 2, 2, 2])), 8)
   expect layout.loads == [6, 6, 6]
   expect layout.station_of == [0, 0, 0, 1, 1, 1, 2, 2, 2]
 }
 
 test "a step doesn't pass one that depends on it" {
-  expect smoothed(chain([1, 9, 2]), 10).loads == [10, 2]
+  expect smoothed(chain(numbered([1, 9, 2])), 10).loads == [10, 2]
 }
 
 test "a step goes to the quietest station that it doesn't clash with" {
@@ -42,7 +36,7 @@ test "a step goes to the quietest station that it doesn't clash with" {
 }
 
 test "a shift that only swaps two loads goes down the line, and never back" {
-  expect smoothed(chain([3, 3, 3]), 6).station_of == [0, 1, 1]
+  expect smoothed(chain(numbered([3, 3, 3])), 6).station_of == [0, 1, 1]
 }
 
 test "a station's only step doesn't leave it" {
@@ -56,7 +50,7 @@ test "a station's only step doesn't leave it" {
 }
 
 test "equal steps in a chain are shared out as evenly as they can be" {
-  loads = smoothed(chain(List.filled(each(1..40), 1)), each(1..12)).loads
+  loads = smoothed(chain(numbered(List.filled(each(1..40), 1))), each(1..12)).loads
   expect loads.all(a => loads.all(b => a - b <= 1))
 }
 
@@ -96,7 +90,7 @@ test "each shift follows the plain rule among many clashes" (seed: u64) {
 }
 
 test "one step's try shows a milestone the nearest barrier in a row of sign-offs" {
-  var steps = chain(List.filled(10, 0))
+  var steps = chain(numbered(List.filled(10, 0)))
   for at in 2..steps.size {
     steps[at].after.push("0")
     steps[at].apart_from = ["{at - 1}"]
@@ -136,8 +130,8 @@ test "each sweep keeps the fences exact" (seed: u64) {
 
 test "leveling spreads a long chain among long steps, in any unit of time" {
   unit = each(1, 10, Int.max_value() / 10)
-  long_steps = List.filled_by(300, at => Step { name: "long {at}", time: 6 * unit })
-  job = Job.new(chain(List.filled(2700, unit)) + long_steps, 10 * unit)
+  long_steps = numbered(List.filled(300, 6 * unit), "long ")
+  job = Job.new(chain(numbered(List.filled(2700, unit))) + long_steps, 10 * unit)
   var layout = filling.fill(job), loads = MinTree.new(layout.loads.size)
   for station, load in layout.loads { loads.set(station, load) }
 
@@ -147,8 +141,8 @@ test "leveling spreads a long chain among long steps, in any unit of time" {
 }
 
 test "leveling spreads a long chain that has checkpoints" {
-  long_steps = List.filled_by(300, at => Step { name: "long {at}", time: 6 })
-  job = Job.new(chain(List.filled_by(3000, at => Int(at % 10 != 9))) + long_steps, 10)
+  long_steps = numbered(List.filled(300, 6), "long ")
+  job = Job.new(chain(numbered(List.filled_by(3000, at => Int(at % 10 != 9)))) + long_steps, 10)
   var layout = filling.fill(job), loads = MinTree.new(layout.loads.size)
   for station, load in layout.loads { loads.set(station, load) }
 
@@ -159,7 +153,7 @@ test "leveling spreads a long chain that has checkpoints" {
 test "a round of packing spreads a chain along neighbors that are kept apart" {
   times = List.filled_by(1000, at => at + 1)
   held = List.filled_by(1000, at => Step { name: "held {at}", time: 1000 - at })
-  var steps = chain(times) + held
+  var steps = chain(numbered(times)) + held
   for at in 1001..2000 {
     steps[at].after = [steps[at - 1].name]
     steps[at].apart_from = steps[at].after
@@ -243,7 +237,7 @@ test "leveling takes a checkpoint only as far as a step that it's in the way of"
 }
 
 test "leveling doesn't empty a station that only has a checkpoint" {
-  job = Job.new(chain([6, 4, 0, 0]), 10)
+  job = Job.new(chain(numbered([6, 4, 0, 0])), 10)
   var layout = Layout { order: [0, 1, 2, 3], station_of: [0, 0, 1, 2], loads: [10, 0, 0] }
   var loads = MinTree.new(3), fences = Fences.new(job, layout)
   for station, load in layout.loads { loads.set(station, load) }

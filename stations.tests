@@ -1,10 +1,7 @@
 import random
+import ./helpers { loads_of, names }
 import ./model
 import ./samples { Flaw, sample }
-
-fn names(result: Line) -> List<Text> {
-  result.stations.map(station => station.steps.map(step => step.name).join(" "))
-}
 
 // Jackson's line of 11 steps (1956), a standard benchmark.
 fn jackson() -> List<Step> {
@@ -27,7 +24,7 @@ fn jackson() -> List<Step> {
 // k 4.
 test "Jackson's line is filled by positional weight" {
   result = balance(jackson(), 10, should_smooth: false)
-  expect names(result) == ["a b f", "d e", "c g", "h", "i j", "k"]
+  expect names(result) == ["a, b, f", "d, e", "c, g", "h", "i, j", "k"]
   expect result.stations.map(station => station.load) == [10, 8, 8, 6, 10, 4]
   expect result.stations.map(station => station.idle_time) == [0, 2, 2, 4, 0, 6]
   expect result.idle_time == 14 and result.pace_setter == 0 and result.pace() == 10
@@ -36,7 +33,7 @@ test "Jackson's line is filled by positional weight" {
 
 test "smoothing takes Jackson's pace from 10 to 9" {
   result = balance(jackson(), 10)
-  expect names(result) == ["a e", "d", "b c", "f h", "g i", "j k"]
+  expect names(result) == ["a, e", "d", "b, c", "f, h", "g, i", "j, k"]
   expect result.stations.map(station => station.load) == [7, 7, 7, 8, 8, 9]
   expect result.pace_setter == 5 and result.pace() == 9 and result.idle_time == 14
 }
@@ -182,8 +179,6 @@ test "the model's check refuses a line that breaks any one rule" {
   expect not model.is_valid([[a, b], [c], [c]], [a, b, c], 4)
 }
 
-fn loads_of(result: Line) -> List<Int> { result.stations.map(station => station.load) }
-
 // A chain with a checkpoint before its last step.
 fn sewing() -> List<Step> {
   [
@@ -196,8 +191,8 @@ fn sewing() -> List<Step> {
 
 test "a step takes a checkpoint down the line" {
   result = balance(sewing(), 10)
-  expect names(result) == ["cut", "sew check pack"] and loads_of(result) == [5, 6]
-  expect names(balance(sewing(), 10, should_smooth: false)) == ["cut sew check", "pack"]
+  expect names(result) == ["cut", "sew, check, pack"] and loads_of(result) == [5, 6]
+  expect names(balance(sewing(), 10, should_smooth: false)) == ["cut, sew, check", "pack"]
 }
 
 test "other steps follow one that has taken a checkpoint along" {
@@ -212,7 +207,7 @@ test "other steps follow one that has taken a checkpoint along" {
   ]
 
   result = balance(steps, 25)
-  expect names(result) == ["a b c", "d e f g"] and loads_of(result) == [15, 11]
+  expect names(result) == ["a, b, c", "d, e, f, g"] and loads_of(result) == [15, 11]
 }
 
 test "a step takes along checkpoints that depend on it through others" {
@@ -225,20 +220,20 @@ test "a step takes along checkpoints that depend on it through others" {
     Step { name: "pack", time: 1, after: ["check"] },
   ]
 
-  expect names(balance(steps, 10)) == ["cut", "sew left right check pack"]
+  expect names(balance(steps, 10)) == ["cut", "sew, left, right, check, pack"]
 }
 
 test "checkpoints that aren't in the way stay" {
   steps =
     sewing() + [Step { name: "count", time: 0, after: ["cut"] }, Step { name: "sign", time: 0 }]
-  expect names(balance(steps, 10)) == ["cut count sign", "sew check pack"]
+  expect names(balance(steps, 10)) == ["cut, count, sign", "sew, check, pack"]
 }
 
 test "a checkpoint isn't taken to a step that it's kept apart from" {
   var steps = sewing()
   steps[2].apart_from = ["pack"]
   result = balance(steps, 10)
-  expect names(result) == ["cut sew check", "pack"] and loads_of(result) == [10, 1]
+  expect names(result) == ["cut, sew, check", "pack"] and loads_of(result) == [10, 1]
 }
 
 test "a step takes a checkpoint up the line" {
@@ -250,9 +245,9 @@ test "a step takes a checkpoint up the line" {
     Step { name: "log", time: 1, after: ["check"] },
   ]
 
-  expect names(balance(steps, 10, should_smooth: false)) == ["mix bake", "label check log"]
+  expect names(balance(steps, 10, should_smooth: false)) == ["mix, bake", "label, check, log"]
   result = balance(steps, 10)
-  expect names(result) == ["mix label check log", "bake"] and loads_of(result) == [6, 6]
+  expect names(result) == ["mix, label, check, log", "bake"] and loads_of(result) == [6, 6]
 }
 
 test "a checkpoint isn't taken to another that it's kept apart from" {
@@ -264,7 +259,7 @@ test "a checkpoint isn't taken to another that it's kept apart from" {
     Step { name: "pack", time: 1, after: ["stamp"] },
   ]
 
-  expect names(balance(steps, 10)) == ["cut sew check", "stamp pack"]
+  expect names(balance(steps, 10)) == ["cut, sew, check", "stamp, pack"]
 }
 
 test "checkpoints come from several stations" {
@@ -274,8 +269,9 @@ test "checkpoints come from several stations" {
     Step { name: "other", time: 0, apart_from: ["cut"] },
   ]
 
-  expect names(balance(steps, 10, should_smooth: false)) == ["cut sew check", "stamp file", "other"]
-  expect names(balance(steps, 10)) == ["cut", "file", "sew check stamp other"]
+  expect names(balance(steps, 10, should_smooth: false))
+    == ["cut, sew, check", "stamp, file", "other"]
+  expect names(balance(steps, 10)) == ["cut", "file", "sew, check, stamp, other"]
 }
 
 test "a step stops at a station that it would empty by passing" {
@@ -285,6 +281,7 @@ test "a step stops at a station that it would empty by passing" {
     Step { name: "other", time: 0, apart_from: ["cut"] },
   ]
 
-  expect names(balance(steps, 10, should_smooth: false)) == ["cut sew check", "stamp file", "other"]
-  expect names(balance(steps, 10)) == ["cut", "sew check stamp file", "other"]
+  expect names(balance(steps, 10, should_smooth: false))
+    == ["cut, sew, check", "stamp, file", "other"]
+  expect names(balance(steps, 10)) == ["cut", "sew, check, stamp, file", "other"]
 }
