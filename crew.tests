@@ -1,8 +1,20 @@
 import random
-import ./helpers { chain, loads_of, names, numbered, unlinked }
+import ./helpers { chain, dinner, loads_of, names, numbered, unlinked }
 import ./model
 import ./samples { Flaw, sample }
 import ./stations { balance, balance_for_crew }
+
+test "the dinner leaves one of a crew of four spare, and has no line for a crew of one" {
+  result = balance_for_crew(dinner(), 4)
+  expect names(result.line) == ["chop", "fry", "whip cream, plate"]
+  expect result.line.pace() == 5 and result.floor == 5 and result.spare_crew == 1
+  expect balance_for_crew(dinner(), 1) fails CrewProblem.no_line_exists(2)
+}
+
+test "a small job gets the even loads that smoothing would need a trade for" {
+  result = balance_for_crew(unlinked([("a", 5), ("b", 5), ("c", 3), ("d", 3)]), 2)
+  expect loads_of(result.line) == [8, 8] and result.floor == 8
+}
 
 test "a small job gets a pace that no cycle time would give it" {
   result = balance_for_crew(numbered([3, 3, 2, 2, 2, 2]), 2)
@@ -79,6 +91,15 @@ fn work_of(planned: Line) -> List<Text> {
   work.map(steps => steps.map(step => step.name).sorted().join(" "))
 }
 
+test "checkpoints count toward the 20 steps that get the best pace" {
+  steps = numbered([3, 3, 2, 2, 2, 2], "work ")
+  twenty = balance_for_crew(padded(steps, 20), 2)
+  expect twenty.line.pace() == 7 and twenty.floor == 7
+
+  one_more = balance_for_crew(padded(steps, 21), 2)
+  expect one_more.line.pace() == 8 and one_more.floor == 7
+}
+
 test "a fourth person doesn't make a larger job's line slower" {
   steps = padded([
     Step { name: "a", time: 5 },
@@ -118,6 +139,17 @@ test "times needn't have a common factor, up to 100 steps and a total of 100,000
 
   largest = padded(two_pairs_apart([39_131, 30_435, 8695, 21_739]), 100)
   expect loads_of(balance_for_crew(largest, 2).line) == [47_826, 52_174]
+}
+
+test "a job just past 100 steps, or just past a total of 100,000, gets a sound line" {
+  (steps, floor) = each(
+    (padded(two_pairs_apart([540, 420, 120, 300]), 101), 690),
+    (padded(two_pairs_apart([39_132, 30_435, 8695, 21_739]), 21), 50_001),
+  )
+
+  result = balance_for_crew(steps, 2)
+  expect result.line.stations.size == 2 and result.floor == floor
+  expect_sound(result, steps, 2)
 }
 
 test "a crew gets the line of a longer cycle time, if that smooths to a faster pace" {

@@ -24,3 +24,13 @@ pub fn names(line: Line) -> List<Text> {
 }
 
 pub fn loads_of(line: Line) -> List<Int> { line.stations.map(station => station.load) }
+
+// The job in README.md's first examples.
+pub fn dinner() -> List<Step> {
+  [
+    Step { name: "chop", time: 4 },
+    Step { name: "fry", time: 5, after: ["chop"] },
+    Step { name: "whip cream", time: 1, apart_from: ["fry"] },
+    Step { name: "plate", time: 2, after: ["fry", "whip cream"] },
+  ]
+}

@@ -1,5 +1,5 @@
 import random
-import ./helpers { loads_of, names }
+import ./helpers { chain, dinner, loads_of, names, unlinked }
 import ./model
 import ./samples { Flaw, sample }
 
@@ -36,6 +36,47 @@ test "smoothing takes Jackson's pace from 10 to 9" {
   expect names(result) == ["a, e", "d", "b, c", "f, h", "g, i", "j, k"]
   expect result.stations.map(station => station.load) == [7, 7, 7, 8, 8, 9]
   expect result.pace_setter == 5 and result.pace() == 9 and result.idle_time == 14
+}
+
+test "the dinner needs two stations at a cycle time of 10" {
+  result = balance(dinner(), 10)
+  expect names(result) == ["chop, fry", "whip cream, plate"]
+  expect result.stations.map(station => station.idle_time) == [1, 7] and result.lower_bound == 2
+}
+
+test "smoothing doesn't trade one step for another" {
+  result = balance(unlinked([("a", 5), ("b", 5), ("c", 3), ("d", 3)]), 10)
+  expect names(result) == ["a, b", "c, d"] and loads_of(result) == [10, 6]
+}
+
+test "steps that are all kept apart get a station each, which the lower bound doesn't count" {
+  steps = [
+    Step { name: "a", time: 1, apart_from: ["b", "c"] },
+    Step { name: "b", time: 1, apart_from: ["a", "c"] },
+    Step { name: "c", time: 1, apart_from: ["a", "b"] },
+  ]
+
+  result = balance(steps, 10)
+  expect result.stations.size == 3 and result.idle_time == 27
+  expect result.pace_setter == 0 and result.lower_bound == 1
+}
+
+test "a name may be empty, have an accent, or differ from another only in case" {
+  result = balance(chain(unlinked([("Mix", 3), ("mix", 2), ("", 1), ("crème", 1)])), 4)
+  expect names(result) == ["Mix", "mix, , crème"] and loads_of(result) == [3, 4]
+}
+
+test "repeating a link, or naming a pair from both sides, doesn't change the stations" {
+  a = Step { name: "a", time: 2 }
+  b = Step { name: "b", time: 2, after: ["a"] }
+  c = Step { name: "c", time: 2, apart_from: ["b"] }
+  steps = each(
+    [a, b, c],
+    [a, Step { ..b, after: ["a", "a"] }, Step { ..c, apart_from: ["b", "b"] }],
+    [a, Step { ..b, apart_from: ["c"] }, c],
+  )
+
+  expect names(balance(steps, 6)) == ["a, b", "c"]
 }
 
 test "no steps need no stations" {
