@@ -1,5 +1,6 @@
 // Balances large jobs whose steps are kept apart, and checks that each takes seconds.
 import stations { Line, Step }
+import ./rules { keeps_the_rules }
 
 const time_limit = 20s
 
@@ -55,29 +56,6 @@ fn neighbors(chain_size: Int) -> List<Step> {
 
   for at in 0..chain_size { add(edit steps, at + 1, previous(steps, at), []) }
   steps
-}
-
-fn keeps_the_rules(line: Line, steps: [Step], cycle_time: Int) -> Bool {
-  var station_of = Map<Text, Int>()
-  for index, station in line.stations {
-    if station.steps.is_empty() or station.steps.sum(step => step.time) > cycle_time {
-      return false
-    }
-
-    for step in station.steps {
-      if station_of.has(step.name) or not step.after.all(name => station_of.has(name)) {
-        return false
-      }
-
-      station_of[step.name] = index
-    }
-
-    for step in station.steps {
-      if step.apart_from.any(name => station_of.get(name) == index) { return false }
-    }
-  }
-
-  station_of.size == steps.size
 }
 
 type Request = cycle_time(Int) | crew(Int)
