@@ -3,6 +3,7 @@
 
 part proofs/filling
 
+import ./checklist { Checklist, can_follow }
 import ./job { Job }
 import ./layout { Layout }
 import ./ready { ReadySteps }
@@ -40,9 +41,7 @@ pub fn fill_by_rank(job: Job, take by_rank: List<Size>) -> Layout {
 type Filler {
   // A step's station means nothing until it's placed.
   layout: Layout,
-  is_placed: List<Bool>,
-  // For each step, how many of its needs are known to be placed, counting from the first.
-  needs_met: List<Size>,
+  placed: Checklist,
   // For each step, the latest station that holds a step that it clashes with.
   barred_from: List<Size?>,
   ready: ReadySteps,
@@ -55,8 +54,7 @@ fn Filler.new(job: Job, take by_rank: List<Size>) -> Filler {
   count = job.step_count()
   var filler = Filler {
     layout: Layout { order: [], station_of: List.filled(count, Size(0)), loads: [] },
-    is_placed: List.filled(count, false),
-    needs_met: List.filled(count, Size(0)),
+    placed: Checklist.new(job),
     barred_from: List<Size?>.filled(count, none),
     ready: ReadySteps.new(by_rank),
   }
@@ -122,7 +120,7 @@ fn Filler.place(edit self, job: Job, step: Size, station: Size) {
   @layout.order.push(step)
   @layout.station_of[step] = station
   @layout.loads[station] += job.times[step]
-  @is_placed[step] = true
+  @placed.tick(step)
   bar(edit @barred_from, job.clashes[step], station)
 }
 
@@ -153,33 +151,17 @@ fn Filler.offer(edit self, job: Job, step: Size) {
     if other == step or (old self).offers(job, other) { @offers(job, other) }
   }
 
-  needs = job.needs[step]
-  var met = @needs_met[step]
-  while met < needs.size and @is_placed[needs[met]] { met += 1 }
-  @needs_met[step] = met
-  if met == needs.size and not @is_placed[step] { @ready.add(step, job.times[step]) }
+  if @placed.is_ready(job, step) { @ready.add(step, job.times[step]) }
 }
 
 // Whether the layout is sound, and the other fields agree with it.
 spec fn Filler.is_sound(self, job: Job) -> Bool {
   @layout.is_sound(job)
     and @layout.goes_down_the_line()
-    and @knows_placed(job)
-    and @knows_needs_met(job)
+    and @placed.agrees_with(job, @layout.order)
     and @knows_bars(job)
     and @bars_only_clashes(job)
     and @offers_only_ready(job)
-}
-
-spec fn Filler.knows_placed(self, job: Job) -> Bool {
-  @is_placed.size == job.times.size
-    and every step, is_placed in @is_placed { is_placed == @layout.order.has(step) }
-}
-
-spec fn Filler.knows_needs_met(self, job: Job) -> Bool {
-  @needs_met.size == job.times.size and every step, met in @needs_met {
-    met <= job.needs[step].size and every at in 0..met { @layout.order.has(job.needs[step][at]) }
-  }
 }
 
 // Whether each step is barred from the last station if it clashes with one that's there.
@@ -213,7 +195,5 @@ spec fn Filler.offers_only_ready(self, job: Job) -> Bool {
 }
 
 spec fn Filler.can_place(self, job: Job, step: Size) -> Bool {
-  step < job.times.size
-    and not @layout.order.has(step)
-    and every need in job.needs[step] { @layout.order.has(need) }
+  can_follow(step, @layout.order, job)
 }

@@ -3,6 +3,7 @@
 
 part proofs/listing
 
+import ./checklist { Checklist, can_follow }
 import ./job { Job }
 import ./layout { Layout, work_at }
 import ./min_tree { MinTree }
@@ -49,9 +50,7 @@ pub fn keep_given_order(job: Job, edit layout: Layout) {
 
 type Lister {
   order: List<Size>,
-  is_listed: List<Bool>,
-  // For each step, how many of its needs are known to be listed, counting from the first.
-  needs_met: List<Size>,
+  listed: Checklist,
   // For each step, its station if it could be listed next, and otherwise none.
   ready: MinTree,
 }
@@ -61,13 +60,7 @@ fn Lister.new(job: Job, layout: Layout) -> Lister {
   claim result.is_sound(job, layout) and result.offers_all(job)
 
   count = job.step_count()
-  var lister = Lister {
-    order: [],
-    is_listed: List.filled(count, false),
-    needs_met: List.filled(count, Size(0)),
-    ready: MinTree.new(count),
-  }
-
+  var lister = Lister { order: [], listed: Checklist.new(job), ready: MinTree.new(count) }
   for step in 0..count { lister.offer(job, layout, step) }
   lister
 }
@@ -79,7 +72,7 @@ fn Lister.list(edit self, job: Job, layout: Layout, step: Size) {
   claim @is_sound(job, layout) and @offers_all(job) and @order == old @order + [step]
 
   @order.push(step)
-  @is_listed[step] = true
+  @listed.tick(step)
   @ready.set(step, none)
   for at, follower in job.followers[step] {
     invariant @is_sound(job, layout) and @order == old @order + [step]
@@ -99,23 +92,14 @@ fn Lister.offer(edit self, job: Job, layout: Layout, step: Size) {
     if other == step or (old self).offers(job, other) { @offers(job, other) }
   }
 
-  needs = job.needs[step]
-  var met = @needs_met[step]
-  while met < needs.size and @is_listed[needs[met]] { met += 1 }
-  @needs_met[step] = met
-  if met == needs.size and not @is_listed[step] { @ready.set(step, layout.station_of[step]) }
+  if @listed.is_ready(job, step) { @ready.set(step, layout.station_of[step]) }
 }
 
 // Whether the order so far is right, and the other fields agree with it.
 spec fn Lister.is_sound(self, job: Job, layout: Layout) -> Bool {
   layout.station_of.size == job.times.size
     and are_first_choices(@order, job, layout.station_of)
-    and @is_listed.size == job.times.size
-    and (every step, is_listed in @is_listed { is_listed == @order.has(step) })
-    and @needs_met.size == job.times.size
-    and (every step, met in @needs_met {
-      met <= job.needs[step].size and every at in 0..met { @order.has(job.needs[step][at]) }
-    })
+    and @listed.agrees_with(job, @order)
     and @ready.values.size == job.times.size
     and every step, value in @ready.values {
       if value is some(station) {
@@ -142,13 +126,6 @@ spec fn are_first_choices(order: [Size], job: Job, station_of: [Size]) -> Bool {
   every at, step in order {
     can_follow(step, order[..at], job) and is_first_choice(step, order[..at], job, station_of)
   }
-}
-
-// Whether the step isn't among those that are listed, and all that it needs is.
-spec fn can_follow(step: Size, listed: [Size], job: Job) -> Bool {
-  step < job.times.size
-    and not listed.has(step)
-    and every need in job.needs[step] { listed.has(need) }
 }
 
 // Whether earlier stations are all listed, and no earlier step of the same station could be next.
