@@ -43,6 +43,26 @@ pub CrewProblem is Shown {
   }
 }
 
+// The larger a job is, the less thoroughly its crew's line is searched for.
+type JobSize =
+  // Every set of steps is tried, which finds the best line there is.
+  | small
+  // Every cycle time is tried.
+  | medium
+  // Only the cycle times that bisection comes to are tried.
+  | large
+
+// Within these limits, it takes seconds at most to try every cycle time.
+const max_medium_steps = 100
+const max_medium_total_time = 100_000
+
+fn size_of(job: Job) -> JobSize {
+  if job.step_count() <= step_sets.max_set_size { return :small }
+  total_time = job.times.sum(time => i128(time))
+  if job.step_count() <= max_medium_steps and total_time <= max_medium_total_time { return :medium }
+  :large
+}
+
 pub fn plan(steps: [Step], crew: Int, should_keep_order: Bool) -> CrewLine
     fails Problem | CrewProblem {
   claim if succeeds { not can_keep(steps, crew, result.floor - 1) }
@@ -62,18 +82,29 @@ pub fn plan(steps: [Step], crew: Int, should_keep_order: Bool) -> CrewLine
 
   floor = bound.pace_floor(job.times, crew) else fail CrewProblem.total_time_too_long
   prove has_no_line(job, crew, floor - 1) by { holds_all_work(job, crew, floor - 1) }
-  is_small = steps.size <= step_sets.max_steps
-  var layout = if is_small { best_line(job, crew, floor) } else { good_line(job, crew, floor) }
+  size = size_of(job)
+  var layout = find_line(job, size, crew, floor)
   if should_keep_order { listing.keep_given_order(job, edit layout) }
   CrewLine {
     line: describe(steps, job, layout),
     spare_crew: crew - layout.loads.size,
-    floor: if is_small { layout.pace() } else { floor },
+    floor: if size == :small { layout.pace() } else { floor },
+  }
+}
+
+fn find_line(job: Job, size: JobSize, crew: Int, floor: Int) -> Layout fails CrewProblem {
+  proved require size == size_of(job) and job.times.sum() <= Int.max_value()
+  proved require job.fits_in(floor) and has_no_line(job, crew, floor - 1)
+
+  match size {
+    :small => best_line(job, crew, floor)
+    :medium => pacing.try_every_cycle_time(job, good_line(job, crew, floor), crew, floor)
+    :large => good_line(job, crew, floor)
   }
 }
 
 fn best_line(job: Job, crew: Int, floor: Int) -> Layout fails CrewProblem {
-  proved require job.times.size <= step_sets.max_steps and job.times.sum() <= Int.max_value()
+  proved require job.times.size <= step_sets.max_set_size and job.times.sum() <= Int.max_value()
   proved require job.fits_in(floor) and has_no_line(job, crew, floor - 1)
   claim if succeeds {
     is_smoothed_for(job, crew, result) and result.is_best(job, crew)
@@ -90,11 +121,11 @@ fn best_line(job: Job, crew: Int, floor: Int) -> Layout fails CrewProblem {
     else panic("each step could have a station to itself")
   if shortest.loads.size > crew { fail :no_line_exists(shortest.loads.size) }
 
-  // The way for larger jobs costs next to nothing here, and its pace spares the search many tries.
+  // The way for large jobs costs next to nothing here, and its pace spares the search many tries.
   guess = good_line(job, crew, floor) catch _ { shortest }
   proof holds_each_step(job, guess)
   start = exact.fewest_stations(job, sets, guess.pace(), crew) else shortest
-  var layout = exact.speed_up(job, sets, start, crew, floor)
+  var layout = exact.fastest_line(job, sets, start, crew, floor)
   smoothing.smooth(job, edit layout)
   layout
 }
@@ -106,14 +137,7 @@ fn good_line(job: Job, crew: Int, floor: Int) -> Layout fails CrewProblem {
 
   start = filling.fill(job)
   if start.loads.size > crew { fail :no_line_found(start.loads.size) }
-  fast = pacing.speed_up(job, start, crew, floor)
-
-  // For a small job, this line is only the search's first guess.
-  if job.step_count() <= step_sets.max_steps or not pacing.can_try_every_cycle_time(job) {
-    return fast
-  }
-
-  pacing.try_every_cycle_time(job, fast, crew, floor)
+  pacing.bisect_and_smooth(job, start, crew, floor)
 }
 
 // The line, with its pace as its cycle time.

@@ -5,7 +5,7 @@ part proofs/exact
 import ./job { Job }
 import ./layout { Layout, Placement, has_no_line, one_step_each, work_at }
 import ./step_sets {
-  StepSets, could_be_station, has, has_its_needs, is_in, is_part, is_set, is_within, max_steps,
+  StepSets, could_be_station, has, has_its_needs, is_in, is_part, is_set, is_within, max_set_size,
 }
 import ./unions
 
@@ -56,7 +56,7 @@ pub fn fewest_stations(job: Job, sets: StepSets, cycle_time: Int, max_stations: 
 
 // Given a line that fits the crew and has the fewest stations for its pace, returns such a line
 // with the fastest pace. No line can beat the floor.
-pub fn speed_up(job: Job, sets: StepSets, take start: Layout, crew: Int, floor: Int) -> Layout {
+pub fn fastest_line(job: Job, sets: StepSets, take start: Layout, crew: Int, floor: Int) -> Layout {
   proved require sets.describes(job) and job.fits_in(floor) and has_no_line(job, crew, floor - 1)
   proved require start.is_complete(job) and start.loads.size <= crew
   proved require has_no_line(job, start.loads.size - 1, start.pace())
@@ -84,7 +84,7 @@ pub fn speed_up(job: Job, sets: StepSets, take start: Layout, crew: Int, floor: 
 
 // Marks the sets that one more station would finish, after those that need `count` stations.
 fn add_station(sets: StepSets, fits: [Bool], edit needed: List<u8?>, count: u8) {
-  proved require unions.is_set_count(fits.size) and count < max_steps
+  proved require unions.is_set_count(fits.size) and count < max_set_size
   proved require needed.size == fits.size and sets.is_closed.size == fits.size
   claim has_one_more(old needed, needed, fits, sets.is_closed, count)
 
@@ -151,7 +151,7 @@ fn find_before(set: Int, count: u8, needed: [u8?], fits: [Bool]) -> Int {
 }
 
 fn assign(edit station_of: List<Size>, set: Int, station: Size) {
-  proved require station_of.size <= max_steps
+  proved require station_of.size <= max_set_size
   claim station_of.size == (old station_of).size and every step, own in station_of {
     own == if is_in(set, step) { station } else { (old station_of)[step] }
   }

@@ -7,14 +7,6 @@ import ./layout { Layout }
 import ./smoothing
 import ./weights
 
-// Within these limits, it takes seconds at most to try every cycle time.
-const max_steps = 100
-const max_total_time = 100_000
-
-pub fn can_try_every_cycle_time(job: Job) -> Bool {
-  job.step_count() <= max_steps and job.times.sum(time => i128(time)) <= max_total_time
-}
-
 // Returns the fastest smoothed line that any cycle time gives the crew, and the shortest of those
 // that tie. A good start spares it from smoothing most of them, and stays unless it's beaten.
 pub fn try_every_cycle_time(job: Job, take start: Layout, crew: Int, floor: Int) -> Layout {
@@ -51,7 +43,7 @@ fn could_beat(job: Job, station_count: Size, best: Layout) -> Bool {
 
 // Speeds up a line that fits the crew, and smooths it. In the end, filling doesn't fit the crew at
 // one less than its pace, and at its pace needs no fewer stations. No line can beat the floor.
-pub fn speed_up(job: Job, take start: Layout, crew: Int, floor: Int) -> Layout {
+pub fn bisect_and_smooth(job: Job, take start: Layout, crew: Int, floor: Int) -> Layout {
   proved require start.is_complete(job) and start.loads.size <= crew and floor >= 0
   claim result.is_complete(job) and result.loads.size <= crew
   claim every step in 0..job.times.size { result.is_settled(job, step) }

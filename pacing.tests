@@ -4,7 +4,7 @@ import ./samples { sample }
 
 test "six steps get the pace that filling can reach with two stations" {
   job = Job.new(numbered([3, 3, 2, 2, 2, 2]), Int.max_value())
-  expect speed_up(job, filling.fill(job), 2, 7).pace() == 8
+  expect bisect_and_smooth(job, filling.fill(job), 2, 7).pace() == 8
 }
 
 test "the plain method doesn't show up the line" (seed: u64, extra: u8) {
@@ -12,7 +12,7 @@ test "the plain method doesn't show up the line" (seed: u64, extra: u8) {
   job = Job.new(steps, Int.max_value())
   start = filling.fill(job)
   crew = start.loads.size + extra % 10
-  layout = speed_up(job, start, crew, 0)
+  layout = bisect_and_smooth(job, start, crew, 0)
   expect layout.loads.size <= crew
   expect not model.is_shown_up(steps, crew, layout.pace(), layout.loads.size)
 }

@@ -307,10 +307,21 @@ pub proof fn larger_crew_gets_a_line(steps: [Step], crew: Int) {
   }
 }
 
-// No line is found only if the largest cycle time wouldn't fit the crew either.
+// No line is found only if the largest cycle time wouldn't fit the crew. A shorter one still may.
+pub proof fn refusal_goes_by_largest_cycle_time(steps: [Step], crew: Int) {
+  claim if balance_for_crew(steps, crew) fails CrewProblem.no_line_found(_)
+      and balance(steps, Int.max_value()) returns slowest {
+    slowest.stations.size > crew
+  }
+}
+
+// The lemma above under its former name, which callers' proofs may cite. It says no more than that
+// one does.
 pub proof fn no_cycle_time_is_overlooked(steps: [Step], crew: Int) {
   claim if balance_for_crew(steps, crew) fails CrewProblem.no_line_found(_)
       and balance(steps, Int.max_value()) returns slowest {
     slowest.stations.size > crew
   }
+
+  refusal_goes_by_largest_cycle_time(steps, crew)
 }

@@ -4,8 +4,8 @@ part proofs/step_sets
 
 import ./job { Job, order_has_all_work }
 
-// The tables have 2 to this power entries.
-pub const max_steps = 20
+// The most steps that a set may have. The tables have up to 2 to this power entries.
+pub const max_set_size = 20
 
 pub type StepSets {
   // The total time of each set's steps.
@@ -18,7 +18,7 @@ pub type StepSets {
   claim @is_clash_free.size == @loads.size
 
 pub fn StepSets.new(job: Job) -> StepSets {
-  proved require job.times.size <= max_steps and job.times.sum() <= Int.max_value()
+  proved require job.times.size <= max_set_size and job.times.sum() <= Int.max_value()
   claim result.describes(job)
 
   count = 1 << job.step_count()
@@ -52,7 +52,7 @@ pub fn StepSets.station_loads(self) -> List<Int> {
 }
 
 pub fn has(set: Int, step: Size) -> Bool {
-  proved require step < max_steps
+  proved require step < max_set_size
   claim result == is_in(set, step)
 
   (set >> step) & 1 == 1
@@ -68,14 +68,14 @@ pub fn is_part(part: Int, set: Int) -> Bool {
 
 fn are_disjoint(one: Int, other: Int) -> Bool {
   proved require is_set(one) and is_set(other)
-  claim result == every step in 0..max_steps { not (is_in(one, step) and is_in(other, step)) }
+  claim result == every step in 0..max_set_size { not (is_in(one, step) and is_in(other, step)) }
 
   one & other == 0
 }
 
 fn set_of(steps: [Size]) -> Int {
-  proved require every step in steps { step < max_steps }
-  claim is_set(result) and every step in 0..max_steps { is_in(result, step) == steps.has(step) }
+  proved require every step in steps { step < max_set_size }
+  claim is_set(result) and every step in 0..max_set_size { is_in(result, step) == steps.has(step) }
 
   var set = 0
   for step in steps {
@@ -87,7 +87,7 @@ fn set_of(steps: [Size]) -> Int {
 }
 
 fn load_of(job: Job, set: Int) -> Int {
-  proved require job.times.size <= max_steps and job.times.sum() <= Int.max_value()
+  proved require job.times.size <= max_set_size and job.times.sum() <= Int.max_value()
   claim result == work_in(set, job.dependency_order, job.times)
 
   var load = 0
@@ -103,8 +103,8 @@ fn load_of(job: Job, set: Int) -> Int {
 
 // The steps that any in the set has a link to.
 fn linked_to(set: Int, links: [Int]) -> Int {
-  proved require links.size <= max_steps and every others in links { is_set(others) }
-  claim is_set(result) and every other in 0..max_steps {
+  proved require links.size <= max_set_size and every others in links { is_set(others) }
+  claim is_set(result) and every other in 0..max_set_size {
     is_in(result, other) == any step, others in links { is_in(set, step) and is_in(others, other) }
   }
 
@@ -119,7 +119,7 @@ fn linked_to(set: Int, links: [Int]) -> Int {
 
 // Whether the tables are right for this job.
 pub spec fn StepSets.describes(self, job: Job) -> Bool {
-  job.times.size <= max_steps
+  job.times.size <= max_set_size
     and @loads.size == 1 << job.times.size
     and @is_clash_free.size == @loads.size
     and @is_closed.size == @loads.size
@@ -149,14 +149,14 @@ pub spec fn work_in(set: Int, steps: [Size], times: [Int]) -> Int {
   steps.sum(step => if is_in(set, step) { times.get(step) else 0 } else { 0 })
 }
 
-pub spec fn is_set(set: Int) -> Bool { 0 <= set < 1 << max_steps }
+pub spec fn is_set(set: Int) -> Bool { 0 <= set < 1 << max_set_size }
 
 pub spec fn is_within(part: Int, set: Int) -> Bool {
-  every step in 0..max_steps { is_in(set, step) or not is_in(part, step) }
+  every step in 0..max_set_size { is_in(set, step) or not is_in(part, step) }
 }
 
 pub spec fn is_in(set: Int, step: Int) -> Bool {
   opaque
 
-  0 <= step < max_steps and (set >> step) & 1 == 1
+  0 <= step < max_set_size and (set >> step) & 1 == 1
 }

@@ -13,14 +13,8 @@ pub proof fn keeping_order_only_relists(steps: [Step], crew: Int) {
       and bound.pace_floor(job.times, crew) is some(floor) {
     holds_all_work(job, crew, floor - 1)
 
-    // At either size, the two lines show the layout that the same search found.
-    if steps.size <= step_sets.max_steps {
-      if best_line(job, crew, floor) returns layout {
-        prove describes(usual.line, steps, layout)
-        prove describes(kept.line, steps, layout)
-        describe_alike(kept.line, usual.line, steps, layout)
-      }
-    } else if good_line(job, crew, floor) returns layout {
+    // The two lines show the layout that the same search found.
+    if find_line(job, size_of(job), crew, floor) returns layout {
       prove describes(usual.line, steps, layout)
       prove describes(kept.line, steps, layout)
       describe_alike(kept.line, usual.line, steps, layout)

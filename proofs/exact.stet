@@ -4,16 +4,18 @@ part of exact
 
 // Whether the sets that fit are free of clashes, and any part of one fits too.
 spec fn are_stations(job: Job, fits: [Bool]) -> Bool {
-  job.times.size <= max_steps and fits.size == 1 << job.times.size and every set, is_fit in fits {
-    if is_fit {
-      step_sets.has_no_clash(job, set)
-        and every part in 0..fits.size { fits[part] or not is_within(part, set) }
+  job.times.size <= max_set_size
+    and fits.size == 1 << job.times.size
+    and every set, is_fit in fits {
+      if is_fit {
+        step_sets.has_no_clash(job, set)
+          and every part in 0..fits.size { fits[part] or not is_within(part, set) }
+      }
     }
-  }
 }
 
 spec fn is_fitting(job: Job, cycle_time: Int, fits: [Bool]) -> Bool {
-  job.times.size <= max_steps
+  job.times.size <= max_set_size
     and fits.size == 1 << job.times.size
     and every set, is_fit in fits { is_fit == could_be_station(job, set, cycle_time) }
 }
@@ -113,8 +115,8 @@ spec fn is_laid_out_from(
 }
 
 proof fn table_size(count: Int) {
-  require 0 <= count <= max_steps
-  claim unions.is_set_count(1 << count) and 1 << count <= 1 << max_steps
+  require 0 <= count <= max_set_size
+  claim unions.is_set_count(1 << count) and 1 << count <= 1 << max_set_size
 }
 
 proof fn parts_fit(job: Job, cycle_time: Int, fits: [Bool]) {
@@ -131,7 +133,7 @@ proof fn parts_fit(job: Job, cycle_time: Int, fits: [Bool]) {
 }
 
 proof fn part_is_less_work(part: Int, set: Int, steps: [Size], times: [Int]) {
-  require is_within(part, set), times.size <= max_steps, every time in times { time >= 0 }
+  require is_within(part, set), times.size <= max_set_size, every time in times { time >= 0 }
   claim step_sets.work_in(part, steps, times) <= step_sets.work_in(set, steps, times)
 }
 
@@ -172,7 +174,7 @@ proof fn stays_traced(
 }
 
 proof fn union_is_in_table(count: Int, one: Int, other: Int) {
-  require 0 <= count <= max_steps, 0 <= one < 1 << count, 0 <= other < 1 << count
+  require 0 <= count <= max_set_size, 0 <= one < 1 << count, 0 <= other < 1 << count
   claim 0 <= one | other < 1 << count
 }
 
@@ -184,7 +186,7 @@ proof fn stays_exhaustive(
   now: [u8?],
   count: Int,
 ) {
-  require job.times.size <= max_steps, fits.size == 1 << job.times.size
+  require job.times.size <= max_set_size, fits.size == 1 << job.times.size
   require is_exhaustive(job, fits, before, count), has_one_more(before, now, fits, is_closed, count)
   require every entry in before {
     if entry is some(stations) { stations <= count }
@@ -260,8 +262,8 @@ proof fn station_could_be(
   station: Int,
   own: Int,
 ) {
-  require job.times.size <= max_steps, placement.is_line(job, count, cycle_time)
-  require every step in 0..max_steps {
+  require job.times.size <= max_set_size, placement.is_line(job, count, cycle_time)
+  require every step in 0..max_set_size {
     is_in(own, step) == (placement.station_of.get(step) == station)
   }
 
@@ -271,8 +273,8 @@ proof fn station_could_be(
 // The set of the steps that are at the stations first..end.
 spec fn steps_at(station_of: [Int], first: Int, end: Int) -> Int {
   decreases station_of.size
-  require station_of.size <= max_steps
-  claim is_set(result) and every step in 0..max_steps {
+  require station_of.size <= max_set_size
+  claim is_set(result) and every step in 0..max_set_size {
     is_in(result, step) == (step < station_of.size and first <= station_of[step] < end)
   }
 

@@ -3,27 +3,27 @@
 part of step_sets
 
 pub proof fn empty_has_none() {
-  claim every step in 0..max_steps { not is_in(0, step) }
+  claim every step in 0..max_set_size { not is_in(0, step) }
 }
 
 pub proof fn single_has_one(step: Int) {
-  require 0 <= step < max_steps
+  require 0 <= step < max_set_size
   claim is_set(1 << step)
-  claim every other in 0..max_steps { is_in(1 << step, other) == (other == step) }
+  claim every other in 0..max_set_size { is_in(1 << step, other) == (other == step) }
 }
 
 // The numbers below 2^count are the sets of the first `count` steps, and the last has them all.
 pub proof fn sets_of_first(count: Int, set: Int) {
-  require 0 <= count <= max_steps, is_set(set)
-  claim 1 <= 1 << count <= 1 << max_steps
-  claim every step in 0..max_steps { is_in((1 << count) - 1, step) == (step < count) }
-  claim (set < 1 << count) == every step in 0..max_steps { step < count or not is_in(set, step) }
+  require 0 <= count <= max_set_size, is_set(set)
+  claim 1 <= 1 << count <= 1 << max_set_size
+  claim every step in 0..max_set_size { is_in((1 << count) - 1, step) == (step < count) }
+  claim (set < 1 << count) == every step in 0..max_set_size { step < count or not is_in(set, step) }
 }
 
 pub proof fn union_has_both(one: Int, other: Int) {
   require is_set(one), is_set(other)
   claim is_set(one | other)
-  claim every step in 0..max_steps {
+  claim every step in 0..max_set_size {
     is_in(one | other, step) == (is_in(one, step) or is_in(other, step))
   }
 }
@@ -31,7 +31,7 @@ pub proof fn union_has_both(one: Int, other: Int) {
 pub proof fn rest_has_others(set: Int, part: Int) {
   require is_set(set), is_set(part), is_within(part, set)
   claim 0 <= set ^ part <= set and part <= set
-  claim every step in 0..max_steps {
+  claim every step in 0..max_set_size {
     is_in(set ^ part, step) == (is_in(set, step) and not is_in(part, step))
   }
 
@@ -40,7 +40,7 @@ pub proof fn rest_has_others(set: Int, part: Int) {
 
 pub proof fn same_steps_same_set(one: Int, other: Int) {
   require is_set(one), is_set(other)
-  claim (one == other) == every step in 0..max_steps { is_in(one, step) == is_in(other, step) }
+  claim (one == other) == every step in 0..max_set_size { is_in(one, step) == is_in(other, step) }
 
   within_by_bits(one, other)
   within_by_bits(other, one)
