@@ -29,71 +29,78 @@ fn Choices.spans(self, station: Size) -> Bool { @earliest <= station <= @latest 
 // without a clash, it returns none, and rules out the target and others that fail for that reason.
 fn gather_checkpoints(
   job: Job,
-  layout: Layout,
-  edit fences: Fences,
+  edit draft: Draft,
   step: Size,
   target: Size,
   edit choices: Choices,
 ) -> Set<Size>? {
-  proved require layout.places_all(job) and fences.is_sound(job, layout) and step < job.times.size
-  proved require target < layout.loads.size
-    and target != layout.station_of[step]
-    and choices.fits(layout)
+  proved require draft.is_sound(job) and step < job.times.size
+  proved require target < draft.layout.loads.size
+    and target != draft.layout.station_of[step]
+    and choices.fits(draft.layout)
     and choices.has(target)
-  claim fences.is_sound(job, layout)
+  claim draft.is_sound(job)
   claim if result is some(checkpoints) {
     identical(choices, old choices)
-      and layout.allows(job, step, checkpoints, target)
-      and every checkpoint in checkpoints { is_in_the_way(job, layout, step, target, checkpoint) }
+      and draft.layout.allows(job, step, checkpoints, target)
+      and every checkpoint in checkpoints {
+        is_in_the_way(job, draft.layout, step, target, checkpoint)
+      }
   } else {
-    choices.narrows(old choices, job, layout, step, target)
+    choices.narrows(old choices, job, draft.layout, step, target)
   }
 
-  claim if result is none { choices.count(layout) < (old choices).count(layout) } by {
-    fewer_choices(choices, old choices, job, layout, step, target)
+  claim if result is none {
+    choices.count(draft.layout) < (old choices).count(draft.layout)
+  } by {
+    fewer_choices(choices, old choices, job, draft.layout, step, target)
   }
 
   claim terminates
 
-  goes_down = target > layout.station_of[step]
-  fences.barriers.adopt_last(job, step, goes_down)
+  goes_down = target > draft.layout.station_of[step]
+  draft.adopt_last_pair(job, step, goes_down)
   var found = Set<Size>(), pending = List<Size>(), mover = step
   proof cannot_pass_itself(job, step, goes_down)
   loop {
-    invariant fences.is_sound(job, layout) and identical(choices, old choices)
-    invariant every checkpoint in found { is_in_the_way(job, layout, step, target, checkpoint) }
+    invariant draft.is_sound(job) and identical(choices, old choices)
+    invariant every checkpoint in found {
+      is_in_the_way(job, draft.layout, step, target, checkpoint)
+    }
+
     invariant is_moving(mover, step, found) and every waiting in pending { found.has(waiting) }
     invariant every other in 0..job.times.size {
       if is_moving(other, step, found) and other != mover and not pending.has(other) {
-        is_clear(job, layout, step, target, found, pending + [mover], other)
+        is_clear(job, draft.layout, step, target, found, pending + [mover], other)
       }
     }
 
     decreases job.times.size - found.size + pending.size
 
     // A milestone can have a great many links, so the quick refusals come first.
-    if meets_barrier(job, layout, fences, step, mover, target, edit choices)
-        or meets_clash(job, layout, edit fences, step, mover, target, edit choices) {
+    if meets_barrier(job, draft, step, mover, target, edit choices)
+        or meets_clash(job, edit draft, step, mover, target, edit choices) {
       return none
     }
 
-    if add_links(job, layout, step, target, mover, edit found, edit pending) is some(station) {
+    if add_links(job, draft.layout, step, target, mover, edit found, edit pending)
+        is some(station) {
       choices.stop_at(station, goes_down)
       return none
     }
 
     // If two that would move are to be kept apart, the step can't pass them both.
     if job.clashes[mover].first_where(other => other == step or found.has(other)) is some(other) {
-      proof movers_clash(job, layout, step, mover, other, goes_down)
+      proof movers_clash(job, draft.layout, step, mover, other, goes_down)
       barrier = Barrier { one: mover, other }
-      choices.stop_at(barrier.station(layout, goes_down), goes_down)
-      survey(job, layout, edit fences, step, goes_down, barrier, edit choices)
+      choices.stop_at(barrier.station(draft.layout, goes_down), goes_down)
+      survey(job, edit draft, step, goes_down, barrier, edit choices)
       return none
     }
 
     proof pigeonhole_in_range(found.keys(), each => each, 0, job.times.size)
-    prove if pending.is_empty() { layout.allows(job, step, found, target) } by {
-      all_clear(job, layout, step, target, found)
+    prove if pending.is_empty() { draft.layout.allows(job, step, found, target) } by {
+      all_clear(job, draft.layout, step, target, found)
     }
 
     mover = pending.pop() else return found
@@ -104,29 +111,32 @@ fn gather_checkpoints(
 // stations.
 fn meets_barrier(
   job: Job,
-  layout: Layout,
-  fences: Fences,
+  draft: Draft,
   step: Size,
   mover: Size,
   target: Size,
   edit choices: Choices,
 ) -> Bool {
-  proved require layout.places_all(job) and fences.is_sound(job, layout)
+  proved require draft.is_sound(job)
   proved require step < job.times.size and mover < job.times.size
-  proved require cannot_pass(job, step, mover, target > layout.station_of[step])
-  proved require is_on_the_way(layout.station_of[step], target, layout.station_of[mover])
-  proved require choices.fits(layout)
+  proved require cannot_pass(job, step, mover, target > draft.layout.station_of[step])
+  proved require is_on_the_way(
+    draft.layout.station_of[step],
+    target,
+    draft.layout.station_of[mover],
+  )
+  proved require choices.fits(draft.layout)
   claim if result {
-    choices.narrows(old choices, job, layout, step, target)
+    choices.narrows(old choices, job, draft.layout, step, target)
   } else {
     identical(choices, old choices)
   }
 
-  goes_down = target > layout.station_of[step]
-  barrier = fences.barriers.ahead_of(mover, goes_down) else return false
-  station = barrier.station(layout, goes_down)
+  goes_down = target > draft.layout.station_of[step]
+  barrier = draft.pair_ahead_of(mover, goes_down) else return false
+  station = barrier.station(draft.layout, goes_down)
   if is_beyond(station, target, goes_down) { return false }
-  proof is_out_of_reach(job, layout, step, barrier, goes_down)
+  proof is_out_of_reach(job, draft.layout, step, barrier, goes_down)
   choices.stop_before(station, goes_down)
   true
 }
@@ -134,35 +144,36 @@ fn meets_barrier(
 // Whether a mover would clash at the target. If so, it rules out the target and others.
 fn meets_clash(
   job: Job,
-  layout: Layout,
-  edit fences: Fences,
+  edit draft: Draft,
   step: Size,
   mover: Size,
   target: Size,
   edit choices: Choices,
 ) -> Bool {
-  proved require layout.places_all(job) and fences.is_sound(job, layout)
+  proved require draft.is_sound(job)
   proved require step < job.times.size and mover < job.times.size
-  proved require cannot_pass(job, step, mover, target > layout.station_of[step])
-  proved require is_on_the_way(layout.station_of[step], target, layout.station_of[mover])
-  proved require choices.fits(layout)
-  claim fences.is_sound(job, layout)
+  proved require cannot_pass(job, step, mover, target > draft.layout.station_of[step])
+  proved require is_on_the_way(
+    draft.layout.station_of[step],
+    target,
+    draft.layout.station_of[mover],
+  )
+  proved require choices.fits(draft.layout)
+  claim draft.is_sound(job)
   claim if result {
-    choices.narrows(old choices, job, layout, step, target)
+    choices.narrows(old choices, job, draft.layout, step, target)
   } else {
     identical(choices, old choices)
-      and every other in job.clashes[mover] { layout.station_of[other] != target }
+      and every other in job.clashes[mover] { draft.layout.station_of[other] != target }
   }
 
-  goes_down = target > layout.station_of[step]
-  if not fences.bars.is_barred(job, layout, mover, target) { return false }
+  goes_down = target > draft.layout.station_of[step]
+  if not draft.clashes_at(job, mover, target) { return false }
 
   // One clash is common, but a second may be one of thousands.
   is_first_clash = choices.avoided.is_empty()
-  avoid_clashes(job, layout, edit fences, step, mover, goes_down, edit choices)
-  if not is_first_clash {
-    survey(job, layout, edit fences, step, goes_down, none, edit choices)
-  }
+  avoid_clashes(job, edit draft, step, mover, goes_down, edit choices)
+  if not is_first_clash { survey(job, edit draft, step, goes_down, none, edit choices) }
 
   true
 }
@@ -170,34 +181,33 @@ fn meets_clash(
 // Rules out the stations that a mover would have to go along to, and would clash at.
 fn avoid_clashes(
   job: Job,
-  layout: Layout,
-  edit fences: Fences,
+  edit draft: Draft,
   step: Size,
   mover: Size,
   goes_down: Bool,
   edit choices: Choices,
 ) {
-  proved require layout.places_all(job) and fences.is_sound(job, layout) and choices.fits(layout)
+  proved require draft.is_sound(job) and choices.fits(draft.layout)
   proved require mover < job.times.size and cannot_pass(job, step, mover, goes_down)
-  claim fences.is_sound(job, layout) and choices.keeps_shifts_of(old choices, job, layout, step)
+  claim draft.is_sound(job) and choices.keeps_shifts_of(old choices, job, draft.layout, step)
   claim every other in job.clashes[mover] {
-    if is_beyond(layout.station_of[other], layout.station_of[mover], goes_down) {
-      not choices.has(layout.station_of[other])
+    if is_beyond(draft.layout.station_of[other], draft.layout.station_of[mover], goes_down) {
+      not choices.has(draft.layout.station_of[other])
     }
   }
 
-  proof is_not_past(job, layout, step, mover, goes_down)
+  proof is_not_past(job, draft.layout, step, mover, goes_down)
 
   // No shift is lost, since the mover would meet the step that's waiting there.
   prove every other in job.clashes[mover] {
-    if is_beyond(layout.station_of[other], layout.station_of[mover], goes_down) {
-      not layout.can_shift(job, step, layout.station_of[other])
+    if is_beyond(draft.layout.station_of[other], draft.layout.station_of[mover], goes_down) {
+      not draft.layout.can_shift(job, step, draft.layout.station_of[other])
     }
   } by {
-    clash_is_waiting(job, layout, step, mover, other, goes_down)
+    clash_is_waiting(job, draft.layout, step, mover, other, goes_down)
   }
 
-  fences.bars.add_those_ahead(job, layout, mover, goes_down, edit choices.avoided)
+  draft.add_clashes_ahead(job, mover, goes_down, edit choices.avoided)
 }
 
 // Adds the checkpoints that a mover would pass on its way to the target. If it would pass a step

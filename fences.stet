@@ -1,8 +1,6 @@
 // Keeps track of how far each checkpoint could be taken along the line. Without this, each step
 // before a milestone would have to look at all the steps after it.
 
-import ./barriers { Barriers }
-import ./bars { Bars }
 import ./job { Job }
 import ./layout {
   Layout, cannot_pass, cannot_pass_further, cannot_pass_itself, cannot_pass_link, is_beyond,
@@ -14,26 +12,14 @@ import ./layout {
 //
 // When steps move, a fence may stop being the nearest, until it's refreshed. It's still a step that
 // can't be passed, so a window can be too wide but never too narrow.
-pub type Fences {
-  earlier: List<Size?>,
-  later: List<Size?>,
-  // Within its window, these are what can still stop a step.
-  pub bars: Bars,
-  pub barriers: Barriers,
-}
+pub type Fences { earlier: List<Size?>, later: List<Size?> }
 
 pub fn Fences.new(job: Job, layout: Layout) -> Fences {
   proved require layout.places_all(job)
-  claim result.is_sound(job, layout)
+  claim result.is_sound(job)
 
   blank = List<Size?>.filled(job.step_count(), none)
-  var fences = Fences {
-    earlier: blank,
-    later: blank,
-    bars: Bars.new(job),
-    barriers: Barriers.new(job),
-  }
-
+  var fences = Fences { earlier: blank, later: blank }
   for step in layout.order { fences.refresh(job, layout, step) }
   for step in reverse layout.order { fences.refresh(job, layout, step) }
   fences
@@ -43,8 +29,8 @@ pub fn Fences.new(job: Job, layout: Layout) -> Fences {
 // through the steps in order, either way, keeps them exact by calling this at each one's turn: the
 // steps behind the checkpoint have finished moving, and those ahead of it haven't started.
 pub fn Fences.refresh(edit self, job: Job, layout: Layout, step: Size) {
-  proved require @is_sound(job, layout) and layout.places_all(job) and step < job.times.size
-  claim @is_sound(job, layout)
+  proved require @is_sound(job) and layout.places_all(job) and step < job.times.size
+  claim @is_sound(job)
 
   if job.times[step] > 0 { return }
   @earlier[step] = nearest(job, layout, @earlier, step, goes_down: false)
@@ -53,7 +39,7 @@ pub fn Fences.refresh(edit self, job: Job, layout: Layout, step: Size) {
 
 // Returns the first and the last station that a step could reach without passing a fence.
 pub fn Fences.window(self, job: Job, layout: Layout, step: Size) -> (Size, Size) {
-  proved require @is_sound(job, layout) and layout.places_all(job) and step < job.times.size
+  proved require @is_sound(job) and layout.places_all(job) and step < job.times.size
   claim result.0 <= layout.station_of[step] <= result.1 < layout.loads.size
   claim every station in 0..layout.loads.size {
     if layout.can_shift(job, step, station) { result.0 <= station <= result.1 }
@@ -103,11 +89,8 @@ fn nearest(job: Job, layout: Layout, fences: [Size?], step: Size, goes_down: Boo
   best
 }
 
-pub spec fn Fences.is_sound(self, job: Job, layout: Layout) -> Bool {
-  are_fences(@earlier, job, goes_down: false)
-    and are_fences(@later, job, goes_down: true)
-    and @bars.is_current(job, layout.station_of)
-    and @barriers.is_sound(job)
+pub spec fn Fences.is_sound(self, job: Job) -> Bool {
+  are_fences(@earlier, job, goes_down: false) and are_fences(@later, job, goes_down: true)
 }
 
 spec fn are_fences(fences: [Size?], job: Job, goes_down: Bool) -> Bool {

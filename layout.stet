@@ -15,19 +15,6 @@ pub data Layout {
 // The largest load, or 0 if there are no stations.
 pub fn Layout.pace(self) -> Int { @loads.max() else 0 }
 
-// Moves a step and some checkpoints to another station.
-pub fn Layout.shift(edit self, job: Job, step: Size, checkpoints: Set<Size>, target: Size) {
-  proved require @is_complete(job) and @allows(job, step, checkpoints, target)
-  proved require target != @station_of[step] and @loads[target] + job.times[step] <= job.cycle_time
-  proved require job.times[step] < @loads[@station_of[step]] and @can_spare(checkpoints)
-  claim @is_complete(job) and @has_moved(old self, step, checkpoints, target)
-
-  @reassign(job, step, checkpoints, target)
-  prove every station in 0..@loads.size { @is_in_use(station) } by {
-    stays_in_use(job, old self, self, step, checkpoints, target, station)
-  }
-}
-
 // Moves a step and some checkpoints to another station, even if that leaves theirs empty.
 pub fn Layout.reassign(edit self, job: Job, step: Size, checkpoints: Set<Size>, target: Size) {
   proved require @places_all(job) and @allows(job, step, checkpoints, target)

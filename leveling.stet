@@ -14,17 +14,18 @@ type Stretch { first: Size, end: Size, goes_down: Bool }
 // `longest` or less move. Each round cuts the line in other places than the last.
 //
 // The rounds take turns at pouring and packing, since each settles lines that the other is slow to.
-fn level(job: Job, edit layout: Layout, edit loads: MinTree, longest: Int, round: Size) {
-  proved require layout.is_complete(job) and mirrors(loads, layout) and longest >= 0
-  claim is_smoothed_from(job, old layout, layout) and mirrors(loads, layout)
+fn level(job: Job, edit draft: Draft, longest: Int, round: Size) {
+  proved require draft.layout.is_complete(job) and draft.is_sound(job) and longest >= 0
+  claim is_smoothed_from(job, old draft.layout, draft.layout) and draft.is_sound(job)
 
-  count = layout.loads.size
+  count = draft.layout.loads.size
   should_pack = round % 2 == 1 and job.step_count() > max_steps_unpacked
 
   // One step that's a little longer than the rest would hold its whole chain in place. Packing
   // finds out for itself which steps can move, so it's offered more.
   limit = if should_pack { longest.saturating_add(longest) } else { longest }
-  var fences = Fences.new(job, layout), width = 2 * count
+  draft.start_afresh(job)
+  var width = 2 * count
   while width >= 4 {
     decreases width
 
@@ -32,16 +33,16 @@ fn level(job: Job, edit layout: Layout, edit loads: MinTree, longest: Int, round
     for goes_down in [true, false] {
       // Packing moves steps both ways in one pass.
       if should_pack and goes_down { continue }
-      steps_at = movable_by_station(job, layout, limit)
-      var packer = Packer.new(layout), first = 0
+      steps_at = movable_by_station(job, draft.layout, limit)
+      var packer = Packer.new(draft.layout), first = 0
       while first < count {
-        invariant is_smoothed_from(job, old layout, layout) and mirrors(loads, layout)
-        invariant fences.is_sound(job, layout) and packer.aims.size == job.times.size
+        invariant is_smoothed_from(job, old draft.layout, draft.layout) and draft.is_sound(job)
+        invariant packer.aims.size == job.times.size
         invariant every station in first..count {
-          are_movable_in(steps_at[station], job, layout, station, station + 1)
+          are_movable_in(steps_at[station], job, draft.layout, station, station + 1)
         }
 
-        invariant every step, station in layout.station_of {
+        invariant every step, station in draft.layout.station_of {
           if job.times[step] == 0 and station >= first { steps_at[station].has(step) }
         }
 
@@ -52,12 +53,10 @@ fn level(job: Job, edit layout: Layout, edit loads: MinTree, longest: Int, round
         // The steps that lead the way come first.
         var steps = steps_at[first..end].flat_map(at_one => at_one)
         if goes_down { steps.reverse() }
-        if should_pack { packer.plan(job, layout, first, end, steps) }
+        if should_pack { packer.plan(job, draft.layout, first, end, steps) }
         level_stretch(
           job,
-          edit layout,
-          edit loads,
-          edit fences,
+          edit draft,
           Stretch { first, end, goes_down },
           steps,
           aims: if should_pack { packer.aims[..] } else { none },
@@ -94,83 +93,61 @@ fn movable_by_station(job: Job, layout: Layout, longest: Int) -> List<List<Size>
 // work. It puts them all back unless that leaves it more even, with no station empty.
 fn level_stretch(
   job: Job,
-  edit layout: Layout,
-  edit loads: MinTree,
-  edit fences: Fences,
+  edit draft: Draft,
   stretch: Stretch,
   steps: [Size],
   aims: [Size]? = none,
 ) {
-  proved require layout.is_complete(job) and mirrors(loads, layout)
-  proved require stretch.first < stretch.end <= layout.loads.size
-  proved require are_movable_in(steps, job, layout, stretch.first, stretch.end)
-  proved require has_checkpoints_of(steps, job, layout, stretch) and fences.is_sound(job, layout)
+  proved require draft.layout.is_complete(job) and draft.is_sound(job)
+  proved require stretch.first < stretch.end <= draft.layout.loads.size
+  proved require are_movable_in(steps, job, draft.layout, stretch.first, stretch.end)
+  proved require has_checkpoints_of(steps, job, draft.layout, stretch)
   proved require if aims is some(planned) { are_aimed_in(steps, planned, stretch) }
-  claim is_smoothed_from(job, old layout, layout) and mirrors(loads, layout)
-  claim only_differ_in(old layout, layout, stretch, steps) and fences.is_sound(job, layout)
-  claim are_movable_in(steps, job, layout, stretch.first, stretch.end)
+  claim is_smoothed_from(job, old draft.layout, draft.layout) and draft.is_sound(job)
+  claim only_differ_in(old draft.layout, draft.layout, stretch, steps)
+  claim are_movable_in(steps, job, draft.layout, stretch.first, stretch.end)
 
-  before = copy layout.loads[stretch.first..stretch.end]
-  var homes = List<Size>()
-  for step in steps { homes.push(layout.station_of[step]) }
+  before = draft.snapshot(steps, stretch.first, stretch.end)
 
   if aims is some(planned) {
     down = Stretch { ..stretch, goes_down: true }
     up = Stretch { ..stretch, goes_down: false }
-    follow(job, edit layout, edit loads, edit fences, down, steps.reversed(), planned)
-    follow(job, edit layout, edit loads, edit fences, up, steps, planned)
+    follow(job, edit draft, down, steps.reversed(), planned)
+    follow(job, edit draft, up, steps, planned)
   } else {
-    pour(job, edit layout, edit loads, edit fences, stretch, steps)
+    pour(job, edit draft, stretch, steps)
   }
 
-  if is_more_even(layout.loads[stretch.first..stretch.end], before)
-      and is_all_in_use(layout, stretch, steps) {
-    prove every station in 0..layout.loads.size { layout.is_in_use(station) } by {
-      still_in_use(job, old layout, layout, stretch, steps, station)
+  if is_more_even(draft.layout.loads[stretch.first..stretch.end], before.loads)
+      and is_all_in_use(draft.layout, stretch, steps) {
+    prove every station in 0..draft.layout.loads.size { draft.layout.is_in_use(station) } by {
+      still_in_use(job, old draft.layout, draft.layout, stretch, steps, station)
     }
 
     return
   }
 
-  spec known = fences.bars
-  spec leveled = layout.station_of
-  for at, step in steps { layout.station_of[step] = homes[at] }
-  fences.bars.forget(job, steps)
-  for at, load in before {
-    layout.loads[stretch.first + at] = load
-    loads.set(stretch.first + at, load)
-  }
-
-  // Nothing else changed, so the line is as it was.
-  prove layout == old layout
-  proof stays_current(job, known, fences.bars, steps, leveled, layout.station_of)
+  draft.restore(job, before, proof_only(old draft.layout))
 }
 
 // Carries each step toward the station where it would be if the loads were level. That may leave a
 // station empty.
-fn pour(
-  job: Job,
-  edit layout: Layout,
-  edit loads: MinTree,
-  edit fences: Fences,
-  stretch: Stretch,
-  steps: [Size],
-) {
-  proved require layout.places_all(job) and mirrors(loads, layout)
-  proved require stretch.first < stretch.end <= layout.loads.size
-  proved require are_movable_in(steps, job, layout, stretch.first, stretch.end)
-  proved require has_checkpoints_of(steps, job, layout, stretch) and fences.is_sound(job, layout)
-  claim layout.places_all(job) and mirrors(loads, layout)
-  claim only_differ_in(old layout, layout, stretch, steps) and fences.is_sound(job, layout)
-  claim are_movable_in(steps, job, layout, stretch.first, stretch.end)
-  claim is_no_slower(layout.loads, old layout.loads)
-    and keeps_loose_checkpoints(job, old layout, layout)
+fn pour(job: Job, edit draft: Draft, stretch: Stretch, steps: [Size]) {
+  proved require draft.is_sound(job)
+  proved require stretch.first < stretch.end <= draft.layout.loads.size
+  proved require are_movable_in(steps, job, draft.layout, stretch.first, stretch.end)
+  proved require has_checkpoints_of(steps, job, draft.layout, stretch)
+  claim draft.is_sound(job)
+  claim only_differ_in(old draft.layout, draft.layout, stretch, steps)
+  claim are_movable_in(steps, job, draft.layout, stretch.first, stretch.end)
+  claim is_no_slower(draft.layout.loads, old draft.layout.loads)
+    and keeps_loose_checkpoints(job, old draft.layout, draft.layout)
 
-  before = copy layout.loads[stretch.first..stretch.end]
+  before = copy draft.layout.loads[stretch.first..stretch.end]
   slowest = before.max() else panic("a stretch has a station")
   var fixed = before.map(load => F64(load))
   for step in steps {
-    fixed[layout.station_of[step] - stretch.first] -= F64(job.times[step])
+    fixed[draft.layout.station_of[step] - stretch.first] -= F64(job.times[step])
   }
 
   if stretch.goes_down { fixed.reverse() }
@@ -182,10 +159,10 @@ fn pour(
   var shares_given = 0, owed = 0.0
   for step in steps {
     // Every rule holds after each carry, except that a station may be empty.
-    invariant layout.places_all(job) and mirrors(loads, layout)
-    invariant only_differ_in(old layout, layout, stretch, steps)
+    invariant draft.is_sound(job)
+    invariant only_differ_in(old draft.layout, draft.layout, stretch, steps)
 
-    fences.refresh(job, layout, step)
+    draft.refresh_window(job, step)
     time = job.times[step]
     if time == 0 { continue }
     while shares_given == 0 or (shares_given < fixed.size and owed < F64(time) / 2.0) {
@@ -202,114 +179,73 @@ fn pour(
       stretch.first + shares_given - 1
     }
 
-    carry(
-      job,
-      edit layout,
-      edit loads,
-      edit fences,
-      stretch,
-      step,
-      aim,
-      max_load: min(below_water, slowest - time),
-    )
+    carry(job, edit draft, stretch, step, aim, max_load: min(below_water, slowest - time))
   }
 }
 
 // Carries each step toward its aim, if that lies the stretch's way. That may leave a station empty.
-fn follow(
-  job: Job,
-  edit layout: Layout,
-  edit loads: MinTree,
-  edit fences: Fences,
-  stretch: Stretch,
-  steps: [Size],
-  aims: [Size],
-) {
-  proved require layout.places_all(job) and mirrors(loads, layout)
-  proved require stretch.first < stretch.end <= layout.loads.size
-  proved require are_movable_in(steps, job, layout, stretch.first, stretch.end)
-  proved require has_checkpoints_of(steps, job, layout, stretch) and fences.is_sound(job, layout)
+fn follow(job: Job, edit draft: Draft, stretch: Stretch, steps: [Size], aims: [Size]) {
+  proved require draft.is_sound(job)
+  proved require stretch.first < stretch.end <= draft.layout.loads.size
+  proved require are_movable_in(steps, job, draft.layout, stretch.first, stretch.end)
+  proved require has_checkpoints_of(steps, job, draft.layout, stretch)
   proved require are_aimed_in(steps, aims, stretch)
-  claim layout.places_all(job) and mirrors(loads, layout)
-  claim only_differ_in(old layout, layout, stretch, steps) and fences.is_sound(job, layout)
-  claim are_movable_in(steps, job, layout, stretch.first, stretch.end)
-  claim is_no_slower(layout.loads, old layout.loads)
-    and keeps_loose_checkpoints(job, old layout, layout)
+  claim draft.is_sound(job)
+  claim only_differ_in(old draft.layout, draft.layout, stretch, steps)
+  claim are_movable_in(steps, job, draft.layout, stretch.first, stretch.end)
+  claim is_no_slower(draft.layout.loads, old draft.layout.loads)
+    and keeps_loose_checkpoints(job, old draft.layout, draft.layout)
 
-  slowest = layout.loads[stretch.first..stretch.end].max() else panic("a stretch has a station")
+  slowest =
+    draft.layout.loads[stretch.first..stretch.end].max() else panic("a stretch has a station")
   for step in steps {
-    fences.refresh(job, layout, step)
+    draft.refresh_window(job, step)
     time = job.times[step]
-    if time == 0 or not is_beyond(aims[step], layout.station_of[step], stretch.goes_down) {
+    if time == 0 or not is_beyond(aims[step], draft.layout.station_of[step], stretch.goes_down) {
       continue
     }
 
-    carry(
-      job,
-      edit layout,
-      edit loads,
-      edit fences,
-      stretch,
-      step,
-      aims[step],
-      max_load: slowest - time,
-    )
+    carry(job, edit draft, stretch, step, aims[step], max_load: slowest - time)
   }
 }
 
 // Moves a step as near to `aim` as it may go, among the stations with no more than `max_load`. It
 // only goes the stretch's way, and takes along the checkpoints that are in it.
-fn carry(
-  job: Job,
-  edit layout: Layout,
-  edit loads: MinTree,
-  edit fences: Fences,
-  stretch: Stretch,
-  step: Size,
-  aim: Size,
-  max_load: Int,
-) {
-  proved require layout.places_all(job) and mirrors(loads, layout)
-  proved require stretch.first <= aim < stretch.end <= layout.loads.size
-  proved require are_movable_in([step], job, layout, stretch.first, stretch.end)
-  proved require max_load + job.times[step] <= job.cycle_time
-    and fences.is_sound(job, layout)
-    and job.times[step] > 0
-  claim layout.places_all(job) and mirrors(loads, layout) and fences.is_sound(job, layout)
-  claim is_alike_outside(old layout, layout, stretch)
-  claim every other, station in layout.station_of {
-    station == (old layout.station_of)[other]
+fn carry(job: Job, edit draft: Draft, stretch: Stretch, step: Size, aim: Size, max_load: Int) {
+  proved require draft.is_sound(job)
+  proved require stretch.first <= aim < stretch.end <= draft.layout.loads.size
+  proved require are_movable_in([step], job, draft.layout, stretch.first, stretch.end)
+  proved require max_load + job.times[step] <= job.cycle_time and job.times[step] > 0
+  claim draft.is_sound(job)
+  claim is_alike_outside(old draft.layout, draft.layout, stretch)
+  claim every other, station in draft.layout.station_of {
+    station == (old draft.layout.station_of)[other]
       or (stretch.has(station)
-        and stretch.has((old layout.station_of)[other])
+        and stretch.has((old draft.layout.station_of)[other])
         and (other == step or (job.times[other] == 0 and not is_loose(job, other))))
   }
 
-  claim every station, load in layout.loads {
-    load <= max(max_load + job.times[step], (old layout.loads)[station])
+  claim every station, load in draft.layout.loads {
+    load <= max(max_load + job.times[step], (old draft.layout.loads)[station])
   }
 
-  source = layout.station_of[step]
-  (earliest, latest) = fences.window(job, layout, step)
+  source = draft.layout.station_of[step]
+  (earliest, latest) = draft.window(job, step)
   var choices = Choices { earliest, latest }
   loop {
-    invariant layout == old layout and mirrors(loads, layout) and fences.is_sound(job, layout)
-    invariant choices.fits(layout) and choices.has(source)
-    decreases choices.count(layout)
+    invariant draft.layout == old draft.layout and draft.is_sound(job)
+    invariant choices.fits(draft.layout) and choices.has(source)
+    decreases choices.count(draft.layout)
 
     from = if stretch.goes_down { source + 1 } else { max(choices.earliest, aim) }
     to = if stretch.goes_down { min(choices.latest, aim) + 1 } else { source }
     if from >= to { return }
 
     query = Query { limit: max_load, from, to, wants_last: stretch.goes_down }
-    target = find_unless_avoided(loads, query, choices.avoided) else return
-    checkpoints =
-      gather_checkpoints(job, layout, edit fences, step, target, edit choices) else continue
-    prove layout.loads[target] <= max_load
-    layout.reassign(job, step, checkpoints, target)
-    loads.set(source, layout.loads[source])
-    loads.set(target, layout.loads[target])
-    prove mirrors(loads, layout)
-    fences.bars.forget_shift(job, step, checkpoints)
+    target = find_unless_avoided(draft.load_tree, query, choices.avoided) else return
+    checkpoints = gather_checkpoints(job, edit draft, step, target, edit choices) else continue
+    prove draft.layout.loads[target] <= max_load
+    draft.move(job, step, checkpoints, target)
     return
   }
 }

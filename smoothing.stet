@@ -5,12 +5,12 @@ part checkpoints, surveying, leveling, proofs/smoothing
 
 import bitset { BitSet }
 import ./barriers { Barrier }
-import ./bars { stations_in, stays_current }
-import ./fences { Fences }
+import ./bars { stations_in }
+import ./draft { Draft, mirrors }
 import ./job { Job }
 import ./layout {
   Layout, cannot_pass, cannot_pass_further, cannot_pass_itself, cannot_pass_link, clash_is_waiting,
-  is_beyond, is_moving, is_not_past, movers_clash, station_would_be_empty,
+  is_beyond, is_moving, is_not_past, movers_clash, station_would_be_empty, stays_in_use,
 }
 import ./min_tree { MinTree, Query }
 import ./packing { Packer }
@@ -25,66 +25,60 @@ const sweeps_per_round = 16
 // level line, one step for each sweep.
 const rounds_with_swaps = 2
 
-// Shifts steps until no shift would help. Each one lowers the sum of the squares of the loads, or
-// leaves that alone and moves a step down the line, so they can't go on forever.
+// Shifts steps until no shift would help.
 pub fn smooth(job: Job, edit layout: Layout, patience: Size = default_patience) {
   proved require layout.is_complete(job)
   claim is_smoothed_from(job, old layout, layout)
   claim every step in 0..job.times.size { layout.is_settled(job, step) }
   claim terminates
 
-  var loads = MinTree.new(layout.loads.size)
-  for station, load in layout.loads { loads.set(station, load) }
+  var draft = Draft.new(job, layout)
+  settle(job, edit draft, patience)
+  layout = draft.layout
+}
 
-  var fences = Fences.new(job, layout), turns = copy layout.order, longest = job.cycle_time
+// Each shift lowers the sum of the squares of the loads, or leaves that alone and moves a step down
+// the line, so they can't go on forever.
+fn settle(job: Job, edit draft: Draft, patience: Size) {
+  proved require draft.layout.is_complete(job) and draft.is_sound(job)
+  claim is_smoothed_from(job, old draft.layout, draft.layout)
+  claim every step in 0..job.times.size { draft.layout.is_settled(job, step) }
+
+  var turns = copy draft.layout.order, longest = job.cycle_time
   for _ in 0..patience / max(turns.size, 1) {
-    longest = sweep(job, edit layout, edit loads, edit fences, edit turns, may_swap: true)
+    longest = sweep(job, edit draft, edit turns, may_swap: true)
     if longest == 0 { return }
   }
 
   // Steps are creeping along the line, so leveling takes them most of the way. The limit on rounds
   // only serves to show that this ends, and plain sweeps finish what they leave.
   for round in 0..turns.size {
-    level(job, edit layout, edit loads, longest, round)
-    fences = Fences.new(job, layout)
+    level(job, edit draft, longest, round)
+    draft.start_afresh(job)
     for _ in 0..sweeps_per_round {
-      longest = sweep(
-        job,
-        edit layout,
-        edit loads,
-        edit fences,
-        edit turns,
-        may_swap: round < rounds_with_swaps,
-      )
+      longest = sweep(job, edit draft, edit turns, may_swap: round < rounds_with_swaps)
       if longest == 0 { return }
     }
   }
 
   loop {
-    decreases (unevenness(layout), distance_from_end(layout))
+    decreases (unevenness(draft.layout), distance_from_end(draft.layout))
 
-    if sweep(job, edit layout, edit loads, edit fences, edit turns, may_swap: false) == 0 { return }
+    if sweep(job, edit draft, edit turns, may_swap: false) == 0 { return }
   }
 }
 
 // Tries to shift each step in turn. Returns the time of the longest that moved, or 0 if none did.
-fn sweep(
-  job: Job,
-  edit layout: Layout,
-  edit loads: MinTree,
-  edit fences: Fences,
-  edit turns: List<Size>,
-  may_swap: Bool,
-) -> Int {
-  proved require layout.is_complete(job) and mirrors(loads, layout)
-  proved require is_permutation(turns, layout.order) and fences.is_sound(job, layout)
-  claim is_smoothed_from(job, old layout, layout) and mirrors(loads, layout)
-  claim is_permutation(turns, layout.order) and fences.is_sound(job, layout)
+fn sweep(job: Job, edit draft: Draft, edit turns: List<Size>, may_swap: Bool) -> Int {
+  proved require draft.layout.is_complete(job) and draft.is_sound(job)
+  proved require is_permutation(turns, draft.layout.order)
+  claim is_smoothed_from(job, old draft.layout, draft.layout) and draft.is_sound(job)
+  claim is_permutation(turns, draft.layout.order)
   claim result >= 0
   claim if result == 0 {
-    every step in 0..job.times.size { layout.is_settled(job, step) }
+    every step in 0..job.times.size { draft.layout.is_settled(job, step) }
   } else {
-    is_progress(old layout, layout)
+    is_progress(old draft.layout, draft.layout)
   }
 
   // A step that moves later frees those that it needs to follow it, and one that moves earlier
@@ -92,116 +86,103 @@ fn sweep(
   turns.reverse()
   var longest = 0
   for at, step in turns {
-    invariant longest > 0 or every done in turns[..at] { layout.is_settled(job, done) }
-    invariant if longest == 0 { layout == old layout } else { is_progress(old layout, layout) }
-
-    fences.refresh(job, layout, step)
-    if try_shift(job, edit layout, edit loads, edit fences, step, may_swap) {
-      longest = max(longest, job.times[step])
+    invariant longest > 0 or every done in turns[..at] { draft.layout.is_settled(job, done) }
+    invariant if longest == 0 {
+      draft.layout == old draft.layout
+    } else {
+      is_progress(old draft.layout, draft.layout)
     }
+
+    draft.refresh_window(job, step)
+    if try_shift(job, edit draft, step, may_swap) { longest = max(longest, job.times[step]) }
   }
 
   longest
 }
 
 // Moves a step to the quietest station that may take it, if that helps.
-// `loads` is a searchable copy of the layout's.
-fn try_shift(
-  job: Job,
-  edit layout: Layout,
-  edit loads: MinTree,
-  edit fences: Fences,
-  step: Size,
-  may_swap: Bool,
-) -> Bool {
-  proved require layout.is_complete(job) and mirrors(loads, layout) and step < job.times.size
-  proved require fences.is_sound(job, layout)
-  claim is_smoothed_from(job, old layout, layout)
-    and mirrors(loads, layout)
-    and fences.is_sound(job, layout)
+fn try_shift(job: Job, edit draft: Draft, step: Size, may_swap: Bool) -> Bool {
+  proved require draft.layout.is_complete(job) and draft.is_sound(job) and step < job.times.size
+  claim is_smoothed_from(job, old draft.layout, draft.layout) and draft.is_sound(job)
   claim if result {
-    is_progress(old layout, layout) and job.times[step] > 0
+    is_progress(old draft.layout, draft.layout) and job.times[step] > 0
   } else {
-    layout == old layout
+    draft.layout == old draft.layout
   }
 
-  claim result or layout.is_settled(job, step)
+  claim result or draft.layout.is_settled(job, step)
 
   time = job.times[step]
   if time == 0 { return false }
-  source = layout.station_of[step]
-  (earliest, latest) = fences.window(job, layout, step)
+  source = draft.layout.station_of[step]
+  (earliest, latest) = draft.window(job, step)
   if earliest == latest { return false }
 
   // If the quietest of the choices doesn't help then none does, so clashes and checkpoints are only
   // looked at for a shift that's worth making.
   var choices = Choices { earliest, latest }
   loop {
-    invariant choices.fits(layout) and choices.has(source)
-    invariant every station in 0..layout.loads.size {
-      if layout.can_shift(job, step, station) { choices.has(station) }
+    invariant choices.fits(draft.layout) and choices.has(source)
+    invariant every station in 0..draft.layout.loads.size {
+      if draft.layout.can_shift(job, step, station) { choices.has(station) }
     }
 
-    decreases choices.count(layout)
+    decreases choices.count(draft.layout)
 
-    target = find_quietest(layout, loads, choices)
+    target = find_quietest(draft.layout, draft.load_tree, choices)
     goes_down = target > source
     if not helps(
       time,
-      layout.loads[source],
-      layout.loads[target],
+      draft.layout.loads[source],
+      draft.layout.loads[target],
       takes_swap: may_swap and goes_down,
     ) {
       return false
     }
 
-    checkpoints =
-      gather_checkpoints(job, layout, edit fences, step, target, edit choices) else continue
-    if find_emptied(layout, checkpoints) is some(station) {
+    checkpoints = gather_checkpoints(job, edit draft, step, target, edit choices) else continue
+    if find_emptied(draft.layout, checkpoints) is some(station) {
       spec before = choices
-      proof station_would_be_empty(job, layout, step, station, goes_down)
+      proof station_would_be_empty(job, draft.layout, step, station, goes_down)
       choices.stop_at(station, goes_down)
-      proof fewer_choices(choices, before, job, layout, step, target)
+      proof fewer_choices(choices, before, job, draft.layout, step, target)
       continue
     }
 
-    proof can_be_spared(job, layout, checkpoints)
-    make_shift(job, edit layout, edit loads, step, checkpoints, target)
-    fences.bars.forget_shift(job, step, checkpoints)
+    proof can_be_spared(job, draft.layout, checkpoints)
+    make_shift(job, edit draft, step, checkpoints, target)
     return true
   }
 }
 
-fn make_shift(
-  job: Job,
-  edit layout: Layout,
-  edit loads: MinTree,
-  step: Size,
-  checkpoints: Set<Size>,
-  target: Size,
-) {
-  proved require layout.is_complete(job) and mirrors(loads, layout)
-  proved require layout.allows(job, step, checkpoints, target) and layout.can_spare(checkpoints)
+fn make_shift(job: Job, edit draft: Draft, step: Size, checkpoints: Set<Size>, target: Size) {
+  proved require draft.layout.is_complete(job) and draft.is_sound(job)
+  proved require draft.layout.allows(job, step, checkpoints, target)
+    and draft.layout.can_spare(checkpoints)
   proved require every checkpoint in checkpoints {
-    is_in_the_way(job, layout, step, target, checkpoint)
+    is_in_the_way(job, draft.layout, step, target, checkpoint)
   }
 
   proved require helps(
     job.times[step],
-    layout.loads[layout.station_of[step]],
-    layout.loads[target],
-    takes_swap: target > layout.station_of[step],
+    draft.layout.loads[draft.layout.station_of[step]],
+    draft.layout.loads[target],
+    takes_swap: target > draft.layout.station_of[step],
   )
-  claim is_smoothed_from(job, old layout, layout) and mirrors(loads, layout)
-  claim is_progress(old layout, layout)
+  claim is_smoothed_from(job, old draft.layout, draft.layout) and draft.is_sound(job)
+  claim is_progress(old draft.layout, draft.layout)
 
-  source = layout.station_of[step]
-  layout.shift(job, step, checkpoints, target)
-  prove if target > source { distance_from_end(layout) < distance_from_end(old layout) }
+  source = draft.layout.station_of[step]
+  draft.move(job, step, checkpoints, target)
+  prove every station in 0..draft.layout.loads.size { draft.layout.is_in_use(station) } by {
+    stays_in_use(job, old draft.layout, draft.layout, step, checkpoints, target, station)
+  }
 
-  proof evener(old layout.loads, layout.loads, source, target, job.times[step])
-  loads.set(source, layout.loads[source])
-  loads.set(target, layout.loads[target])
+  prove if target > source {
+    distance_from_end(draft.layout) < distance_from_end(old draft.layout)
+  }
+
+  proof evener(old draft.layout.loads, draft.layout.loads, source, target, job.times[step])
 }
 
 // A shift helps if it brings the two loads closer together. One that just swaps them helps too, if
@@ -228,11 +209,6 @@ fn find_quietest(layout: Layout, loads: MinTree, choices: Choices) -> Size {
   quietest = loads.find_least(choices.earliest, choices.latest + 1)
   if quietest is some(station) and not choices.avoided.has(station) { return station }
   loads.find_least_among(choices.stations()) else panic("a step's own station is allowed")
-}
-
-spec fn mirrors(loads: MinTree, layout: Layout) -> Bool {
-  loads.values.size == layout.loads.size
-    and every station, load in layout.loads { loads.values[station] == load }
 }
 
 // Whether it's a line of the same stations and order, and no slower.

@@ -57,25 +57,24 @@ test "equal steps in a chain are shared out as evenly as they can be" {
 // Tries each step twice, and compares where all the steps then are with the model.
 fn expect_plain_shifts(given: Sample) {
   job = Job.new(given.steps, given.cycle_time)
-  var layout = filling.fill(job), loads = MinTree.new(layout.loads.size)
-  for station, load in layout.loads { loads.set(station, load) }
+  var draft = Draft.new(job, filling.fill(job))
 
-  // Nothing refreshes the fences, which shows that stale ones don't change a shift.
-  var fences = Fences.new(job, layout)
-  for step in layout.order.reversed() + layout.order {
-    var stations = List.filled(layout.loads.size, List<Step>())
-    for number, station in layout.station_of { stations[station].push(given.steps[number]) }
-    from = layout.station_of[step]
+  // Nothing refreshes the windows, which shows that stale ones don't change a shift.
+  for step in draft.layout.order.reversed() + draft.layout.order {
+    var stations = List.filled(draft.layout.loads.size, List<Step>())
+    for number, station in draft.layout.station_of { stations[station].push(given.steps[number]) }
+    from = draft.layout.station_of[step]
     to = model.shift(stations, from, given.steps[step])
-    expect try_shift(job, edit layout, edit loads, edit fences, step, may_swap: true)
-      == (to != from)
+    expect try_shift(job, edit draft, step, may_swap: true) == (to != from)
     expected = if to == from {
       stations
     } else {
       model.shifted(stations, from, to, given.steps[step])
     }
 
-    for number, station in layout.station_of { expect expected[station].has(given.steps[number]) }
+    for number, station in draft.layout.station_of {
+      expect expected[station].has(given.steps[number])
+    }
   }
 }
 
@@ -99,30 +98,25 @@ test "one step's try shows a milestone the nearest barrier in a row of sign-offs
   steps[0].after = ["mix", "bake"]
   if each(true, false) { steps.reverse() }
   job = Job.new(steps + [Step { name: "mix", time: 5 }, Step { name: "bake", time: 5 }], 10)
-  var layout = filling.fill(job), loads = MinTree.new(layout.loads.size)
-  for station, load in layout.loads { loads.set(station, load) }
-
-  var fences = Fences.new(job, layout)
-  expect not try_shift(job, edit layout, edit loads, edit fences, 10, may_swap: true)
-  expect fences.barriers.ahead_of(job.followers[10][0], goes_down: true) is some(barrier)
-    and barrier.station(layout, goes_down: true) == 1
+  var draft = Draft.new(job, filling.fill(job))
+  expect not try_shift(job, edit draft, 10, may_swap: true)
+  expect draft.pair_ahead_of(job.followers[10][0], goes_down: true) is some(barrier)
+    and barrier.station(draft.layout, goes_down: true) == 1
 }
 
 test "each sweep keeps the fences exact" (seed: u64) {
   given = sample(seed, 40).with_checkpoints(seed)
   job = Job.new(given.steps, given.cycle_time)
-  var layout = filling.fill(job), loads = MinTree.new(layout.loads.size)
-  for station, load in layout.loads { loads.set(station, load) }
-
-  var fences = Fences.new(job, layout), turns = copy layout.order
+  var draft = Draft.new(job, filling.fill(job))
+  var turns = copy draft.layout.order
   for pass in 0..4 {
-    _ = sweep(job, edit layout, edit loads, edit fences, edit turns, may_swap: true)
+    _ = sweep(job, edit draft, edit turns, may_swap: true)
 
     // That's on the side where the sweep started, which the next one meets last.
-    exact = Fences.new(job, layout)
+    exact = Draft.new(job, draft.layout)
     for step in turns {
-      kept = fences.window(job, layout, step)
-      expected = exact.window(job, layout, step)
+      kept = draft.window(job, step)
+      expected = exact.window(job, step)
       expect if pass % 2 == 0 { kept.1 == expected.1 } else { kept.0 == expected.0 }
     }
   }
@@ -132,22 +126,20 @@ test "leveling spreads a long chain among long steps, in any unit of time" {
   unit = each(1, 10, Int.max_value() / 10)
   long_steps = numbered(List.filled(300, 6 * unit), "long ")
   job = Job.new(chain(numbered(List.filled(2700, unit))) + long_steps, 10 * unit)
-  var layout = filling.fill(job), loads = MinTree.new(layout.loads.size)
-  for station, load in layout.loads { loads.set(station, load) }
+  var draft = Draft.new(job, filling.fill(job))
 
   // That's 4,500 units of work at 570 stations.
-  level(job, edit layout, edit loads, longest: unit, round: 0)
-  expect layout.loads.size == 570 and layout.loads.all(load => 7 * unit <= load <= 8 * unit)
+  level(job, edit draft, longest: unit, round: 0)
+  expect draft.layout.loads.size == 570
+    and draft.layout.loads.all(load => 7 * unit <= load <= 8 * unit)
 }
 
 test "leveling spreads a long chain that has checkpoints" {
   long_steps = numbered(List.filled(300, 6), "long ")
   job = Job.new(chain(numbered(List.filled_by(3000, at => Int(at % 10 != 9)))) + long_steps, 10)
-  var layout = filling.fill(job), loads = MinTree.new(layout.loads.size)
-  for station, load in layout.loads { loads.set(station, load) }
-
-  level(job, edit layout, edit loads, longest: 1, round: 0)
-  expect layout.loads.size == 570 and layout.loads.all(load => 7 <= load <= 8)
+  var draft = Draft.new(job, filling.fill(job))
+  level(job, edit draft, longest: 1, round: 0)
+  expect draft.layout.loads.size == 570 and draft.layout.loads.all(load => 7 <= load <= 8)
 }
 
 test "a round of packing spreads a chain along neighbors that are kept apart" {
@@ -160,11 +152,9 @@ test "a round of packing spreads a chain along neighbors that are kept apart" {
   }
 
   job = Job.new(steps, 1_000_000)
-  var layout = filling.fill(job), loads = MinTree.new(layout.loads.size)
-  for station, load in layout.loads { loads.set(station, load) }
-
-  level(job, edit layout, edit loads, longest: 1000, round: 1)
-  expect layout.loads == List.filled(1000, 1001)
+  var draft = Draft.new(job, filling.fill(job))
+  level(job, edit draft, longest: 1000, round: 1)
+  expect draft.layout.loads == List.filled(1000, 1001)
 }
 
 test "a round of packing keeps the rules, and only moves a checkpoint to make way" (seed: u64) {
@@ -173,22 +163,23 @@ test "a round of packing keeps the rules, and only moves a checkpoint to make wa
   job = Job.new(given.steps, given.cycle_time)
   filled = filling.fill(job)
   if filled.loads.is_empty() { return }
-  var layout = copy filled, loads = MinTree.new(layout.loads.size)
-  for station, load in layout.loads { loads.set(station, load) }
-
-  stretch = Stretch { first: 0, end: layout.loads.size, goes_down: false }
-  var fences = Fences.new(job, layout), packer = Packer.new(layout)
-  packer.plan(job, layout, 0, stretch.end, filled.order)
-  level_stretch(job, edit layout, edit loads, edit fences, stretch, filled.order, packer.aims[..])
+  var draft = Draft.new(job, filled)
+  stretch = Stretch { first: 0, end: draft.layout.loads.size, goes_down: false }
+  var packer = Packer.new(draft.layout)
+  packer.plan(job, draft.layout, 0, stretch.end, filled.order)
+  level_stretch(job, edit draft, stretch, filled.order, packer.aims[..])
 
   var stations = List.filled(filled.loads.size, List<Step>())
-  for step in layout.order { stations[layout.station_of[step]].push(given.steps[step]) }
+  for step in draft.layout.order {
+    stations[draft.layout.station_of[step]].push(given.steps[step])
+  }
+
   expect model.is_valid(stations, given.steps, filled.pace())
   expect stations.all(station => not station.is_empty())
-  for step, station in layout.station_of {
+  for step, station in draft.layout.station_of {
     if job.times[step] > 0 or station == filled.station_of[step] { continue }
     behind = job.links_ahead(step, goes_down: station < filled.station_of[step])
-    expect behind.any(other => layout.station_of[other] != filled.station_of[other])
+    expect behind.any(other => draft.layout.station_of[other] != filled.station_of[other])
   }
 }
 
@@ -218,34 +209,33 @@ test "so does one with many checkpoints" (seed: u64) {
 test "leveling takes a checkpoint only as far as a step that it's in the way of" (seed: u64) {
   given = sample(seed, 40).with_checkpoints(seed)
   job = Job.new(given.steps, given.cycle_time)
-  var layout = filling.fill(job), loads = MinTree.new(layout.loads.size)
-  for station, load in layout.loads { loads.set(station, load) }
-  if layout.loads.is_empty() { return }
+  var draft = Draft.new(job, filling.fill(job))
+  if draft.layout.loads.is_empty() { return }
 
-  stretch = Stretch { first: 0, end: layout.loads.size, goes_down: each(true, false) }
-  before = copy layout.station_of
-  steps = if stretch.goes_down { layout.order.reversed() } else { copy layout.order }
-  var fences = Fences.new(job, layout)
-  pour(job, edit layout, edit loads, edit fences, stretch, steps)
+  stretch = Stretch { first: 0, end: draft.layout.loads.size, goes_down: each(true, false) }
+  before = copy draft.layout.station_of
+  steps = if stretch.goes_down { draft.layout.order.reversed() } else { copy draft.layout.order }
+  pour(job, edit draft, stretch, steps)
 
   // One that moved is with a step that came up behind it, which also moved.
-  for step, station in layout.station_of {
+  for step, station in draft.layout.station_of {
     if job.times[step] > 0 or station == before[step] { continue }
     behind = if stretch.goes_down { job.needs[step] } else { job.followers[step] }
-    expect behind.any(other => layout.station_of[other] == station and before[other] != station)
+    expect behind.any(
+      other => draft.layout.station_of[other] == station and before[other] != station
+    )
   }
 }
 
 test "leveling doesn't empty a station that only has a checkpoint" {
   job = Job.new(chain(numbered([6, 4, 0, 0])), 10)
-  var layout = Layout { order: [0, 1, 2, 3], station_of: [0, 0, 1, 2], loads: [10, 0, 0] }
-  var loads = MinTree.new(3), fences = Fences.new(job, layout)
-  for station, load in layout.loads { loads.set(station, load) }
+  var draft =
+    Draft.new(job, Layout { order: [0, 1, 2, 3], station_of: [0, 0, 1, 2], loads: [10, 0, 0] })
 
   // Pouring would take the second step and the checkpoint to the last station.
   stretch = Stretch { first: 0, end: 3, goes_down: true }
-  level_stretch(job, edit layout, edit loads, edit fences, stretch, [2, 1])
-  expect layout.station_of == [0, 0, 1, 2] and layout.loads == [10, 0, 0]
+  level_stretch(job, edit draft, stretch, [2, 1])
+  expect draft.layout.station_of == [0, 0, 1, 2] and draft.layout.loads == [10, 0, 0]
 }
 
 test "a swap doesn't take the last of a station's work, even if a step would stay there" {

@@ -10,25 +10,23 @@ type Trail = Map<Size, List<Size>>
 // barrier on. `known` is the nearest so far. All that lead to that barrier then remember it.
 fn survey(
   job: Job,
-  layout: Layout,
-  edit fences: Fences,
+  edit draft: Draft,
   step: Size,
   goes_down: Bool,
   known: Barrier?,
   edit choices: Choices,
 ) {
-  proved require layout.places_all(job) and fences.is_sound(job, layout) and choices.fits(layout)
+  proved require draft.is_sound(job) and choices.fits(draft.layout)
   proved require step < job.times.size
   proved require if known is some(barrier) { barrier.stops(job, step, goes_down) }
-  claim fences.is_sound(job, layout) and choices.keeps_shifts_of(old choices, job, layout, step)
+  claim draft.is_sound(job) and choices.keeps_shifts_of(old choices, job, draft.layout, step)
   claim terminates
 
   proof cannot_pass_itself(job, step, goes_down)
   var nearest = known, trail = Trail(), pending: List<Size> = [step]
   trail[step] = []
   while pending.pop() is some(mover) {
-    invariant fences.is_sound(job, layout)
-      and choices.keeps_shifts_of(old choices, job, layout, step)
+    invariant draft.is_sound(job) and choices.keeps_shifts_of(old choices, job, draft.layout, step)
     invariant is_trail(trail, job, step, goes_down)
       and every waiting in pending { trail.has(waiting) }
     invariant if nearest is some(barrier) { barrier.stops(job, step, goes_down) }
@@ -37,22 +35,23 @@ fn survey(
 
     // The known barrier's own station is only surveyed until the trail has reached it.
     if known is some(barrier) and trail.has(barrier.one) and trail.has(barrier.other) {
-      proof is_out_of_reach(job, layout, step, barrier, goes_down)
-      choices.stop_before(barrier.station(layout, goes_down), goes_down)
+      proof is_out_of_reach(job, draft.layout, step, barrier, goes_down)
+      choices.stop_before(barrier.station(draft.layout, goes_down), goes_down)
     }
 
-    if not choices.spans(layout.station_of[mover]) { continue }
-    avoid_clashes(job, layout, edit fences, step, mover, goes_down, edit choices)
-    nearest = find_nearer(job, layout, trail, step, mover, goes_down, edit choices) else nearest
-    extend_trail(job, layout, choices, step, mover, goes_down, edit trail, edit pending)
+    if not choices.spans(draft.layout.station_of[mover]) { continue }
+    avoid_clashes(job, edit draft, step, mover, goes_down, edit choices)
+    nearest =
+      find_nearer(job, draft.layout, trail, step, mover, goes_down, edit choices) else nearest
+    extend_trail(job, draft.layout, choices, step, mover, goes_down, edit trail, edit pending)
   }
 
   barrier = nearest else return
   before_other = leading_to(job, trail, barrier.other, goes_down)
   for behind in leading_to(job, trail, barrier.one, goes_down) {
-    invariant fences.is_sound(job, layout)
+    invariant draft.is_sound(job)
 
-    if before_other.has(behind) { fences.barriers.remember(behind, goes_down, barrier) }
+    if before_other.has(behind) { draft.remember_pair(behind, goes_down, barrier) }
   }
 }
 

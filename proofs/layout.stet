@@ -16,7 +16,7 @@ proof fn has_company(order: [Size], station_of: [Size], times: [Int], step: Size
 }
 
 // The step's own station has other work, and the rest have a step that isn't taken along.
-proof fn stays_in_use(
+pub proof fn stays_in_use(
   job: Job,
   before: Layout,
   now: Layout,
