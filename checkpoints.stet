@@ -78,7 +78,7 @@ fn gather_checkpoints(
     decreases job.times.size - found.size + pending.size
 
     // A milestone can have a great many links, so the quick refusals come first.
-    if meets_barrier(job, draft, step, mover, target, edit choices)
+    if meets_pair(job, draft, step, mover, target, edit choices)
         or meets_clash(job, edit draft, step, mover, target, edit choices) {
       return none
     }
@@ -92,9 +92,9 @@ fn gather_checkpoints(
     // If two that would move are to be kept apart, the step can't pass them both.
     if job.clashes[mover].first_where(other => other == step or found.has(other)) is some(other) {
       proof movers_clash(job, draft.layout, step, mover, other, goes_down)
-      barrier = Barrier { one: mover, other }
-      choices.stop_at(barrier.station(draft.layout, goes_down), goes_down)
-      survey(job, edit draft, step, goes_down, barrier, edit choices)
+      pair = BlockingPair { one: mover, other }
+      choices.stop_at(pair.station(draft.layout, goes_down), goes_down)
+      survey(job, edit draft, step, goes_down, pair, edit choices)
       return none
     }
 
@@ -107,9 +107,9 @@ fn gather_checkpoints(
   }
 }
 
-// Whether the target is at or past a barrier that a mover remembers. If so, it rules out all such
+// Whether the target is at or past a pair that a mover remembers. If so, it rules out all such
 // stations.
-fn meets_barrier(
+fn meets_pair(
   job: Job,
   draft: Draft,
   step: Size,
@@ -133,10 +133,10 @@ fn meets_barrier(
   }
 
   goes_down = target > draft.layout.station_of[step]
-  barrier = draft.pair_ahead_of(mover, goes_down) else return false
-  station = barrier.station(draft.layout, goes_down)
+  pair = draft.pair_ahead_of(mover, goes_down) else return false
+  station = pair.station(draft.layout, goes_down)
   if is_beyond(station, target, goes_down) { return false }
-  proof is_out_of_reach(job, draft.layout, step, barrier, goes_down)
+  proof is_out_of_reach(job, draft.layout, step, pair, goes_down)
   choices.stop_before(station, goes_down)
   true
 }

@@ -2,9 +2,9 @@
 // quick. Steps only move through this module, which keeps the rest up to date.
 
 import bitset { BitSet }
-import ./barriers { Barrier, Barriers }
-import ./bars { Bars, stays_current }
-import ./fences { Fences }
+import ./blocking_pairs { BlockingPair, BlockingPairs }
+import ./clash_stations { ClashStations, stays_current }
+import ./nearest_work { NearestWork }
 import ./job { Job }
 import ./layout { Layout }
 import ./min_tree { MinTree }
@@ -14,11 +14,11 @@ pub type Draft {
   // A searchable copy of the layout's loads.
   pub readonly load_tree: MinTree,
   // How far a step can go before it meets linked work.
-  fences: Fences,
+  nearest_work: NearestWork,
   // Which stations on the way hold a step that it clashes with.
-  bars: Bars,
+  clash_stations: ClashStations,
   // Which two steps ahead of it are kept apart, so that it can't take both along.
-  barriers: Barriers,
+  blocking_pairs: BlockingPairs,
 }
 
 pub fn Draft.new(job: Job, take layout: Layout) -> Draft {
@@ -28,8 +28,14 @@ pub fn Draft.new(job: Job, take layout: Layout) -> Draft {
   var load_tree = MinTree.new(layout.loads.size)
   for station, load in layout.loads { load_tree.set(station, load) }
 
-  fences = Fences.new(job, layout)
-  Draft { layout, load_tree, fences, bars: Bars.new(job), barriers: Barriers.new(job) }
+  nearest_work = NearestWork.new(job, layout)
+  Draft {
+    layout,
+    load_tree,
+    nearest_work,
+    clash_stations: ClashStations.new(job),
+    blocking_pairs: BlockingPairs.new(job),
+  }
 }
 
 // Drops what has been remembered, which is still true after many moves, but no longer the nearest.
@@ -37,9 +43,9 @@ pub fn Draft.start_afresh(edit self, job: Job) {
   proved require @is_sound(job)
   claim @is_sound(job) and @layout == old @layout
 
-  @fences = Fences.new(job, @layout)
-  @bars = Bars.new(job)
-  @barriers = Barriers.new(job)
+  @nearest_work = NearestWork.new(job, @layout)
+  @clash_stations = ClashStations.new(job)
+  @blocking_pairs = BlockingPairs.new(job)
 }
 
 // Moves a step and some checkpoints to another station, even if that leaves theirs empty.
@@ -53,7 +59,7 @@ pub fn Draft.move(edit self, job: Job, step: Size, checkpoints: Set<Size>, targe
   @layout.reassign(job, step, checkpoints, target)
   @load_tree.set(source, @layout.loads[source])
   @load_tree.set(target, @layout.loads[target])
-  @bars.forget_shift(job, step, checkpoints)
+  @clash_stations.forget_shift(job, step, checkpoints)
 }
 
 // Where some steps were, and the loads of the stations from `first` on that they may move among.
@@ -75,7 +81,7 @@ pub fn Draft.restore(edit self, job: Job, snapshot: Snapshot, earlier: ProofOnly
   claim @is_sound(job) and @layout == earlier
 
   for at, step in snapshot.steps { @layout.station_of[step] = snapshot.homes[at] }
-  @bars.forget(job, snapshot.steps)
+  @clash_stations.forget(job, snapshot.steps)
   for at, load in snapshot.loads {
     @layout.loads[snapshot.first + at] = load
     @load_tree.set(snapshot.first + at, load)
@@ -84,8 +90,8 @@ pub fn Draft.restore(edit self, job: Job, snapshot: Snapshot, earlier: ProofOnly
   prove @layout == earlier
   proof stays_current(
     job,
-    old @bars,
-    @bars,
+    old @clash_stations,
+    @clash_stations,
     snapshot.steps,
     old @layout.station_of,
     @layout.station_of,
@@ -97,19 +103,19 @@ pub fn Draft.restore(edit self, job: Job, snapshot: Snapshot, earlier: ProofOnly
 pub fn Draft.window(self, job: Job, step: Size) -> (Size, Size) {
   proved require @is_sound(job) and step < job.times.size
 
-  @fences.window(job, @layout, step)
+  @nearest_work.window(job, @layout, step)
 }
 
 pub fn Draft.refresh_window(edit self, job: Job, step: Size) {
   proved require @is_sound(job) and step < job.times.size
 
-  @fences.refresh(job, @layout, step)
+  @nearest_work.refresh(job, @layout, step)
 }
 
 pub fn Draft.clashes_at(edit self, job: Job, step: Size, station: Size) -> Bool {
   proved require @is_sound(job) and step < job.times.size
 
-  @bars.is_barred(job, @layout, step, station)
+  @clash_stations.has(job, @layout, step, station)
 }
 
 pub fn Draft.add_clashes_ahead(
@@ -121,21 +127,21 @@ pub fn Draft.add_clashes_ahead(
 ) {
   proved require @is_sound(job) and step < job.times.size
 
-  @bars.add_those_ahead(job, @layout, step, goes_down, edit stations)
+  @clash_stations.add_those_ahead(job, @layout, step, goes_down, edit stations)
 }
 
-pub fn Draft.pair_ahead_of(self, step: Size, goes_down: Bool) -> Barrier? {
-  @barriers.ahead_of(step, goes_down)
+pub fn Draft.pair_ahead_of(self, step: Size, goes_down: Bool) -> BlockingPair? {
+  @blocking_pairs.ahead_of(step, goes_down)
 }
 
-pub fn Draft.remember_pair(edit self, step: Size, goes_down: Bool, barrier: Barrier) {
-  @barriers.remember(step, goes_down, barrier)
+pub fn Draft.remember_pair(edit self, step: Size, goes_down: Bool, pair: BlockingPair) {
+  @blocking_pairs.remember(step, goes_down, pair)
 }
 
 pub fn Draft.adopt_last_pair(edit self, job: Job, step: Size, goes_down: Bool) {
   proved require @is_sound(job) and step < job.times.size
 
-  @barriers.adopt_last(job, step, goes_down)
+  @blocking_pairs.adopt_last(job, step, goes_down)
 }
 
 // Whether the layout keeps the rules, except that a station may be empty, and the rest is true of
@@ -143,9 +149,9 @@ pub fn Draft.adopt_last_pair(edit self, job: Job, step: Size, goes_down: Bool) {
 pub spec fn Draft.is_sound(self, job: Job) -> Bool {
   @layout.places_all(job)
     and mirrors(@load_tree, @layout)
-    and @fences.is_sound(job)
-    and @bars.is_current(job, @layout.station_of)
-    and @barriers.is_sound(job)
+    and @nearest_work.is_sound(job)
+    and @clash_stations.is_current(job, @layout.station_of)
+    and @blocking_pairs.is_sound(job)
 }
 
 // Whether it was taken of the earlier layout, and has all that differs now.

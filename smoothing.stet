@@ -4,8 +4,8 @@
 part checkpoints, surveying, leveling, proofs/smoothing
 
 import bitset { BitSet }
-import ./barriers { Barrier }
-import ./bars { stations_in }
+import ./blocking_pairs { BlockingPair }
+import ./clash_stations { stations_in }
 import ./draft { Draft, mirrors }
 import ./job { Job }
 import ./layout {

@@ -88,7 +88,7 @@ test "each shift follows the plain rule among many clashes" (seed: u64) {
   expect_plain_shifts(sample(seed, 25).with_checkpoints(seed).with_clashes(seed))
 }
 
-test "one step's try shows a milestone the nearest barrier in a row of sign-offs" {
+test "one step's try shows a milestone the nearest blocking pair in a row of sign-offs" {
   var steps = chain(numbered(List.filled(10, 0)))
   for at in 2..steps.size {
     steps[at].after.push("0")
@@ -100,11 +100,11 @@ test "one step's try shows a milestone the nearest barrier in a row of sign-offs
   job = Job.new(steps + [Step { name: "mix", time: 5 }, Step { name: "bake", time: 5 }], 10)
   var draft = Draft.new(job, filling.fill(job))
   expect not try_shift(job, edit draft, 10, may_swap: true)
-  expect draft.pair_ahead_of(job.followers[10][0], goes_down: true) is some(barrier)
-    and barrier.station(draft.layout, goes_down: true) == 1
+  expect draft.pair_ahead_of(job.followers[10][0], goes_down: true) is some(pair)
+    and pair.station(draft.layout, goes_down: true) == 1
 }
 
-test "each sweep keeps the fences exact" (seed: u64) {
+test "each sweep keeps the windows exact" (seed: u64) {
   given = sample(seed, 40).with_checkpoints(seed)
   job = Job.new(given.steps, given.cycle_time)
   var draft = Draft.new(job, filling.fill(job))

@@ -7,18 +7,18 @@ part of smoothing
 type Trail = Map<Size, List<Size>>
 
 // Rules out the stations where the step's checkpoints would clash, and those from its nearest
-// barrier on. `known` is the nearest so far. All that lead to that barrier then remember it.
+// pair on. `known` is the nearest so far. All that lead to that pair then remember it.
 fn survey(
   job: Job,
   edit draft: Draft,
   step: Size,
   goes_down: Bool,
-  known: Barrier?,
+  known: BlockingPair?,
   edit choices: Choices,
 ) {
   proved require draft.is_sound(job) and choices.fits(draft.layout)
   proved require step < job.times.size
-  proved require if known is some(barrier) { barrier.stops(job, step, goes_down) }
+  proved require if known is some(pair) { pair.stops(job, step, goes_down) }
   claim draft.is_sound(job) and choices.keeps_shifts_of(old choices, job, draft.layout, step)
   claim terminates
 
@@ -29,14 +29,14 @@ fn survey(
     invariant draft.is_sound(job) and choices.keeps_shifts_of(old choices, job, draft.layout, step)
     invariant is_trail(trail, job, step, goes_down)
       and every waiting in pending { trail.has(waiting) }
-    invariant if nearest is some(barrier) { barrier.stops(job, step, goes_down) }
+    invariant if nearest is some(pair) { pair.stops(job, step, goes_down) }
     invariant trail.size <= job.times.size
     decreases job.times.size - trail.size + pending.size
 
-    // The known barrier's own station is only surveyed until the trail has reached it.
-    if known is some(barrier) and trail.has(barrier.one) and trail.has(barrier.other) {
-      proof is_out_of_reach(job, draft.layout, step, barrier, goes_down)
-      choices.stop_before(barrier.station(draft.layout, goes_down), goes_down)
+    // The known pair's own station is only surveyed until the trail has reached it.
+    if known is some(pair) and trail.has(pair.one) and trail.has(pair.other) {
+      proof is_out_of_reach(job, draft.layout, step, pair, goes_down)
+      choices.stop_before(pair.station(draft.layout, goes_down), goes_down)
     }
 
     if not choices.spans(draft.layout.station_of[mover]) { continue }
@@ -46,16 +46,16 @@ fn survey(
     extend_trail(job, draft.layout, choices, step, mover, goes_down, edit trail, edit pending)
   }
 
-  barrier = nearest else return
-  before_other = leading_to(job, trail, barrier.other, goes_down)
-  for behind in leading_to(job, trail, barrier.one, goes_down) {
+  pair = nearest else return
+  before_other = leading_to(job, trail, pair.other, goes_down)
+  for behind in leading_to(job, trail, pair.one, goes_down) {
     invariant draft.is_sound(job)
 
-    if before_other.has(behind) { draft.remember_pair(behind, goes_down, barrier) }
+    if before_other.has(behind) { draft.remember_pair(behind, goes_down, pair) }
   }
 }
 
-// Returns the nearest barrier among the choices that a mover makes with a step on the trail, and
+// Returns the nearest pair among the choices that a mover makes with a step on the trail, and
 // stops the choices before it.
 fn find_nearer(
   job: Job,
@@ -65,23 +65,23 @@ fn find_nearer(
   mover: Size,
   goes_down: Bool,
   edit choices: Choices,
-) -> Barrier? {
+) -> BlockingPair? {
   proved require layout.places_all(job) and choices.fits(layout) and step < job.times.size
   proved require is_trail(trail, job, step, goes_down) and trail.has(mover)
   claim choices.keeps_shifts_of(old choices, job, layout, step)
-  claim if result is some(barrier) { barrier.stops(job, step, goes_down) }
+  claim if result is some(pair) { pair.stops(job, step, goes_down) }
 
-  // A great many clashes would take longer than the rest of the survey. Missing a barrier does no
+  // A great many clashes would take longer than the rest of the survey. Missing a pair does no
   // harm, since gathering still finds it.
   if job.clashes[mover].size > trail.size { return none }
 
-  var nearest: Barrier? = none
+  var nearest: BlockingPair? = none
   for other in job.clashes[mover] {
     if not (choices.spans(layout.station_of[other]) and trail.has(other)) { continue }
-    barrier = Barrier { one: mover, other }
-    proof is_out_of_reach(job, layout, step, barrier, goes_down)
-    choices.stop_before(barrier.station(layout, goes_down), goes_down)
-    nearest = barrier
+    pair = BlockingPair { one: mover, other }
+    proof is_out_of_reach(job, layout, step, pair, goes_down)
+    choices.stop_before(pair.station(layout, goes_down), goes_down)
+    nearest = pair
   }
 
   nearest

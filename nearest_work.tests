@@ -15,6 +15,6 @@ test "a window reaches through checkpoints to the nearest steps that take time" 
   layout = filling.fill(job)
   expect layout.station_of == [0, 1, 1, 1, 2, 3]
 
-  fences = Fences.new(job, layout)
-  expect fences.window(job, layout, 0) == (0, 2) and fences.window(job, layout, 5) == (1, 3)
+  work = NearestWork.new(job, layout)
+  expect work.window(job, layout, 0) == (0, 2) and work.window(job, layout, 5) == (1, 3)
 }

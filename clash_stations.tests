@@ -1,10 +1,10 @@
 import random
 import ./samples { sample }
 
-test "the bars are right after any moves" (seed: u64) {
+test "the stations where a step would clash are right after any moves" (seed: u64) {
   given = sample(seed, 40).with_clashes(seed)
   job = Job.new(given.steps, given.cycle_time)
-  var rng = random.new(seed), bars = Bars.new(job)
+  var rng = random.new(seed), stations = ClashStations.new(job)
   count = 1 + rng.below(200)
   var layout = Layout {
     order: job.dependency_order,
@@ -14,15 +14,15 @@ test "the bars are right after any moves" (seed: u64) {
 
   for moved in job.dependency_order {
     layout.station_of[moved] = rng.below(count)
-    bars.forget(job, [moved])
+    stations.forget(job, [moved])
 
     step = rng.below(min(job.step_count(), 3))
     goes_down = rng.below(2) == 0
     expected = job.clashes[step].map(other => layout.station_of[other])
     var ahead = BitSet.new()
-    bars.add_those_ahead(job, layout, step, goes_down, edit ahead)
+    stations.add_those_ahead(job, layout, step, goes_down, edit ahead)
     for station in 0..count {
-      expect bars.is_barred(job, layout, step, station) == expected.has(station)
+      expect stations.has(job, layout, step, station) == expected.has(station)
       expect ahead.has(station)
         == (expected.has(station) and is_beyond(station, layout.station_of[step], goes_down))
     }

@@ -1,7 +1,7 @@
-// Finds the stations that a step is barred from, which hold a step that it clashes with. It
-// remembers them for a step with many clashes, so that each try needn't go through those again.
+// Finds the stations that hold a step that a given one clashes with. It remembers them for a step
+// with many clashes, so that each try needn't go through those again.
 
-part proofs/bars
+part proofs/clash_stations
 
 import bitset { BitSet }
 import ./job { Job }
@@ -11,17 +11,17 @@ import ./layout { Layout, is_beyond, is_moving }
 const few_clashes = 8
 
 // A step has none until they're needed, and again after a step that it clashes with has moved.
-pub type Bars { kept: List<BitSet?> }
+pub type ClashStations { kept: List<BitSet?> }
 
-pub fn Bars.new(job: Job) -> Bars {
+pub fn ClashStations.new(job: Job) -> ClashStations {
   claim every station_of: List<Size> {
     if station_of.size == job.times.size { result.is_current(job, station_of) }
   }
 
-  Bars { kept: List<BitSet?>.filled(job.step_count(), none) }
+  ClashStations { kept: List<BitSet?>.filled(job.step_count(), none) }
 }
 
-pub fn Bars.is_barred(edit self, job: Job, layout: Layout, step: Size, station: Size) -> Bool {
+pub fn ClashStations.has(edit self, job: Job, layout: Layout, step: Size, station: Size) -> Bool {
   proved require @is_current(job, layout.station_of) and step < job.times.size
   claim @is_current(job, layout.station_of)
   claim result == any other in job.clashes[step] { layout.station_of[other] == station }
@@ -31,8 +31,8 @@ pub fn Bars.is_barred(edit self, job: Job, layout: Layout, step: Size, station: 
   job.clashes[step].any(other => layout.station_of[other] == station)
 }
 
-// Adds the stations that a step is barred from on its way down or up the line.
-pub fn Bars.add_those_ahead(
+// Adds the stations where a step would clash on its way down or up the line.
+pub fn ClashStations.add_those_ahead(
   edit self,
   job: Job,
   layout: Layout,
@@ -52,14 +52,14 @@ pub fn Bars.add_those_ahead(
 
   own = layout.station_of[step]
   @keep_if_many(job, layout, step)
-  if @kept[step] is some(barred) {
+  if @kept[step] is some(all) {
     var ahead = if goes_down {
       stations_in(own + 1, layout.loads.size)
     } else {
       stations_in(0, own)
     }
 
-    ahead.retain_all(barred)
+    ahead.retain_all(all)
     stations.add_all(ahead)
     return
   }
@@ -70,8 +70,8 @@ pub fn Bars.add_those_ahead(
   }
 }
 
-// Has to be called whenever steps move.
-pub fn Bars.forget(edit self, job: Job, moved: [Size]) {
+// Drops what may have stopped being true, now that these steps have moved.
+pub fn ClashStations.forget(edit self, job: Job, moved: [Size]) {
   proved require @fits(job) and every step in moved { step < job.times.size }
   claim @has_forgotten(old self, job, moved)
 
@@ -80,7 +80,7 @@ pub fn Bars.forget(edit self, job: Job, moved: [Size]) {
   }
 }
 
-pub fn Bars.forget_shift(edit self, job: Job, step: Size, checkpoints: Set<Size>) {
+pub fn ClashStations.forget_shift(edit self, job: Job, step: Size, checkpoints: Set<Size>) {
   proved require @fits(job) and step < job.times.size
   proved require every checkpoint in checkpoints { checkpoint < job.times.size }
   claim every homes: List<Size> {
@@ -106,7 +106,7 @@ pub fn Bars.forget_shift(edit self, job: Job, step: Size, checkpoints: Set<Size>
 }
 
 // A set takes a word for each 64 stations, so it's never larger than the step's list of clashes.
-inline fn Bars.keep_if_many(edit self, job: Job, layout: Layout, step: Size) {
+inline fn ClashStations.keep_if_many(edit self, job: Job, layout: Layout, step: Size) {
   proved require @is_current(job, layout.station_of) and step < job.times.size
   claim @is_current(job, layout.station_of)
 
@@ -124,11 +124,11 @@ pub fn stations_in(from: Size, to: Size) -> BitSet {
 }
 
 // Whether what it remembers is true, with the steps at these stations.
-pub spec fn Bars.is_current(self, job: Job, station_of: [Size]) -> Bool {
+pub spec fn ClashStations.is_current(self, job: Job, station_of: [Size]) -> Bool {
   @fits(job) and station_of.size == job.times.size and are_true(@kept, job, station_of)
 }
 
-pub spec fn Bars.fits(self, job: Job) -> Bool { @kept.size == job.times.size }
+pub spec fn ClashStations.fits(self, job: Job) -> Bool { @kept.size == job.times.size }
 
 spec fn are_true(kept: [BitSet?], job: Job, station_of: [Size]) -> Bool {
   opaque
@@ -143,7 +143,12 @@ spec fn are_true(kept: [BitSet?], job: Job, station_of: [Size]) -> Bool {
 }
 
 // Whether it remembers nothing new, and nothing that depends on where these steps are.
-pub spec fn Bars.has_forgotten(self, before: Bars, job: Job, moved: [Size]) -> Bool {
+pub spec fn ClashStations.has_forgotten(
+  self,
+  before: ClashStations,
+  job: Job,
+  moved: [Size],
+) -> Bool {
   @fits(job)
     and before.fits(job)
     and (every step, known in @kept { known is none or identical(known, before.kept[step]) })

@@ -1,11 +1,11 @@
 // Why what's remembered stays true.
 
-part of bars
+part of clash_stations
 
 pub proof fn stays_current(
   job: Job,
-  before: Bars,
-  now: Bars,
+  before: ClashStations,
+  now: ClashStations,
   moved: [Size],
   homes: [Size],
   station_of: [Size],
