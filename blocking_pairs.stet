@@ -1,8 +1,10 @@
 // Remembers the pairs of steps that have stopped a shift. Without this, each step before a row of
 // sign-offs would have to go through them all, to find that it can't pass the first two.
 
+part proofs/blocking_pairs
+
 import ./job { Job }
-import ./layout { Layout, cannot_pass, cannot_pass_link, is_beyond }
+import ./layout { Layout, cannot_pass, cannot_pass_link, is_beyond, is_not_past, movers_clash }
 
 // Two steps that are kept apart. A step that can pass neither can't reach the farther of them,
 // since it would bring the nearer one along.

@@ -325,3 +325,7 @@ pub spec fn Layout.has_true_loads(self, job: Job) -> Bool {
 pub spec fn work_at(station: Int, steps: [Size], station_of: [Size], times: [Int]) -> Int {
   steps.sum(step => if station_of.get(step) == station { times.get(step) else 0 } else { 0 })
 }
+
+pub spec fn is_loose(job: Job, step: Size) -> Bool {
+  step < job.times.size and job.needs[step].is_empty() and job.followers[step].is_empty()
+}

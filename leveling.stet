@@ -231,7 +231,7 @@ fn carry(job: Job, edit draft: Draft, stretch: Stretch, step: Size, aim: Size, m
 
   source = draft.layout.station_of[step]
   (earliest, latest) = draft.window(job, step)
-  var choices = Choices { earliest, latest }
+  var choices = Choices.new(earliest, latest)
   loop {
     invariant draft.layout == old draft.layout and draft.is_sound(job)
     invariant choices.fits(draft.layout) and choices.has(source)
@@ -243,7 +243,7 @@ fn carry(job: Job, edit draft: Draft, stretch: Stretch, step: Size, aim: Size, m
 
     query = Query { limit: max_load, from, to, wants_last: stretch.goes_down }
     target = find_unless_avoided(draft.load_tree, query, choices.avoided) else return
-    checkpoints = gather_checkpoints(job, edit draft, step, target, edit choices) else continue
+    checkpoints = try_target(job, edit draft, step, target, edit choices) else continue
     prove draft.layout.loads[target] <= max_load
     draft.move(job, step, checkpoints, target)
     return

@@ -1,19 +1,17 @@
 // Evens out the loads by shifting steps, one at a time, from busier stations to quieter ones. Each
 // takes along the checkpoints that are in its way.
 
-part checkpoints, surveying, leveling, proofs/smoothing
+part leveling, proofs/smoothing
 
 import bitset { BitSet }
-import ./blocking_pairs { BlockingPair }
-import ./clash_stations { stations_in }
+import ./checkpoints { can_be_spared, find_emptied, is_in_the_way }
+import ./choices { Choices, fewer_choices }
 import ./draft { Draft, mirrors }
 import ./job { Job }
-import ./layout {
-  Layout, cannot_pass, cannot_pass_further, cannot_pass_itself, cannot_pass_link, clash_is_waiting,
-  is_beyond, is_moving, is_not_past, movers_clash, station_would_be_empty, stays_in_use,
-}
+import ./layout { Layout, is_beyond, is_loose, station_would_be_empty, stays_in_use }
 import ./min_tree { MinTree, Query }
 import ./packing { Packer }
+import ./targets { try_target }
 
 // How many shifts are tried before leveling starts, which is about a second's work.
 const default_patience = 4_000_000
@@ -120,7 +118,7 @@ fn try_shift(job: Job, edit draft: Draft, step: Size, may_swap: Bool) -> Bool {
 
   // If the quietest of the choices doesn't help then none does, so clashes and checkpoints are only
   // looked at for a shift that's worth making.
-  var choices = Choices { earliest, latest }
+  var choices = Choices.new(earliest, latest)
   loop {
     invariant choices.fits(draft.layout) and choices.has(source)
     invariant every station in 0..draft.layout.loads.size {
@@ -140,7 +138,7 @@ fn try_shift(job: Job, edit draft: Draft, step: Size, may_swap: Bool) -> Bool {
       return false
     }
 
-    checkpoints = gather_checkpoints(job, edit draft, step, target, edit choices) else continue
+    checkpoints = try_target(job, edit draft, step, target, edit choices) else continue
     if find_emptied(draft.layout, checkpoints) is some(station) {
       spec before = choices
       proof station_would_be_empty(job, draft.layout, step, station, goes_down)
@@ -225,10 +223,6 @@ spec fn keeps_loose_checkpoints(job: Job, before: Layout, now: Layout) -> Bool {
   every step, time in job.times {
     if time == 0 and is_loose(job, step) { now.station_of.get(step) == before.station_of.get(step) }
   }
-}
-
-spec fn is_loose(job: Job, step: Size) -> Bool {
-  step < job.times.size and job.needs[step].is_empty() and job.followers[step].is_empty()
 }
 
 // Whether no load is more than the largest was before.

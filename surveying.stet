@@ -1,52 +1,85 @@
 // Looks over all the checkpoints that a step might take along. That rules out at once the stations
 // that would otherwise be tried, and refused, one after another.
 
-part of smoothing
+import ./blocking_pairs { BlockingPair, is_out_of_reach }
+import ./choices { Choices }
+import ./draft { Draft }
+import ./job { Job }
+import ./layout {
+  Layout, cannot_pass, cannot_pass_further, cannot_pass_itself, cannot_pass_link, is_beyond,
+}
 
 // For each step that a survey has reached, those that it was reached from.
 type Trail = Map<Size, List<Size>>
 
 // Rules out the stations where the step's checkpoints would clash, and those from its nearest
-// pair on. `known` is the nearest so far. All that lead to that pair then remember it.
-fn survey(
+// blocking pair on. The search for that pair starts from `nearest`, if the caller has met one.
+pub fn survey(
   job: Job,
   edit draft: Draft,
   step: Size,
   goes_down: Bool,
-  known: BlockingPair?,
+  take nearest: BlockingPair?,
   edit choices: Choices,
 ) {
-  proved require draft.is_sound(job) and choices.fits(draft.layout)
-  proved require step < job.times.size
-  proved require if known is some(pair) { pair.stops(job, step, goes_down) }
-  claim draft.is_sound(job) and choices.keeps_shifts_of(old choices, job, draft.layout, step)
+  proved require draft.is_sound(job) and choices.fits(draft.layout) and step < job.times.size
+  proved require if nearest is some(pair) { pair.stops(job, step, goes_down) }
+  claim draft.is_sound(job) and draft.layout == old draft.layout
+  claim choices.keeps_shifts_of(old choices, job, draft.layout, step)
+  claim if old nearest is some(pair) {
+    every station: Size {
+      if is_beyond(station, pair.station(draft.layout, goes_down), goes_down) {
+        not choices.has(station)
+      }
+    }
+  }
+
   claim terminates
 
+  // The pair's own station stays among the choices for now, so that the trail can get to it.
+  if nearest is some(pair) {
+    proof is_out_of_reach(job, draft.layout, step, pair, goes_down)
+    choices.stop_at(pair.station(draft.layout, goes_down), goes_down)
+  }
+
+  spec start = choices
   proof cannot_pass_itself(job, step, goes_down)
-  var nearest = known, trail = Trail(), pending: List<Size> = [step]
+  var trail = Trail(), pending: List<Size> = [step]
   trail[step] = []
   while pending.pop() is some(mover) {
-    invariant draft.is_sound(job) and choices.keeps_shifts_of(old choices, job, draft.layout, step)
+    invariant draft.is_sound(job) and choices.keeps_shifts_of(start, job, draft.layout, step)
     invariant is_trail(trail, job, step, goes_down)
       and every waiting in pending { trail.has(waiting) }
     invariant if nearest is some(pair) { pair.stops(job, step, goes_down) }
     invariant trail.size <= job.times.size
     decreases job.times.size - trail.size + pending.size
 
-    // The known pair's own station is only surveyed until the trail has reached it.
-    if known is some(pair) and trail.has(pair.one) and trail.has(pair.other) {
-      proof is_out_of_reach(job, draft.layout, step, pair, goes_down)
-      choices.stop_before(pair.station(draft.layout, goes_down), goes_down)
+    if nearest is some(pair) and trail.has(pair.one) and trail.has(pair.other) {
+      choices.stop_before_pair(job, draft.layout, step, pair, goes_down)
     }
 
     if not choices.spans(draft.layout.station_of[mover]) { continue }
-    avoid_clashes(job, edit draft, step, mover, goes_down, edit choices)
-    nearest =
-      find_nearer(job, draft.layout, trail, step, mover, goes_down, edit choices) else nearest
+    choices.avoid_clashes(job, edit draft, step, mover, goes_down)
+    nearest = stop_before_nearer_pair(
+      job,
+      draft.layout,
+      trail,
+      step,
+      mover,
+      goes_down,
+      edit choices,
+    ) else nearest
     extend_trail(job, draft.layout, choices, step, mover, goes_down, edit trail, edit pending)
   }
 
-  pair = nearest else return
+  if nearest is some(pair) { share_pair(job, edit draft, trail, pair, goes_down) }
+}
+
+// Has all that lead to both of a pair's steps remember it, so that other steps needn't survey.
+fn share_pair(job: Job, edit draft: Draft, trail: Trail, pair: BlockingPair, goes_down: Bool) {
+  proved require draft.is_sound(job) and follows_links(trail, job, goes_down) and pair.is_clash(job)
+  claim draft.is_sound(job) and draft.layout == old draft.layout
+
   before_other = leading_to(job, trail, pair.other, goes_down)
   for behind in leading_to(job, trail, pair.one, goes_down) {
     invariant draft.is_sound(job)
@@ -55,9 +88,9 @@ fn survey(
   }
 }
 
-// Returns the nearest pair among the choices that a mover makes with a step on the trail, and
-// stops the choices before it.
-fn find_nearer(
+// Stops the choices before the nearest pair among them that a mover makes with a step on the trail,
+// and returns that pair.
+fn stop_before_nearer_pair(
   job: Job,
   layout: Layout,
   trail: Trail,
@@ -79,8 +112,7 @@ fn find_nearer(
   for other in job.clashes[mover] {
     if not (choices.spans(layout.station_of[other]) and trail.has(other)) { continue }
     pair = BlockingPair { one: mover, other }
-    proof is_out_of_reach(job, layout, step, pair, goes_down)
-    choices.stop_before(pair.station(layout, goes_down), goes_down)
+    choices.stop_before_pair(job, layout, step, pair, goes_down)
     nearest = pair
   }
 
