@@ -1,6 +1,10 @@
 // Small jobs for the other tests, and ways to read the lines that they get.
-import ./job { Step }
+import ./draft { Draft }
+import ./filling
+import ./job { Job, Step }
+import ./layout { Layout }
 import ./line { Line }
+import ./smoothing { default_patience, smooth }
 
 // Steps with these names and times, and no links.
 pub fn unlinked(timed: [(Text, Int)]) -> List<Step> {
@@ -33,4 +37,22 @@ pub fn dinner() -> List<Step> {
     Step { name: "whip cream", time: 1, apart_from: ["fry"] },
     Step { name: "plate", time: 2, after: ["fry", "whip cream"] },
   ]
+}
+
+// The job's line as filling leaves it, ready for smoothing.
+pub fn filled_draft(job: Job) -> Draft { Draft.new(job, filling.fill(job)) }
+
+// Each station's steps, in the form that the model takes.
+pub fn stations_of(layout: Layout, steps: [Step]) -> List<List<Step>> {
+  var stations = List.filled(layout.loads.size, List<Step>())
+  for step in layout.order { stations[layout.station_of[step]].push(steps[step]) }
+  stations
+}
+
+// The job's smoothed line. With little patience, even a small job gets leveled.
+pub fn smoothed(steps: [Step], cycle_time: Int, patience: Size = default_patience) -> Layout {
+  job = Job.new(steps, cycle_time)
+  var layout = filling.fill(job)
+  smooth(job, edit layout, patience)
+  layout
 }

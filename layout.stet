@@ -329,3 +329,26 @@ pub spec fn work_at(station: Int, steps: [Size], station_of: [Size], times: [Int
 pub spec fn is_loose(job: Job, step: Size) -> Bool {
   step < job.times.size and job.needs[step].is_empty() and job.followers[step].is_empty()
 }
+
+// Whether it's a line of the same stations and order, and no slower.
+pub spec fn is_smoothed_from(job: Job, before: Layout, now: Layout) -> Bool {
+  now.is_complete(job)
+    and now.order == before.order
+    and now.loads.size == before.loads.size
+    and is_no_slower(now.loads, before.loads)
+    and keeps_loose_checkpoints(job, before, now)
+}
+
+// Whether the checkpoints that have no dependencies either way are where they were.
+pub spec fn keeps_loose_checkpoints(job: Job, before: Layout, now: Layout) -> Bool {
+  every step, time in job.times {
+    if time == 0 and is_loose(job, step) { now.station_of.get(step) == before.station_of.get(step) }
+  }
+}
+
+// Whether no load is more than the largest was before.
+pub spec fn is_no_slower(loads: [Int], before: [Int]) -> Bool {
+  every load in loads {
+    any earlier in before { load <= earlier }
+  }
+}

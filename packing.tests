@@ -7,7 +7,7 @@ fn aims_of(steps: [Step], cycle_time: Int, longest: Int) -> List<Size> {
   layout = filling.fill(job)
   movable = layout.order.filter(step => job.times[step] <= longest)
   var packer = Packer.new(layout)
-  packer.plan(job, layout, 0, layout.loads.size, movable)
+  packer.plan(job, layout, Stretch { first: 0, end: layout.loads.size }, movable)
   packer.aims
 }
 

@@ -1,20 +1,19 @@
 // Evens out the loads by shifting steps, one at a time, from busier stations to quieter ones. Each
 // takes along the checkpoints that are in its way.
 
-part leveling, proofs/smoothing
+part proofs/smoothing
 
-import bitset { BitSet }
 import ./checkpoints { can_be_spared, find_emptied, is_in_the_way }
 import ./choices { Choices, fewer_choices }
 import ./draft { Draft, mirrors }
 import ./job { Job }
-import ./layout { Layout, is_beyond, is_loose, station_would_be_empty, stays_in_use }
-import ./min_tree { MinTree, Query }
-import ./packing { Packer }
+import ./layout { Layout, is_smoothed_from, station_would_be_empty, stays_in_use }
+import ./leveling { level }
+import ./min_tree { MinTree }
 import ./targets { try_target }
 
 // How many shifts are tried before leveling starts, which is about a second's work.
-const default_patience = 4_000_000
+pub const default_patience = 4_000_000
 
 // A round of leveling costs about as much as this many sweeps, so the two share the time.
 const sweeps_per_round = 16
@@ -207,29 +206,6 @@ fn find_quietest(layout: Layout, loads: MinTree, choices: Choices) -> Size {
   quietest = loads.find_least(choices.earliest, choices.latest + 1)
   if quietest is some(station) and not choices.avoided.has(station) { return station }
   loads.find_least_among(choices.stations()) else panic("a step's own station is allowed")
-}
-
-// Whether it's a line of the same stations and order, and no slower.
-spec fn is_smoothed_from(job: Job, before: Layout, now: Layout) -> Bool {
-  now.is_complete(job)
-    and now.order == before.order
-    and now.loads.size == before.loads.size
-    and is_no_slower(now.loads, before.loads)
-    and keeps_loose_checkpoints(job, before, now)
-}
-
-// Whether the checkpoints that have no dependencies either way are where they were.
-spec fn keeps_loose_checkpoints(job: Job, before: Layout, now: Layout) -> Bool {
-  every step, time in job.times {
-    if time == 0 and is_loose(job, step) { now.station_of.get(step) == before.station_of.get(step) }
-  }
-}
-
-// Whether no load is more than the largest was before.
-spec fn is_no_slower(loads: [Int], before: [Int]) -> Bool {
-  every load in loads {
-    any earlier in before { load <= earlier }
-  }
 }
 
 spec fn is_progress(before: Layout, now: Layout) -> Bool {
