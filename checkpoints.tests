@@ -85,7 +85,7 @@ test "a checkpoint isn't taken to another that it's kept apart from" {
   expect names(balance(steps, 10)) == ["cut, sew, check", "stamp, pack"]
 }
 
-test "checkpoints come from several stations" {
+test "a step takes along checkpoints from several stations" {
   steps = sewing()[..3] + [
     Step { name: "stamp", time: 0, after: ["check"], apart_from: ["cut"] },
     Step { name: "file", time: 0, apart_from: ["cut", "other"] },

@@ -133,7 +133,7 @@ test "a larger job gets the same stations in minutes and in seconds" {
   expect work_of(result.line) == ["a c", "b d"] and result.line.pace() == 12 * unit
 }
 
-test "times needn't have a common factor, up to 100 steps and a total of 100,000" {
+test "a crew gets the best cycle time's line with no common factor in the times, up to the limits" {
   expect loads_of(balance_for_crew(padded(two_pairs_apart([541, 420, 120, 300])), 2).line)
     == [661, 720]
 

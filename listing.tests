@@ -40,7 +40,7 @@ test "the sandwich counter's cards follow the recipe" {
   expect loads_of(result) == [40, 45, 45, 45] and result.pace_setter == 1
 }
 
-test "the cards follow the recipe without smoothing too" {
+test "the sandwich counter's cards follow the recipe without smoothing" {
   result = balance(sandwich(), 60, should_smooth: false, should_keep_order: true)
   expect names(result) == [
     "slice bread, trim chicken, mix sauce",
@@ -56,12 +56,12 @@ test "my order doesn't decide which steps share a station" {
   expect names(balance(steps, 5, should_keep_order: true)) == ["a, d", "b, c"]
 }
 
-test "a checkpoint is listed like any other step" {
+test "a checkpoint is listed in my order like any other step" {
   steps = unlinked([("sign", 0), ("fold", 2), ("iron", 4)])
   expect names(balance(steps, 6, should_keep_order: true)) == ["sign, fold, iron"]
 }
 
-test "no steps still get no stations, and a long step is still refused" {
+test "with my order kept, no steps get no stations, and a long step is refused" {
   expect balance([], 6, should_keep_order: true).stations.is_empty()
   steps = unlinked([("wipe", 1), ("mix", 3), ("pour", 2)])
   expect balance(steps, 2, should_keep_order: true) fails :longer_than_cycle("mix")
@@ -73,7 +73,7 @@ test "a step that I listed too early waits for what it depends on, and no longer
   expect names(balance(steps, 7, should_keep_order: true)) == ["wipe, fry, plate, sweep"]
 }
 
-test "a link to another station disturbs neither card" {
+test "a link between two stations doesn't disturb my order at either" {
   var steps = unlinked([("plate", 3), ("sweep", 2), ("wipe", 1), ("fry", 4)])
   steps[0].after = ["fry"]
   expect names(balance(steps, 5, should_keep_order: true)) == ["wipe, fry", "plate, sweep"]
@@ -90,7 +90,7 @@ fn relisted(usual: Line, steps: [Step]) -> Line {
   }
 }
 
-test "only the listing changes, and it keeps the rules" (seed: u64) {
+test "keeping my order changes only the listing, and the line keeps the rules" (seed: u64) {
   drawn = sample(seed, 40)
   given = if each(false, true) { drawn.with_checkpoints(seed) } else { drawn }
   should_smooth = each(false, true)
@@ -111,7 +111,10 @@ test "a list that can be done in its own order is followed exactly" (seed: u64) 
   }
 }
 
-test "flawed steps are refused for the same reason" (seed: u64, others: List<Flaw>) {
+test "flawed steps are refused for the same reason whether or not I keep my order" (
+  seed: u64,
+  others: List<Flaw>,
+) {
   var given = sample(seed, 40), rng = random.new(seed)
   if given.steps.is_empty() { return }
   for flaw in others.first_items(2) + [each(Flaw.all)] { given.spoil(flaw, edit rng) }
@@ -141,7 +144,10 @@ test "a crew's line of more than 20 steps keeps my order" {
 
 type SmallCrew = Int where 0 <= it <= 12
 
-test "only the listing changes for a crew, and a refusal is the same" (seed: u64, crew: SmallCrew) {
+test "keeping my order changes only a crew's listing, and never a refusal" (
+  seed: u64,
+  crew: SmallCrew,
+) {
   steps = sample(seed, each(10, 50)).steps
 
   // Up to 20 steps, each one doubles the search's time. A script in test/ tries 20.
@@ -161,7 +167,7 @@ test "only the listing changes for a crew, and a refusal is the same" (seed: u64
   )
 }
 
-test "a fault in a crew's steps is still refused" {
+test "a fault in a crew's steps is refused when I keep my order" {
   steps = unlinked([("peel", 2), ("peel", 3)])
   expect balance_for_crew(steps, 2, should_keep_order: true) fails Problem.duplicate_name("peel")
 }

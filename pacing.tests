@@ -7,7 +7,10 @@ test "six steps get the pace that filling can reach with two stations" {
   expect bisect_and_smooth(job, filling.fill(job), 2, 7).pace() == 8
 }
 
-test "the plain method doesn't show up the line" (seed: u64, extra: u8) {
+test "plain filling can't improve on a bisected line, at its pace or at one less" (
+  seed: u64,
+  extra: u8,
+) {
   steps = sample(seed, 30).steps
   job = Job.new(steps, Int.max_value())
   start = filling.fill(job)

@@ -23,7 +23,7 @@ test "a chain is packed around neighbors that are kept apart" {
   expect aims[..4] == [0, 1, 2, 3] and aims[4..] == [0, 0, 0, 1, 1, 2]
 }
 
-test "a chain skips a station that it's barred from" {
+test "a chain is packed past a station where it would clash" {
   salad = chain(numbered(List.filled(4, 1), "salad "))
   var meat = chain(numbered([6, 6, 6], "meat "))
   meat[1].apart_from = salad.map(step => step.name)

@@ -122,8 +122,9 @@ test "a swap doesn't take the last of a station's work, even if a step would sta
   expect smoothed(steps, 4).loads == [4, 0]
 }
 
-// The number came from the package as it was before checkpoints could move.
-test "jobs with no checkpoints get the lines that they always did" {
+// Each fingerprint stands for the station of every step, so it changes if any line does. A change
+// that's only meant to tidy or speed up smoothing has to leave them alone.
+test "the smoothed lines of 300 drawn jobs with no checkpoints match their fingerprint" {
   var fingerprint = u64(0)
   for seed in 0..300 {
     given = sample(u64(seed), 60)
@@ -138,8 +139,7 @@ test "jobs with no checkpoints get the lines that they always did" {
   expect fingerprint == 480_670_791_345_198_691
 }
 
-// The number came from the package as it was before smoothing kept track of clashes.
-test "jobs of up to 100 steps get the lines that they always did" {
+test "the smoothed lines of 4,000 drawn jobs of up to 100 steps match their fingerprint" {
   var fingerprint = u64(0)
   for seed in u64(0)..1000 {
     given = sample(seed, 100)
