@@ -134,7 +134,9 @@ pub fn Draft.pair_ahead_of(self, step: Size, goes_down: Bool) -> BlockingPair? {
   @blocking_pairs.ahead_of(step, goes_down)
 }
 
-pub fn Draft.remember_pair(edit self, step: Size, goes_down: Bool, pair: BlockingPair) {
+pub fn Draft.remember_pair(edit self, job: Job, step: Size, goes_down: Bool, pair: BlockingPair) {
+  proved require @is_sound(job) and step < job.times.size and pair.stops(job, step, goes_down)
+
   @blocking_pairs.remember(step, goes_down, pair)
 }
 

@@ -128,6 +128,7 @@ fn try_shift(job: Job, edit draft: Draft, step: Size, may_swap: Bool) -> Bool {
 
     target = find_quietest(draft.layout, draft.load_tree, choices)
     goes_down = target > source
+    prove 0 <= draft.layout.loads[target] <= draft.layout.loads[source]
     if not helps(
       time,
       draft.layout.loads[source],

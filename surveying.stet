@@ -84,7 +84,7 @@ fn share_pair(job: Job, edit draft: Draft, trail: Trail, pair: BlockingPair, goe
   for behind in leading_to(job, trail, pair.one, goes_down) {
     invariant draft.is_sound(job)
 
-    if before_other.has(behind) { draft.remember_pair(behind, goes_down, pair) }
+    if before_other.has(behind) { draft.remember_pair(job, behind, goes_down, pair) }
   }
 }
 
