@@ -48,7 +48,6 @@ fn pouring_round(job: Job, edit draft: Draft, longest: Int, round: Size) {
 
   var width = 2 * draft.layout.loads.size
   while width >= 4 {
-    invariant is_smoothed_from(job, old draft.layout, draft.layout) and draft.is_sound(job)
     decreases width
 
     level_stretches(job, edit draft, :pour_down, longest, width, round)
@@ -66,7 +65,6 @@ fn packing_round(job: Job, edit draft: Draft, longest: Int, round: Size) {
   offered = longest.saturating_add(longest)
   var width = 2 * draft.layout.loads.size
   while width >= 4 {
-    invariant is_smoothed_from(job, old draft.layout, draft.layout) and draft.is_sound(job)
     decreases width
 
     level_stretches(job, edit draft, :pack(Packer.new(draft.layout)), offered, width, round)

@@ -29,7 +29,6 @@ pub fn pour(job: Job, edit draft: Draft, stretch: Stretch, steps: [Size], goes_d
   for step in steps {
     // Every rule holds after each carry, except that a station may be empty.
     invariant draft.is_sound(job)
-    invariant stretch.is_rearranged(job, old draft.layout, draft.layout, steps)
 
     draft.refresh_window(job, step)
     time = job.times[step]

@@ -323,5 +323,6 @@ pub proof fn no_cycle_time_is_overlooked(steps: [Step], crew: Int) {
     slowest.stations.size > crew
   }
 
+  // The two claims are the same.
   refusal_goes_by_largest_cycle_time(steps, crew)
 }
