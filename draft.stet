@@ -4,10 +4,10 @@
 import bitset { BitSet }
 import ./blocking_pairs { BlockingPair, BlockingPairs }
 import ./clash_stations { ClashStations, stays_current }
-import ./nearest_work { NearestWork }
 import ./job { Job }
 import ./layout { Layout }
 import ./min_tree { MinTree }
+import ./nearest_work { NearestWork }
 
 pub type Draft {
   pub readonly layout: Layout,
